@@ -1,0 +1,22 @@
+// What an administrator says about a board.
+import json { Json }
+import time { Date }
+import ./names { Name }
+
+// A board counts the scores that are posted for one game mode.
+pub data Definition { mode: Name, period: Period, scoring: Scoring }
+
+// A daily board has a table for each day, and a season's board has just one.
+pub type Period = daily | season(Season)
+pub Period is Json { tag = :member("kind") }
+
+pub data Season { first_day: Date, last_day: Date }
+  where first_day <= last_day, "can't end before it starts"
+
+pub type Scoring = best | total | best_few(BestFew)
+pub Scoring is Json { tag = :member("kind") }
+
+pub type FewCount = Int where 1 <= it <= 100
+pub data BestFew { count: FewCount }
+
+pub Definition is Json

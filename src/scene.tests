@@ -1,0 +1,25 @@
+// Helpers for the tests that run the real server on a simulated network, disk and clock. A scene
+// begins on 2027-03-01, just after 09:00 UTC.
+import server/scenarios { TestClient, as_user }
+import ./main
+
+const admin_token = "the-administrators-long-token"
+
+pub fn with_server(scene: fn()) {
+  scenarios.run(main.main, settings: ["ADMIN_TOKENS=root:{admin_token}"], scene)
+}
+
+pub fn admin() -> TestClient {
+  as_user("root").with_header("authorization", "Bearer {admin_token}")
+}
+
+pub const daily = `{"kind":"daily"}`
+pub const spring = `{"kind":"season","first_day":"2027-02-01","last_day":"2027-04-30"}`
+
+pub const best = `{"kind":"best"}`
+pub const total = `{"kind":"total"}`
+pub const best_two = `{"kind":"best_few","count":2}`
+
+pub fn definition(period: Str, scoring: Str) -> Text {
+  "\{\"mode\":\"arena\",\"period\":{period},\"scoring\":{scoring}}"
+}

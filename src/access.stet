@@ -1,11 +1,22 @@
-// Who may do what. A handler names one of these callers as its first parameter.
+// Who is calling, and who may do what. A handler names one of these callers as its first parameter.
+import codec
 import error
+import server/auth
+import server/config
 import server/http { SignedIn }
 import server/verbs { NoDatabase }
+import ./roles { Role }
+import ./state { database }
 
-// `code` is the role as the server library carries it. No role includes another.
-pub table Role | code: Int {
-  admin        | 4
+pub fn sign_in(admins: config.Tokens, request: http.SignInRequest) -> auth.SignIn<Text> {
+  if auth.verify_token(request.bearer(), admins) is some(proof) {
+    return auth.by_proof(proof, Role.admin.code)
+  }
+
+  auth.by_hash(request.bearer(), hash => {
+    (id, role) = database.state().token_holder(codec.hex(hash)) else return :unknown
+    :found(id, role.code)
+  })
 }
 
 pub check Admin { pub caller: SignedIn<Text> }

@@ -1,16 +1,22 @@
-// The routes that define boards.
+// The routes that define and list boards.
 import error
 import json { Json }
-import server/http { Request, Response }
+import server/http { Request, Response, SignedIn }
 import server/verbs { Verbs }
 import ./access { Admin }
 import ./board { Definition }
 import ./names { Name }
+import ./paging { Paging }
 import ./state { Board, database }
 
-pub fn add_routes(edit router: http.Router<Text>) { router.write("PUT /boards/:name", define) }
+pub fn add_routes(edit router: http.Router<Text>) {
+  router.write("PUT /boards/:name", define)
+  router.read("GET /boards", list)
+  router.read("GET /boards/:name", show)
+}
 
 data BoardView is Json { name: Text, definition: Definition }
+data BoardPage is Json { boards: List<BoardView>, next: Text? }
 
 fn view(name: Str, board: Board) -> BoardView { BoardView { name, definition: board.definition } }
 
@@ -28,4 +34,15 @@ fn define(admin: Admin, request: Request, name: Name, definition: Definition) ->
     state.boards.insert(name, board)
     http.json_of(201, view(name, board))
   })
+}
+
+fn list(_: SignedIn<Text>, request: Request, paging: Paging) -> BoardPage {
+  database.read(request, state => {
+    page = state.boards.all().page(paging.cursor, paging.limit, (name, board) => view(name, board))
+    BoardPage { boards: page.items, next: page.next }
+  })
+}
+
+fn show(_: SignedIn<Text>, name: Name) -> BoardView {
+  view(name, error.found(database.state().boards.get(name)))
 }

@@ -1,5 +1,7 @@
 import server/scenarios { anonymous, kill, start }
-import ./scene { admin, best, best_two, daily, definition, spring, total, with_server }
+import ./scene {
+  admin, best, best_two, daily, definition, game_server, moderator, spring, total, with_server,
+}
 
 with scenarios
 
@@ -16,9 +18,18 @@ test "a board is defined once, and its definition outlasts a crash" {
   })
 }
 
-test "a stranger can't define a board" {
+test "only an administrator defines a board, and anyone with a key can read it" {
   with_server(() => {
+    (game, mia) = (game_server(), moderator())
     expect anonymous().put("/boards/b", definition(daily, best)).status() == 401
+    expect game.put("/boards/b", definition(daily, best)).status() == 403
+    expect mia.put("/boards/b", definition(daily, best)).status() == 403
+    expect game.get("/boards/b").status() == 404
+
+    expect admin().put("/boards/b", definition(daily, best)).status() == 201
+    expect game.get("/boards/b").json_at("definition") == definition(daily, best)
+    expect mia.get("/boards").text_at("boards.0.name") == "b"
+    expect anonymous().get("/boards").status() == 401
   })
 }
 

@@ -4,16 +4,17 @@
 import cores
 import settings
 import system
-import server/auth
 import server/config
 import server/http
 import server/saved_state
-import ./access { Role }
+import ./access
 import ./boards
+import ./credentials
 import ./state { database }
 
 fn add_routes(edit router: http.Router<Text>) {
   boards.add_routes(edit router)
+  credentials.add_routes(edit router)
   router.health("/healthz", () => true)
 }
 
@@ -32,7 +33,7 @@ fn main() {
         host,
         port,
         http_config,
-        request => auth.by_proof(auth.verify_token(request.bearer(), admins), Role.admin.code),
+        request => access.sign_in(admins, request),
         http.coded_errors,
         add_routes,
         store: database.upkeep(),

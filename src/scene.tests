@@ -1,6 +1,7 @@
 // Helpers for the tests that run the real server on a simulated network, disk and clock. A scene
 // begins on 2027-03-01, just after 09:00 UTC.
-import server/scenarios { TestClient, as_user }
+import json
+import server/scenarios { Reply, TestClient, as_user }
 import ./main
 
 const admin_token = "the-administrators-long-token"
@@ -12,6 +13,19 @@ pub fn with_server(scene: fn()) {
 pub fn admin() -> TestClient {
   as_user("root").with_header("authorization", "Bearer {admin_token}")
 }
+
+pub fn new_key(role: Str) -> Reply {
+  admin().post("/keys", json.object().put("label", "a {role}").put("role", role).finish())
+}
+
+// Returns a client who sends the token that `issued` holds.
+pub fn holder_of(name: Str, issued: Reply) -> TestClient {
+  as_user(name).with_header("authorization", "Bearer {issued.text_at("token")}")
+}
+
+pub fn game_server() -> TestClient { holder_of("game", new_key("game_server")) }
+
+pub fn moderator() -> TestClient { holder_of("moderator", new_key("moderator")) }
 
 pub const daily = `{"kind":"daily"}`
 pub const spring = `{"kind":"season","first_day":"2027-02-01","last_day":"2027-04-30"}`

@@ -1,24 +1,61 @@
 // The stored data, and the rules that every change to it follows.
+import error
+import json { Json }
 import server/saved_state { Tx }
 import server/store
-import ./access { Role }
 import ./board { Definition }
+import ./roles { Role }
 
-pub data Board { definition: Definition }
+pub type State {
+  pub boards: store.Table<Text, Board> = store.Table(),
+  pub keys: store.Table<Text, ApiKey, store.InMemory, KeyIndexes> = store.Table(),
+}
 
-pub type State { pub boards: store.Table<Text, Board> = store.Table() }
 pub State is store.Tables
 
 pub const database = saved_state.Database<State>.new()
 
-pub State is saved_state.Stored {
-  fn rules(before: State, after: State, edit tx: Tx) {
-    State { boards } = after
+pub data Board { definition: Definition }
 
-    defined_by_admin = boards.all_changes(
-      before.boards,
-      (_, was, _) => was is not none or tx.role == Role.admin.code,
-    )
+// The key of a game server or a moderator. A revoked one is kept, to show whose it was.
+pub data ApiKey { label: Text, role: KeyRole, token_hash: Text, is_revoked: Bool = false }
+
+pub table KeyRole | role: Role {
+  game_server     | :game_server
+  moderator       | :moderator
+}
+
+pub KeyRole is Json
+
+pub data KeyIndexes { token_hash: store.Index<Text> }
+
+pub KeyIndexes is store.Indexes<Text, ApiKey> {
+  fn add_keys(edit self, _id: Text, key: ApiKey) {
+    if not key.is_revoked { @token_hash.add_unique(key.token_hash) }
+  }
+}
+
+// Returns the caller's id and role, unless the token is unknown or no longer works.
+pub fn State.token_holder(self, token_hash: Str) -> (Text, Role)? {
+  (id, key) = try @keys.find(it => it.token_hash, token_hash)
+  ("{key.role.name}:{id}", key.role.role)
+}
+
+pub State is saved_state.Stored {
+  // A key may be revoked while a request that used it is waiting for its turn.
+  fn check_caller(self, user: saved_state.AppUser, _now: Moment) {
+    token_hash = user.key_hash else return
+    if @token_holder(token_hash) is none { fail error.new(401, code: "key_revoked") }
+  }
+
+  fn rules(before: State, after: State, edit tx: Tx) {
+    State { boards, keys } = after
+    is_admin = tx.role == Role.admin.code
+
+    defined_by_admin = boards.all_changes(before.boards, (_, was, _) => was is not none or is_admin)
     tx.guard_rule("only an administrator defines a board", defined_by_admin)
+
+    keyed_by_admin = keys.all_changes(before.keys, (_, _, _) => is_admin)
+    tx.guard_rule("only an administrator issues or revokes a key", keyed_by_admin)
   }
 }

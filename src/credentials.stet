@@ -1,0 +1,52 @@
+// The routes that issue and revoke keys.
+import codec
+import error
+import json { Json }
+import server/auth
+import server/http { Request, Response }
+import server/verbs { Verbs }
+import ./access { Admin }
+import ./paging { Paging }
+import ./state { ApiKey, KeyRole, database }
+
+pub fn add_routes(edit router: http.Router<Text>) {
+  router.write("POST /keys", issue_key)
+  router.read("GET /keys", list_keys)
+  router.write("DELETE /keys/:id", revoke_key)
+}
+
+type Label = Text where 1 <= it.char_count() <= 100
+data NewKey is Json { label: Label, role: KeyRole }
+
+data KeyView is Json { id: Text, label: Text, role: KeyRole, revoked: Bool }
+data KeyPage is Json { keys: List<KeyView>, next: Text? }
+
+fn view(id: Str, key: ApiKey) -> KeyView {
+  KeyView { id, label: key.label, role: key.role, revoked: key.is_revoked }
+}
+
+fn issue_key(admin: Admin, request: Request, new: NewKey) -> Response {
+  token = auth.new_token()
+  key = ApiKey { label: new.label, role: new.role, token_hash: codec.hex(token.hash) }
+  response = database.write(request, admin.caller, (state, tx) => {
+    id = tx.new_id()
+    state.keys.insert(id, key)
+    http.json_of(201, view(id, key))
+  })
+
+  response.with_token("token", token)
+}
+
+fn list_keys(_: Admin, request: Request, paging: Paging) -> KeyPage {
+  database.read(request, state => {
+    page = state.keys.all().page(paging.cursor, paging.limit, (id, key) => view(id, key))
+    KeyPage { keys: page.items, next: page.next }
+  })
+}
+
+fn revoke_key(admin: Admin, request: Request, id: Str) -> Response {
+  database.write(request, admin.caller, (state, _) => {
+    if not state.keys.update(id, key => { key.is_revoked = true }) { fail error.not_found() }
+    http.empty(204)
+  })
+}

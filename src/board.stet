@@ -20,3 +20,12 @@ pub type FewCount = Int where 1 <= it <= 100
 pub data BestFew { count: FewCount }
 
 pub Definition is Json
+
+// How many of a player's best scores count, or none if they all do.
+pub fn Scoring.limit(self) -> FewCount? {
+  match self {
+    :best => 1
+    :total => none
+    :best_few(few) => few.count
+  }
+}

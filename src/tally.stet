@@ -1,0 +1,96 @@
+// What a board's rule makes of one player's scores. A tally takes scores in any order, and has all
+// that's needed to take another without looking at the earlier ones.
+import time { Date }
+import ./board { Scoring }
+
+pub type Points = Int where -1_000_000_000 <= it <= 1_000_000_000
+
+pub data Earned { points: Points, day: Date }
+
+// `best` has the scores that add up to `points`, in no order. A total has no need of them.
+pub data Count { points: Int = 0, best: List<Points> = [] }
+
+// `earlier` leaves out the scores of `last_day`, and is none if there are no others.
+pub data Tally { last_day: Date, all: Count, earlier: Count? }
+
+// `best` is the `n` highest of `scores`: at every height, it has as many as they do, up to `n`.
+spec fn are_highest(best: [Points], n: Int, scores: [Points]) -> Bool {
+  best.size == min(n, scores.size) and every height: Int {
+    best.count(score => score >= height) == min(n, scores.count(score => score >= height))
+  }
+}
+
+spec fn Count.is_right(self, scoring: Scoring, scores: [Points]) -> Bool {
+  match scoring {
+    :total => @points == scores.sum()
+    :best => @points == @best.sum() and are_highest(@best, 1, scores)
+    :best_few(few) => @points == @best.sum() and are_highest(@best, few.count, scores)
+  }
+}
+
+fn Count.plus(self, scoring: Scoring, score: Points) -> Count {
+  claim every scores: [Points] {
+    if @is_right(scoring, scores) { result.is_right(scoring, scores + [score]) }
+  }
+
+  limit = scoring.limit() else return Count { points: @points + score }
+  var best = copy @best
+  if best.size < limit {
+    best.push(score)
+  } else {
+    lowest = best.find_min_by(kept => kept) else panic("a limit is at least 1")
+    if score > best[lowest] { best[lowest] = score }
+  }
+
+  Count { points: best.sum(kept => Int(kept)), best }
+}
+
+spec fn points_before(scores: [Earned], day: Date) -> [Points] {
+  scores.filter(score => score.day < day).map(score => score.points)
+}
+
+// A player has a tally once they have a score.
+pub spec fn is_tally_of(tally: Tally?, scoring: Scoring, scores: [Earned]) -> Bool {
+  found = tally else return scores.is_empty()
+  before = points_before(scores, found.last_day)
+  scores.any(score => score.day == found.last_day)
+    and scores.all(score => score.day <= found.last_day)
+    and found.all.is_right(scoring, scores.map(score => score.points))
+    and match found.earlier {
+      some(earlier) => not before.is_empty() and earlier.is_right(scoring, before)
+      none => before.is_empty()
+    }
+}
+
+pub fn add_score(take tally: Tally?, scoring: Scoring, score: Earned) -> Tally {
+  claim every scores: [Earned] {
+    if is_tally_of(tally, scoring, scores) { is_tally_of(result, scoring, scores + [score]) }
+  }
+
+  so_far = tally else return Tally {
+    last_day: score.day,
+    all: Count {}.plus(scoring, score.points),
+    earlier: none,
+  }
+
+  all = so_far.all.plus(scoring, score.points)
+  if score.day > so_far.last_day {
+    return Tally { last_day: score.day, all, earlier: so_far.all }
+  }
+
+  if score.day == so_far.last_day { return Tally { ..so_far, all } }
+  Tally { ..so_far, all, earlier: (so_far.earlier else Count {}).plus(scoring, score.points) }
+}
+
+pub fn tally_of(scoring: Scoring, scores: [Earned]) -> Tally? {
+  claim is_tally_of(result, scoring, scores)
+
+  var tally: Tally? = none
+  for at, score in scores {
+    invariant is_tally_of(tally, scoring, scores[..at])
+
+    tally = add_score(tally, scoring, score)
+  }
+
+  tally
+}

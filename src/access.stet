@@ -29,6 +29,27 @@ pub Admin is verbs.Caller<Text> {
   }
 }
 
+pub check GameServer { pub caller: SignedIn<Text> }
+
+pub GameServer is verbs.Caller<Text> {
+  checks = ["game_server"]
+  fn admit(take by: SignedIn<Text>, _given: (), edit _tx: NoDatabase) -> GameServer {
+    require_role(by, [:game_server])
+    GameServer { caller: by }
+  }
+}
+
+// Anyone who acts for the studio.
+pub check Official {}
+
+pub Official is verbs.Caller<Text> {
+  checks = ["official"]
+  fn admit(take by: SignedIn<Text>, _given: (), edit _tx: NoDatabase) -> Official {
+    require_role(by, [:game_server, :moderator, :admin])
+    Official {}
+  }
+}
+
 fn require_role(caller: SignedIn<Text>, allowed: [Role]) {
   if not allowed.any(role => role.code == caller.role) { fail error.forbidden(code: "not_allowed") }
 }

@@ -10,11 +10,13 @@ import server/saved_state
 import ./access
 import ./boards
 import ./credentials
+import ./matches
 import ./state { database }
 
 fn add_routes(edit router: http.Router<Text>) {
   boards.add_routes(edit router)
   credentials.add_routes(edit router)
+  matches.add_routes(edit router)
   router.health("/healthz", () => true)
 }
 

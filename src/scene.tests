@@ -37,3 +37,13 @@ pub const best_two = `{"kind":"best_few","count":2}`
 pub fn definition(period: Str, scoring: Str) -> Text {
   "\{\"mode\":\"arena\",\"period\":{period},\"scoring\":{scoring}}"
 }
+
+// The body that posts a match in the mode "arena".
+pub fn results(scores: [(Str, Int)], ended_at: Str? = none) -> Text {
+  listed = scores.map(((player, points)) => {
+    json.object().put("player", player).put("points", points).finish()
+  })
+
+  ending = if ended_at is some(at) { "\"ended_at\":\"{at}\"," } else { "" }
+  "\{\"mode\":\"arena\",{ending}\"scores\":[{listed.join(",")}]}"
+}

@@ -4,10 +4,12 @@ import json { Json }
 import server/saved_state { Tx }
 import server/store
 import ./board { Definition }
+import ./ledger { Match }
 import ./roles { Role }
 
 pub type State {
   pub boards: store.Table<Text, Board> = store.Table(),
+  pub matches: store.Table<Text, Match> = store.Table(),
   pub keys: store.Table<Text, ApiKey, store.InMemory, KeyIndexes> = store.Table(),
 }
 
@@ -49,11 +51,18 @@ pub State is saved_state.Stored {
   }
 
   fn rules(before: State, after: State, edit tx: Tx) {
-    State { boards, keys } = after
+    State { boards, matches, keys } = after
     is_admin = tx.role == Role.admin.code
+    is_game_server = tx.role == Role.game_server.code
 
     defined_by_admin = boards.all_changes(before.boards, (_, was, _) => was is not none or is_admin)
     tx.guard_rule("only an administrator defines a board", defined_by_admin)
+
+    posted_by_game = matches.all_changes(before.matches, (_, _, _) => is_game_server)
+    tx.guard_rule("only a game server posts a match", posted_by_game)
+
+    matches_stay = matches.all_old_rows(before.matches, _ => false)
+    tx.guard_rule("a match is never edited or removed", matches_stay)
 
     keyed_by_admin = keys.all_changes(before.keys, (_, _, _) => is_admin)
     tx.guard_rule("only an administrator issues or revokes a key", keyed_by_admin)

@@ -1,0 +1,74 @@
+// The routes through which game servers post scores.
+import error
+import json { Json }
+import time
+import server/http { Request, Response }
+import server/verbs { Verbs }
+import ./access { GameServer, Official }
+import ./ledger { Match, Score }
+import ./names { Name }
+import ./state { database }
+import ./tally { Points }
+
+pub fn add_routes(edit router: http.Router<Text>) {
+  router.write("PUT /matches/:id", post)
+  router.read("GET /matches/:id", show)
+}
+
+// A game server's clock may be this far ahead of ours.
+const max_clock_lead = 1m
+
+data PostedScore { player: Name, points: Points }
+
+type PostedScores = List<PostedScore> where 1 <= it.size <= 200
+
+// With no `ended_at`, the match has just ended.
+data PostedMatch is Json { mode: Name, ended_at: Moment?, scores: PostedScores }
+
+data ScoreView { player: Text, points: Int }
+data MatchView is Json { id: Text, mode: Text, ended_at: Moment, scores: List<ScoreView> }
+
+fn view(id: Str, played: Match) -> MatchView {
+  scores = played.scores.map(score => ScoreView { player: score.player, points: score.points })
+  MatchView { id, mode: played.mode, ended_at: played.ended_at, scores }
+}
+
+fn PostedMatch.repeats(self, played: Match) -> Bool {
+  @mode == played.mode
+    and (@ended_at else played.ended_at) == played.ended_at
+    and @scores.sorted_by(score => score.player[..])
+      == played.scores.map(score => PostedScore { player: score.player, points: score.points })
+}
+
+fn PostedMatch.to_match(self, now: Moment) -> Match {
+  ended_at = @ended_at else now
+  error.check(ended_at <= now + max_clock_lead, "That match hasn't ended yet.", code: "in_future")
+  error.check(ended_at.ms() >= time.min_millis, "That's before the year 0.", code: "too_early")
+
+  players = Set.of(@scores.map(score => score.player))
+  error.check(players.size == @scores.size, "A player has two scores.", code: "duplicate_player")
+
+  scores = @scores.map(score => Score { player: score.player, points: score.points })
+  Match { mode: @mode, ended_at, scores: scores.sorted_by(score => score.player[..]) }
+}
+
+// The match's id makes this safe to repeat, at any time and from any game server.
+fn post(game: GameServer, request: Request, id: Name, posted: PostedMatch) -> Response {
+  database.write(request, game.caller, (state, tx) => {
+    if state.matches.get(id) is some(played) {
+      if not posted.repeats(played) {
+        fail error.conflict("That match was posted with other results.", code: "match_exists")
+      }
+
+      return http.json_of(200, view(id, played))
+    }
+
+    played = posted.to_match(tx.now)
+    state.matches.insert(id, played)
+    http.json_of(201, view(id, played))
+  })
+}
+
+fn show(_: Official, id: Name) -> MatchView {
+  view(id, error.found(database.state().matches.get(id)))
+}

@@ -1,0 +1,79 @@
+import server/scenarios { day, move_clock, power_loss, start }
+import ./scene { admin, game_server, moderator, results, with_server }
+
+with scenarios
+
+test "a match is saved once, however late and in whatever order it's repeated" {
+  with_server(() => {
+    game = game_server()
+    first = game.put("/matches/m1", results([("bo", 5), ("ann", 7)]))
+    expect first.status() == 201 and first.is_time_near("ended_at", 0s)
+
+    power_loss()
+    start([])
+    move_clock(day * 3)
+    again = game_server().put("/matches/m1", results([("ann", 7), ("bo", 5)]))
+    expect again.status() == 200 and again.body == first.body
+    expect moderator().get("/matches/m1").body == first.body
+  })
+}
+
+test "a time with an offset and microseconds is the same time after a restart" {
+  with_server(() => {
+    game = game_server()
+    posted = results([("ann", 7)], "2027-03-01T10:00:00.123456+02:00")
+    saved_time = game.put("/matches/m1", posted).text_at("ended_at")
+    expect saved_time.starts_with("2027-03-01T08:00:00.123")
+
+    power_loss()
+    start([])
+    expect game.put("/matches/m1", posted).status() == 200
+    expect game.put("/matches/m1", results([("ann", 7)], saved_time)).status() == 200
+  })
+}
+
+test "a match can't be posted again with other results" {
+  with_server(() => {
+    game = game_server()
+    posted = results([("ann", 7)], "2027-03-01T08:00:00Z")
+    expect game.put("/matches/m1", posted).status() == 201
+    for changed in [
+      posted.replace(":7", ":8"),
+      posted.replace("ann", "bo"),
+      posted.replace("arena", "race"),
+      posted.replace("T08", "T07"),
+    ] {
+      expect game.put("/matches/m1", changed).status() == 409
+    }
+
+    expect game.get("/matches/m1").int_at("scores.0.points") == 7
+  })
+}
+
+test "a match that can't be right is refused whole" {
+  with_server(() => {
+    game = game_server()
+    for body in [
+      results([]),
+      results([("ann", 1), ("bo", 2), ("ann", 3)]),
+      results([("ann", 1), ("not a name", 2)]),
+      results([("ann", 1_000_000_001)]),
+      results([("ann", -1_000_000_001)]),
+      results([("ann", 1)], "2027-03-01T09:05:00Z"),
+      results([("ann", 1)], "0000-01-01T00:00:00+01:00"),
+    ] {
+      expect game.put("/matches/m1", body).status() == 400
+    }
+
+    expect game.get("/matches/m1").status() == 404
+    expect game.put("/matches/m1", results([("ann", 1)], "2027-03-01T09:00:50Z")).status() == 201
+  })
+}
+
+test "only a game server posts a match" {
+  with_server(() => {
+    for client in [admin(), moderator()] {
+      expect client.put("/matches/m1", results([("ann", 1)])).status() == 403
+    }
+  })
+}

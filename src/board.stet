@@ -29,3 +29,15 @@ pub fn Scoring.limit(self) -> FewCount? {
     :best_few(few) => few.count
   }
 }
+
+// Returns the first day of the ranking that `day` counts toward, or none if it's out of season.
+pub fn Period.start_for(self, day: Date) -> Date? {
+  match self {
+    :daily => day
+    :season(season) => if season.first_day <= day <= season.last_day {
+      season.first_day
+    } else {
+      none
+    }
+  }
+}

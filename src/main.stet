@@ -11,12 +11,14 @@ import ./access
 import ./boards
 import ./credentials
 import ./matches
+import ./standings
 import ./state { database }
 
 fn add_routes(edit router: http.Router<Text>) {
   boards.add_routes(edit router)
   credentials.add_routes(edit router)
   matches.add_routes(edit router)
+  standings.add_routes(edit router)
   router.health("/healthz", () => true)
 }
 

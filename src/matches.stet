@@ -5,6 +5,7 @@ import time
 import server/http { Request, Response }
 import server/verbs { Verbs }
 import ./access { GameServer, Official }
+import ./counting
 import ./ledger { Match, Score }
 import ./names { Name }
 import ./state { database }
@@ -64,7 +65,7 @@ fn post(game: GameServer, request: Request, id: Name, posted: PostedMatch) -> Re
     }
 
     played = posted.to_match(tx.now)
-    state.matches.insert(id, played)
+    counting.record_match(edit state, id, played)
     http.json_of(201, view(id, played))
   })
 }

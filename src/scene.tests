@@ -47,3 +47,22 @@ pub fn results(scores: [(Str, Int)], ended_at: Str? = none) -> Text {
   ending = if ended_at is some(at) { "\"ended_at\":\"{at}\"," } else { "" }
   "\{\"mode\":\"arena\",{ending}\"scores\":[{listed.join(",")}]}"
 }
+
+pub fn define_board(name: Str, period: Str, scoring: Str) {
+  expect admin().put("/boards/{name}", definition(period, scoring)).status() == 201
+}
+
+pub fn play(game: TestClient, id: Str, scores: [(Str, Int)], ended_at: Str? = none) {
+  expect game.put("/matches/{id}", results(scores, ended_at)).status() == 201
+}
+
+// A reply's entries, as in "1 ann 90, 2 bo 50".
+pub fn listed(reply: Reply) -> Text {
+  expect reply.status() == 200
+  lines = List.filled_by(reply.int_at("entries.size"), at => {
+    entry = "entries.{at}"
+    "{reply.int_at("{entry}.rank")} {reply.text_at("{entry}.name")} {reply.int_at("{entry}.points")}"
+  })
+
+  lines.join(", ")
+}

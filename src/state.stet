@@ -5,11 +5,13 @@ import server/saved_state { Tx }
 import server/store
 import ./board { Definition }
 import ./ledger { Match }
+import ./rankings { Rankings }
 import ./roles { Role }
 
 pub type State {
-  pub boards: store.Table<Text, Board> = store.Table(),
+  pub boards: store.Table<Text, Board, store.InMemory, BoardIndexes> = store.Table(),
   pub matches: store.Table<Text, Match> = store.Table(),
+  pub rankings: Rankings = Rankings(),
   pub keys: store.Table<Text, ApiKey, store.InMemory, KeyIndexes> = store.Table(),
 }
 
@@ -18,6 +20,12 @@ pub State is store.Tables
 pub const database = saved_state.Database<State>.new()
 
 pub data Board { definition: Definition }
+
+pub data BoardIndexes { mode: store.Index<Text> }
+
+pub BoardIndexes is store.Indexes<Text, Board> {
+  fn add_keys(edit self, _name: Text, board: Board) { @mode.add(board.definition.mode) }
+}
 
 // The key of a game server or a moderator. A revoked one is kept, to show whose it was.
 pub data ApiKey { label: Text, role: KeyRole, token_hash: Text, is_revoked: Bool = false }
@@ -51,7 +59,7 @@ pub State is saved_state.Stored {
   }
 
   fn rules(before: State, after: State, edit tx: Tx) {
-    State { boards, matches, keys } = after
+    State { boards, matches, rankings: _, keys } = after
     is_admin = tx.role == Role.admin.code
     is_game_server = tx.role == Role.game_server.code
 

@@ -1,0 +1,84 @@
+// Who stands where on each board. It's all worked out from the ledger, and is kept so that a rank
+// takes a lookup and not a pass over the scores.
+import time { Date }
+import server/store
+import ./board { Scoring }
+import ./tally { Earned, Tally }
+
+// A ranking is one table of standings: a daily board's for one day, or a season's.
+pub data RankingId { board: Text, start: Date }
+
+// A ranking's board and start, and then a name.
+type EntrantKey = (Text, Date, Text)
+
+fn RankingId.key(self, name: Str) -> EntrantKey { (@board, @start, name) }
+
+pub type Rankings {
+  pub readonly tallies: store.Table<EntrantKey, Tally> = store.Table(),
+  pub readonly standings: store.Table<EntrantKey, Standing, store.InMemory, StandingIndexes> =
+    store.Table(),
+}
+
+pub Rankings is store.Tables
+
+pub fn Rankings.new() -> Rankings { Rankings {} }
+
+pub data Standing { points: Int }
+
+// Points are negated, so that the leader comes first and a tie is in the order of its names.
+pub data StandingIndexes { place: store.Index<(Text, Date, Int, Text)> }
+
+pub StandingIndexes is store.Indexes<EntrantKey, Standing> {
+  fn add_keys(edit self, key: EntrantKey, standing: Standing) {
+    (board, start, name) = key
+    @place.add((board, start, -standing.points, name))
+  }
+}
+
+pub fn Rankings.add_score(
+  edit self,
+  ranking: RankingId,
+  scoring: Scoring,
+  player: Str,
+  score: Earned,
+) {
+  key = ranking.key(player)
+  added = tally.add_score(@tallies.get(key), scoring, score)
+  @standings.put(key, Standing { points: added.all.points })
+  @tallies.put(key, added)
+}
+
+pub data Entry { rank: Int, name: Text, points: Int }
+
+pub fn Rankings.size(self, ranking: RankingId) -> Int {
+  @standings.count_under((ranking.board, ranking.start))
+}
+
+spec fn Rankings.count_ahead(self, ranking: RankingId, points: Int) -> Int {
+  @standings.entries().count((((board, start, _), standing)) => {
+    board == ranking.board and start == ranking.start and standing.points > points
+  })
+}
+
+// The rank of whoever has these points.
+fn Rankings.rank(self, ranking: RankingId, points: Int) -> Int {
+  // The store tells a proof nothing about the count of an index's range.
+  tested claim result == 1 + @count_ahead(ranking, points)
+
+  RankingId { board, start } = ranking
+  1
+    + @standings
+      .all_by(it => it.place)
+      .under((board, start))
+      .before((board, start, -points))
+      .count()
+}
+
+fn Rankings.entry(self, ranking: RankingId, name: Str, standing: Standing) -> Entry {
+  Entry { rank: @rank(ranking, standing.points), name, points: standing.points }
+}
+
+pub fn Rankings.leaders(self, ranking: RankingId, cursor: Str, limit: Int) -> store.Page<Entry> {
+  in_order = @standings.all_by(it => it.place).under((ranking.board, ranking.start))
+  in_order.page(cursor, limit, ((_, _, name), standing) => @entry(ranking, name, standing))
+}

@@ -1,0 +1,66 @@
+import server/scenarios
+import ./scene {
+  best, best_two, daily, define_board, game_server, listed, play, spring, total, with_server,
+}
+
+with scenarios
+
+test "each board makes its own standings of the same matches" {
+  with_server(() => {
+    game = game_server()
+    for (name, scoring) in [("best", best), ("total", total), ("two", best_two)] {
+      define_board(name, spring, scoring)
+    }
+
+    play(game, "m1", [("ann", 90), ("bo", 50), ("cy", 40)])
+    play(game, "m2", [("ann", 5), ("bo", 50), ("cy", 40)])
+    play(game, "m3", [("cy", 40)])
+    expect listed(game.get("/boards/best/leaders")) == "1 ann 90, 2 bo 50, 3 cy 40"
+    expect listed(game.get("/boards/total/leaders")) == "1 cy 120, 2 bo 100, 3 ann 95"
+    expect listed(game.get("/boards/two/leaders")) == "1 bo 100, 2 ann 95, 3 cy 80"
+  })
+}
+
+test "a tie shares a rank, even across pages, and the next rank skips" {
+  with_server(() => {
+    game = game_server()
+    define_board("b", daily, best)
+    play(game, "m1", [("eve", -1), ("di", 7), ("cy", 7), ("bo", 7), ("ann", 9)])
+
+    first = game.get("/boards/b/leaders?limit=3")
+    expect listed(first) == "1 ann 9, 2 bo 7, 2 cy 7" and first.int_at("ranked") == 5
+    expect listed(game.get("/boards/b/leaders?cursor={first.text_at("next")}"))
+      == "2 di 7, 5 eve -1"
+  })
+}
+
+test "a score counts on the day that its match ended, and only in season" {
+  with_server(() => {
+    game = game_server()
+    define_board("day", daily, total)
+    define_board("feb", `{"kind":"season","first_day":"2027-02-01","last_day":"2027-02-28"}`, total)
+    play(game, "m1", [("ann", 1)], "2027-01-31T23:59:59.999Z")
+    play(game, "m2", [("ann", 10)], "2027-02-01T00:00:00Z")
+    play(game, "m3", [("ann", 100)], "2027-02-28T23:59:59.999Z")
+    play(game, "m4", [("ann", 1000)], "2027-03-01T00:00:00Z")
+
+    expect listed(game.get("/boards/feb/leaders")) == "1 ann 110"
+    expect listed(game.get("/boards/day/leaders")) == "1 ann 1000"
+    expect listed(game.get("/boards/day/leaders?day=2027-02-28")) == "1 ann 100"
+    expect listed(game.get("/boards/day/leaders?day=2027-02-27")) == ""
+    expect game.get("/boards/feb/leaders?day=2027-02-28").status() == 400
+    expect game.get("/boards/unknown/leaders").status() == 404
+  })
+}
+
+test "a repeated match and another mode's match add nothing" {
+  with_server(() => {
+    game = game_server()
+    define_board("b", daily, total)
+    body = scene.results([("ann", 5)])
+    expect game.put("/matches/m1", body).status() == 201
+    expect game.put("/matches/m1", body).status() == 200
+    expect game.put("/matches/m2", body.replace("arena", "race")).status() == 201
+    expect listed(game.get("/boards/b/leaders")) == "1 ann 5"
+  })
+}

@@ -41,3 +41,13 @@ pub fn Period.start_for(self, day: Date) -> Date? {
     }
   }
 }
+
+// The first and last moments at which a match that counts can end.
+pub fn Period.span(self) -> (Moment, Moment) {
+  match self {
+    :daily => (Moment.from_ms(time.min_millis), Moment.from_ms(time.max_millis))
+    :season(season) => (season.first_day.start_of_day(), end_of_day(season.last_day))
+  }
+}
+
+fn end_of_day(day: Date) -> Moment { day.start_of_day() + 24h - 1us }

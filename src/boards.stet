@@ -2,9 +2,11 @@
 import error
 import json { Json }
 import server/http { Request, Response, SignedIn }
+import server/jobs
 import server/verbs { Verbs }
 import ./access { Admin }
 import ./board { Definition }
+import ./counting
 import ./names { Name }
 import ./paging { Paging }
 import ./state { Board, database }
@@ -13,15 +15,28 @@ pub fn add_routes(edit router: http.Router<Text>) {
   router.write("PUT /boards/:name", define)
   router.read("GET /boards", list)
   router.read("GET /boards/:name", show)
+  router.background(() => {
+    jobs.when_due(
+      database,
+      state => state.boards.times(it => it.upkeep),
+      (state, _, name) => {
+        counting.count_backlog(edit state, name, counting.batch_size)
+      },
+    )
+  })
 }
 
-data BoardView is Json { name: Text, definition: Definition }
+type Status = counting | ready
+data BoardView is Json { name: Text, definition: Definition, status: Status }
 data BoardPage is Json { boards: List<BoardView>, next: Text? }
 
-fn view(name: Str, board: Board) -> BoardView { BoardView { name, definition: board.definition } }
+fn view(name: Str, board: Board) -> BoardView {
+  status: Status = if board.backlog is none { :ready } else { :counting }
+  BoardView { name, definition: board.definition, status }
+}
 
 fn define(admin: Admin, request: Request, name: Name, definition: Definition) -> Response {
-  database.write(request, admin.caller, (state, _) => {
+  database.write(request, admin.caller, (state, tx) => {
     if state.boards.get(name) is some(existing) {
       if existing.definition != definition {
         fail error.conflict("That board has another definition.", code: "board_exists")
@@ -30,9 +45,9 @@ fn define(admin: Admin, request: Request, name: Name, definition: Definition) ->
       return http.json_of(200, view(name, existing))
     }
 
-    board = Board { definition }
-    state.boards.insert(name, board)
-    http.json_of(201, view(name, board))
+    counting.add_board(edit state, name, definition, tx.now)
+    counting.count_backlog(edit state, name, counting.batch_size)
+    http.json_of(201, view(name, state.boards.get(name) else panic("it has just been added")))
   })
 }
 

@@ -1,6 +1,7 @@
-import server/scenarios { anonymous, kill, start }
+import server/scenarios { anonymous, becomes_true, kill, set_disk_fault, start }
 import ./scene {
-  admin, best, best_two, daily, definition, game_server, moderator, spring, total, with_server,
+  admin, best, best_two, daily, define_board, definition, listed, play, game_server, moderator,
+  spring, total, with_server,
 }
 
 with scenarios
@@ -45,5 +46,40 @@ test "a definition that makes no sense is refused" {
     ] {
       expect admin().put("/boards/b", body).status() == 400
     }
+  })
+}
+
+test "a new board counts the matches that were posted before it" {
+  with_server(() => {
+    game = game_server()
+    play(game, "m1", [("ann", 1)], "2027-01-31T23:59:59.999999Z")
+    play(game, "m2", [("ann", 10), ("bo", 3)], "2027-02-01T00:00:00Z")
+    play(game, "m3", [("ann", 100)], "2027-02-28T23:59:59.999999Z")
+    play(game, "m4", [("ann", 1000)], "2027-03-01T00:00:00Z")
+
+    define_board("feb", `{"kind":"season","first_day":"2027-02-01","last_day":"2027-02-28"}`, total)
+    define_board("day", daily, total)
+    expect listed(game.get("/boards/feb/leaders")) == "1 ann 110, 2 bo 3"
+    expect listed(game.get("/boards/day/leaders?day=2027-01-31")) == "1 ann 1"
+    expect listed(game.get("/boards/day/leaders")) == "1 ann 1000"
+  })
+}
+
+test "a long backlog is counted in the background, through a crash, and isn't shown half done" {
+  with_server(() => {
+    game = game_server()
+    players = List.filled_by(200, n => "p{n}")
+    for n in 0..31 { play(game, "m{n}", players.map(player => (player[..], 1))) }
+
+    set_disk_fault(:slow(1s))
+    expect admin().put("/boards/b", definition(spring, total)).text_at("status") == "counting"
+    expect game.get("/boards/b/leaders").text_at("error") == "still_counting"
+    kill()
+    set_disk_fault(:ok)
+    start([])
+
+    expect becomes_true(10s, () => game.get("/boards/b").text_at("status") == "ready")
+    leaders = game.get("/boards/b/leaders?limit=200")
+    expect listed(leaders) == players.sorted().map(player => "1 {player} 31").join(", ")
   })
 }

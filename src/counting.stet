@@ -1,21 +1,72 @@
 // How the ledger's scores reach the boards.
-import ./ledger { Match }
+//
+// A board counts each match once: as it's posted, or else when the board works through its backlog.
+import ./board { Definition }
+import ./ledger { Match, Position }
 import ./rankings { RankingId }
-import ./state { State }
+import ./state { Backlog, Board, State }
 import ./tally { Earned }
+
+// About how many scores a new board counts in one change, while other writers wait.
+pub const batch_size = 2000
 
 pub fn record_match(edit state: State, id: Str, played: Match) {
   state.matches.insert(id, played)
   for (name, board) in state.boards.all_with_key(it => it.mode, played.mode).to_list() {
-    start = board.definition.period.start_for(played.day()) else continue
-    for score in played.scores {
-      earned = Earned { points: score.points, day: played.day() }
-      state.rankings.add_score(
-        RankingId { board: name, start },
-        board.definition.scoring,
-        score.player,
-        earned,
-      )
-    }
+    if not board.has_yet_to_count(id, played) { count_match(edit state, name, board, played) }
   }
+}
+
+fn count_match(edit state: State, name: Str, board: Board, played: Match) {
+  start = board.definition.period.start_for(played.day()) else return
+  ranking = RankingId { board: name, start }
+  for score in played.scores {
+    earned = Earned { points: score.points, day: played.day() }
+    state.rankings.add_score(ranking, board.definition.scoring, score.player, earned)
+  }
+}
+
+// Adds a board, whose backlog is the matches that it has missed.
+pub fn add_board(edit state: State, name: Str, definition: Definition, now: Moment) {
+  (from, through) = definition.period.span()
+  missed = state.matches
+    .all_by(it => it.by_mode)
+    .from((definition.mode, from))
+    .through((definition.mode, through))
+  backlog = missed.reversed().first().map(row => Backlog {
+    next: Position { ended_at: from, id: "" },
+    last: row.value().position(row.key()),
+  })
+
+  state.boards.insert(name, Board { definition, backlog, upkeep_at: now })
+}
+
+// Counts whole matches from the board's backlog, until that's empty or `budget` scores are counted.
+pub fn count_backlog(edit state: State, name: Str, budget: Int) {
+  var board = state.boards.get(name) else panic("the board is there")
+  Backlog { next, last } = board.backlog.take() else return
+  mode = board.definition.mode
+
+  // Every match has a score, so this is more than the budget can cover.
+  waiting = state.matches
+    .all_by(it => it.by_mode)
+    .from((mode, next.ended_at, next.id))
+    .through((mode, last.ended_at, last.id))
+    .limit(budget + 1)
+    .keys()
+
+  var counted = 0
+  for id in waiting {
+    played = state.matches.get(id) else panic("the index has just found it")
+    if counted >= budget {
+      board.backlog = Backlog { next: played.position(id), last }
+      break
+    }
+
+    count_match(edit state, name, board, played)
+    counted += played.scores.size
+  }
+
+  board.upkeep_at += 1ms  // The scheduler only runs a step again if its time has changed.
+  state.boards.put(name, board)
 }

@@ -18,6 +18,10 @@ data OnDay is http.Query { day: Date? }
 
 fn find_ranking(state: State, name: Str, wanted: OnDay, today: Date) -> RankingId {
   board = error.found(state.boards.get(name))
+  if board.backlog is not none {
+    fail error.conflict("That board is still counting earlier matches.", code: "still_counting")
+  }
+
   start = match board.definition.period {
     :daily => wanted.day else today
     :season(season) => {

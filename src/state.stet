@@ -4,13 +4,13 @@ import json { Json }
 import server/saved_state { Tx }
 import server/store
 import ./board { Definition }
-import ./ledger { Match }
+import ./ledger { Match, MatchIndexes, Position }
 import ./rankings { Rankings }
 import ./roles { Role }
 
 pub type State {
   pub boards: store.Table<Text, Board, store.InMemory, BoardIndexes> = store.Table(),
-  pub matches: store.Table<Text, Match> = store.Table(),
+  pub matches: store.Table<Text, Match, store.InMemory, MatchIndexes> = store.Table(),
   pub rankings: Rankings = Rankings(),
   pub keys: store.Table<Text, ApiKey, store.InMemory, KeyIndexes> = store.Table(),
 }
@@ -19,12 +19,23 @@ pub State is store.Tables
 
 pub const database = saved_state.Database<State>.new()
 
-pub data Board { definition: Definition }
+// `upkeep_at` is when the board's next batch of background work is due, if it has any.
+pub data Board { definition: Definition, backlog: Backlog?, upkeep_at: Moment }
 
-pub data BoardIndexes { mode: store.Index<Text> }
+// The matches that a new board has yet to count, from `next` through `last`.
+pub data Backlog { next: Position, last: Position }
+
+pub fn Board.has_yet_to_count(self, id: Str, played: Match) -> Bool {
+  @backlog is some(backlog) and backlog.next <= played.position(id) <= backlog.last
+}
+
+pub data BoardIndexes { mode: store.Index<Text>, upkeep: store.Due }
 
 pub BoardIndexes is store.Indexes<Text, Board> {
-  fn add_keys(edit self, _name: Text, board: Board) { @mode.add(board.definition.mode) }
+  fn add_keys(edit self, _name: Text, board: Board) {
+    @mode.add(board.definition.mode)
+    if board.backlog is not none { @upkeep.add(board.upkeep_at) }
+  }
 }
 
 // The key of a game server or a moderator. A revoked one is kept, to show whose it was.

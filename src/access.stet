@@ -39,6 +39,17 @@ pub GameServer is verbs.Caller<Text> {
   }
 }
 
+// An administrator may moderate too.
+pub check Moderator { pub caller: SignedIn<Text> }
+
+pub Moderator is verbs.Caller<Text> {
+  checks = ["moderator"]
+  fn admit(take by: SignedIn<Text>, _given: (), edit _tx: NoDatabase) -> Moderator {
+    require_role(by, [:moderator, :admin])
+    Moderator { caller: by }
+  }
+}
+
 // Anyone who acts for the studio.
 pub check Official {}
 

@@ -50,4 +50,12 @@ pub fn Period.span(self) -> (Moment, Moment) {
   }
 }
 
+// The same, for just the ranking that begins on `start`.
+pub fn Period.span_from(self, start: Date) -> (Moment, Moment) {
+  match self {
+    :daily => (start.start_of_day(), end_of_day(start))
+    :season(_) => @span()
+  }
+}
+
 fn end_of_day(day: Date) -> Moment { day.start_of_day() + 24h - 1us }

@@ -1,8 +1,11 @@
 // How the ledger's scores reach the boards.
 //
 // A board counts each match once: as it's posted, or else when the board works through its backlog.
+// A disqualification doesn't subtract anything. It counts the player's other scores afresh, so that
+// no trace of the score can be left.
+import time { Date }
 import ./board { Definition }
-import ./ledger { Match, Position }
+import ./ledger { Disqualification, Match, Position, Score }
 import ./rankings { RankingId }
 import ./state { Backlog, Board, State }
 import ./tally { Earned }
@@ -13,17 +16,57 @@ pub const batch_size = 2000
 pub fn record_match(edit state: State, id: Str, played: Match) {
   state.matches.insert(id, played)
   for (name, board) in state.boards.all_with_key(it => it.mode, played.mode).to_list() {
-    if not board.has_yet_to_count(id, played) { count_match(edit state, name, board, played) }
+    if not board.has_yet_to_count(id, played) { count_match(edit state, name, board, id, played) }
   }
 }
 
-fn count_match(edit state: State, name: Str, board: Board, played: Match) {
+fn count_match(edit state: State, name: Str, board: Board, id: Str, played: Match) {
   start = board.definition.period.start_for(played.day()) else return
   ranking = RankingId { board: name, start }
   for score in played.scores {
+    if state.disqualifications.has((id, score.player)) { continue }
     earned = Earned { points: score.points, day: played.day() }
     state.rankings.add_score(ranking, board.definition.scoring, score.player, earned)
   }
+}
+
+pub fn disqualify(
+  edit state: State,
+  id: Str,
+  played: Match,
+  score: Score,
+  ruling: Disqualification,
+) {
+  state.disqualifications.insert((id, score.player), ruling)
+  for (name, board) in state.boards.all_with_key(it => it.mode, played.mode).to_list() {
+    start = board.definition.period.start_for(played.day()) else continue
+    remaining = counted_scores(state, board, start, score.player)
+    state.rankings.recount(
+      RankingId { board: name, start },
+      board.definition.scoring,
+      score.player,
+      remaining,
+    )
+  }
+}
+
+// The player's scores that should be in the board's ranking that begins on `start`.
+fn counted_scores(state: State, board: Board, start: Date, player: Str) -> List<Earned> {
+  (from, through) = board.definition.period.span_from(start)
+  var scores = List<Earned>()
+  for row in state.matches
+      .all_by(it => it.by_player)
+      .from((player, from))
+      .through((player, through)) {
+    id = row.key()
+    played = row.value()
+    if played.mode != board.definition.mode or board.has_yet_to_count(id, played) { continue }
+    if state.disqualifications.has((id, player)) { continue }
+    score = played.score_of(player) else panic("the index has the match under this player")
+    scores.push(Earned { points: score.points, day: played.day() })
+  }
+
+  scores
 }
 
 // Adds a board, whose backlog is the matches that it has missed.
@@ -63,7 +106,7 @@ pub fn count_backlog(edit state: State, name: Str, budget: Int) {
       break
     }
 
-    count_match(edit state, name, board, played)
+    count_match(edit state, name, board, id, played)
     counted += played.scores.size
   }
 

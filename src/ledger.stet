@@ -1,4 +1,4 @@
-// What game servers have reported. It's only ever added to.
+// What game servers and moderators have reported. It's only ever added to.
 import time { Date }
 import server/store
 import ./names { Name }
@@ -11,16 +11,33 @@ pub data Score { player: Name, points: Points }
 
 pub fn Match.day(self) -> Date { time.date(@ended_at) }
 
+pub fn Match.score_of(self, player: Str) -> Score? {
+  @scores.first_where(score => score.player == player)
+}
+
 // A match's place in the order of time.
 pub data Position { ended_at: Moment, id: Text }
 pub Position is Ordered
 
 pub fn Match.position(self, id: Str) -> Position { Position { ended_at: @ended_at, id } }
 
-pub data MatchIndexes { by_mode: store.Index<(Text, Moment, Text)> }
+pub data MatchIndexes {
+  by_mode: store.Index<(Text, Moment, Text)>,
+  by_player: store.Index<(Text, Moment)>,
+}
 
 pub MatchIndexes is store.Indexes<Text, Match> {
   fn add_keys(edit self, id: Text, played: Match) {
     @by_mode.add((played.mode, played.ended_at, id))
+    for score in played.scores { @by_player.add((score.player, played.ended_at)) }
   }
+}
+
+// Its key is the match and the player whose score it rules out.
+pub data Disqualification { reason: Text, by: Text, at: Moment }
+
+pub data DisqualificationIndexes { at: store.Index<Moment> }
+
+pub DisqualificationIndexes is store.Indexes<(Text, Text), Disqualification> {
+  fn add_keys(edit self, _key: (Text, Text), ruling: Disqualification) { @at.add(ruling.at) }
 }

@@ -11,6 +11,7 @@ import ./access
 import ./boards
 import ./credentials
 import ./matches
+import ./moderation
 import ./standings
 import ./state { database }
 
@@ -18,6 +19,7 @@ fn add_routes(edit router: http.Router<Text>) {
   boards.add_routes(edit router)
   credentials.add_routes(edit router)
   matches.add_routes(edit router)
+  moderation.add_routes(edit router)
   standings.add_routes(edit router)
   router.health("/healthz", () => true)
 }

@@ -8,7 +8,7 @@ import ./access { GameServer, Official }
 import ./counting
 import ./ledger { Match, Score }
 import ./names { Name }
-import ./state { database }
+import ./state { State, database }
 import ./tally { Points }
 
 pub fn add_routes(edit router: http.Router<Text>) {
@@ -26,11 +26,16 @@ type PostedScores = List<PostedScore> where 1 <= it.size <= 200
 // With no `ended_at`, the match has just ended.
 data PostedMatch is Json { mode: Name, ended_at: Moment?, scores: PostedScores }
 
-data ScoreView { player: Text, points: Int }
+data ScoreView { player: Text, points: Int, disqualified: Bool }
 data MatchView is Json { id: Text, mode: Text, ended_at: Moment, scores: List<ScoreView> }
 
-fn view(id: Str, played: Match) -> MatchView {
-  scores = played.scores.map(score => ScoreView { player: score.player, points: score.points })
+fn view(state: State, id: Str, played: Match) -> MatchView {
+  scores = played.scores.map(score => ScoreView {
+    player: score.player,
+    points: score.points,
+    disqualified: state.disqualifications.has((id, score.player)),
+  })
+
   MatchView { id, mode: played.mode, ended_at: played.ended_at, scores }
 }
 
@@ -61,15 +66,15 @@ fn post(game: GameServer, request: Request, id: Name, posted: PostedMatch) -> Re
         fail error.conflict("That match was posted with other results.", code: "match_exists")
       }
 
-      return http.json_of(200, view(id, played))
+      return http.json_of(200, view(state, id, played))
     }
 
     played = posted.to_match(tx.now)
     counting.record_match(edit state, id, played)
-    http.json_of(201, view(id, played))
+    http.json_of(201, view(state, id, played))
   })
 }
 
-fn show(_: Official, id: Name) -> MatchView {
-  view(id, error.found(database.state().matches.get(id)))
+fn show(_: Official, request: Request, id: Name) -> MatchView {
+  database.read(request, state => view(state, id, error.found(state.matches.get(id))))
 }

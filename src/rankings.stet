@@ -48,6 +48,24 @@ pub fn Rankings.add_score(
   @tallies.put(key, added)
 }
 
+// Replaces the player's tally with that of `scores`, which are all that count for them.
+pub fn Rankings.recount(
+  edit self,
+  ranking: RankingId,
+  scoring: Scoring,
+  player: Str,
+  scores: [Earned],
+) {
+  key = ranking.key(player)
+  if tally.tally_of(scoring, scores) is some(recounted) {
+    @standings.put(key, Standing { points: recounted.all.points })
+    @tallies.put(key, recounted)
+  } else {
+    @standings.remove(key)
+    @tallies.remove(key)
+  }
+}
+
 pub data Entry { rank: Int, name: Text, points: Int }
 
 pub fn Rankings.size(self, ranking: RankingId) -> Int {

@@ -56,6 +56,11 @@ pub fn play(game: TestClient, id: Str, scores: [(Str, Int)], ended_at: Str? = no
   expect game.put("/matches/{id}", results(scores, ended_at)).status() == 201
 }
 
+pub fn rule_out(client: TestClient, match_id: Str, player: Str) -> Reply {
+  body = json.object().put("match_id", match_id).put("player", player).put("reason", "aimbot")
+  client.post("/disqualifications", body.finish())
+}
+
 // A reply's entries, as in "1 ann 90, 2 bo 50".
 pub fn listed(reply: Reply) -> Text {
   expect reply.status() == 200

@@ -4,13 +4,17 @@ import json { Json }
 import server/saved_state { Tx }
 import server/store
 import ./board { Definition }
-import ./ledger { Match, MatchIndexes, Position }
+import ./ledger { Disqualification, DisqualificationIndexes, Match, MatchIndexes, Position }
 import ./rankings { Rankings }
 import ./roles { Role }
 
 pub type State {
   pub boards: store.Table<Text, Board, store.InMemory, BoardIndexes> = store.Table(),
   pub matches: store.Table<Text, Match, store.InMemory, MatchIndexes> = store.Table(),
+  pub disqualifications: store.Table<(
+    Text,
+    Text,
+  ), Disqualification, store.InMemory, DisqualificationIndexes> = store.Table(),
   pub rankings: Rankings = Rankings(),
   pub keys: store.Table<Text, ApiKey, store.InMemory, KeyIndexes> = store.Table(),
 }
@@ -70,9 +74,10 @@ pub State is saved_state.Stored {
   }
 
   fn rules(before: State, after: State, edit tx: Tx) {
-    State { boards, matches, rankings: _, keys } = after
+    State { boards, matches, disqualifications, rankings: _, keys } = after
     is_admin = tx.role == Role.admin.code
     is_game_server = tx.role == Role.game_server.code
+    may_moderate = tx.role == Role.moderator.code or is_admin
 
     defined_by_admin = boards.all_changes(before.boards, (_, was, _) => was is not none or is_admin)
     tx.guard_rule("only an administrator defines a board", defined_by_admin)
@@ -82,6 +87,13 @@ pub State is saved_state.Stored {
 
     matches_stay = matches.all_old_rows(before.matches, _ => false)
     tx.guard_rule("a match is never edited or removed", matches_stay)
+
+    ruled_by_moderator =
+      disqualifications.all_changes(before.disqualifications, (_, _, _) => may_moderate)
+    tx.guard_rule("only a moderator or an administrator disqualifies a score", ruled_by_moderator)
+
+    rulings_stay = disqualifications.all_old_rows(before.disqualifications, _ => false)
+    tx.guard_rule("a disqualification is never edited or removed", rulings_stay)
 
     keyed_by_admin = keys.all_changes(before.keys, (_, _, _) => is_admin)
     tx.guard_rule("only an administrator issues or revokes a key", keyed_by_admin)

@@ -1,0 +1,72 @@
+import server/scenarios { power_loss, start }
+import ./scene {
+  admin, best, best_two, daily, define_board, game_server, listed, play, rule_out, spring, total,
+  with_server,
+}
+
+with scenarios
+
+test "a disqualified score gives way to the player's next best, on every board" {
+  with_server(() => {
+    (game, mia) = (game_server(), scene.moderator())
+    define_board("day", daily, best)
+    define_board("total", spring, total)
+    define_board("two", spring, best_two)
+    play(game, "m1", [("ann", 10), ("bo", 30)])
+    play(game, "m2", [("ann", 999), ("bo", 5)])
+    play(game, "m3", [("ann", 25)])
+
+    expect rule_out(mia, "m2", "ann").status() == 201
+    power_loss()
+    start([])
+    define_board("later", spring, best)
+
+    expect listed(game.get("/boards/day/leaders")) == "1 bo 30, 2 ann 25"
+    expect listed(game.get("/boards/total/leaders")) == "1 ann 35, 1 bo 35"
+    expect listed(game.get("/boards/two/leaders")) == "1 ann 35, 1 bo 35"
+    expect listed(game.get("/boards/later/leaders")) == "1 bo 30, 2 ann 25"
+  })
+}
+
+test "a player whose only score is disqualified leaves the board, and posting it again doesn't help" {
+  with_server(() => {
+    game = game_server()
+    define_board("b", daily, total)
+    play(game, "m1", [("bo", 0)])
+    before = game.get("/boards/b/leaders")
+
+    play(game, "m2", [("ann", 50)])
+    expect rule_out(admin(), "m2", "ann").status() == 201
+    repeated = game.put("/matches/m2", scene.results([("ann", 50)]))
+    expect repeated.status() == 200 and repeated.json_at("scores.0.disqualified") == "true"
+    expect game.get("/boards/b/leaders").body == before.body
+  })
+}
+
+test "a score is disqualified once, and the log keeps who did it first" {
+  with_server(() => {
+    (game, key) = (game_server(), scene.new_key("moderator"))
+    mia = scene.holder_of("mia", key)
+    define_board("b", daily, total)
+    play(game, "m1", [("ann", 1)])
+    play(game, "m2", [("ann", 50)])
+
+    first = rule_out(mia, "m2", "ann")
+    again = rule_out(admin(), "m2", "ann")
+    expect again.status() == 200 and again.body == first.body
+    expect first.text_at("by") == "moderator:{key.text_at("id")}"
+    expect mia.get("/disqualifications").json_at("disqualifications") == "[{first.body}]"
+    expect listed(game.get("/boards/b/leaders")) == "1 ann 1"
+  })
+}
+
+test "a game server can't disqualify a score, and nobody can one that wasn't posted" {
+  with_server(() => {
+    game = game_server()
+    play(game, "m1", [("ann", 1)])
+    expect rule_out(game, "m1", "ann").status() == 403
+    expect game.get("/disqualifications").status() == 403
+    expect rule_out(admin(), "m1", "bo").status() == 404
+    expect rule_out(admin(), "m2", "ann").status() == 404
+  })
+}

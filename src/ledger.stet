@@ -5,7 +5,8 @@ import ./names { Name }
 import ./tally { Points }
 
 // `scores` has one for each player, in the order of their names.
-pub data Match { mode: Name, ended_at: Moment, scores: List<Score> }
+pub data Match { mode: Name, ended_at: Moment, posted_at: Moment, scores: List<Score> }
+  where ended_at <= posted_at
 
 pub data Score { player: Name, points: Points }
 

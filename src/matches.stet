@@ -16,7 +16,8 @@ pub fn add_routes(edit router: http.Router<Text>) {
   router.read("GET /matches/:id", show)
 }
 
-// A game server's clock may be this far ahead of ours.
+// A game server's clock may be this far ahead of ours. A match that it says ends within that time
+// has ended now, so that nothing counts toward a day that hasn't begun.
 const max_clock_lead = 1m
 
 data PostedScore { player: Name, points: Points }
@@ -41,7 +42,7 @@ fn view(state: State, id: Str, played: Match) -> MatchView {
 
 fn PostedMatch.repeats(self, played: Match) -> Bool {
   @mode == played.mode
-    and (@ended_at else played.ended_at) == played.ended_at
+    and min(@ended_at else played.ended_at, played.posted_at) == played.ended_at
     and @scores.sorted_by(score => score.player[..])
       == played.scores.map(score => PostedScore { player: score.player, points: score.points })
 }
@@ -55,7 +56,12 @@ fn PostedMatch.to_match(self, now: Moment) -> Match {
   error.check(players.size == @scores.size, "A player has two scores.", code: "duplicate_player")
 
   scores = @scores.map(score => Score { player: score.player, points: score.points })
-  Match { mode: @mode, ended_at, scores: scores.sorted_by(score => score.player[..]) }
+  Match {
+    mode: @mode,
+    ended_at: min(ended_at, now),
+    posted_at: now,
+    scores: scores.sorted_by(score => score.player[..]),
+  }
 }
 
 // The match's id makes this safe to repeat, at any time and from any game server.

@@ -66,7 +66,18 @@ test "a match that can't be right is refused whole" {
     }
 
     expect game.get("/matches/m1").status() == 404
-    expect game.put("/matches/m1", results([("ann", 1)], "2027-03-01T09:00:50Z")).status() == 201
+  })
+}
+
+test "a match from a clock that's a little fast has ended when it arrives" {
+  with_server(() => {
+    game = game_server()
+    posted = results([("ann", 1)], "2027-03-01T09:00:50Z")
+    first = game.put("/matches/m1", posted)
+    expect first.status() == 201 and first.text_at("ended_at").starts_with("2027-03-01T09:00:0")
+
+    move_clock(1h)
+    expect game.put("/matches/m1", posted).body == first.body
   })
 }
 

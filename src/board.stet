@@ -4,7 +4,9 @@ import time { Date }
 import ./names { Name }
 
 // A board counts the scores that are posted for one game mode.
-pub data Definition { mode: Name, period: Period, scoring: Scoring }
+pub data Definition { mode: Name, period: Period, scoring: Scoring, ranks: Entrants = :players }
+
+pub type Entrants = players | teams
 
 // A daily board has a table for each day, and a season's board has just one.
 pub type Period = daily | season(Season)

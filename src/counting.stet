@@ -3,10 +3,9 @@
 // A board counts each match once: as it's posted, or else when the board works through its backlog.
 // A disqualification doesn't subtract anything. It counts the player's other scores afresh, so that
 // no trace of the score can be left.
-import time { Date }
 import ./board { Definition }
 import ./ledger { Disqualification, Match, Position, Score }
-import ./rankings { RankingId }
+import ./rankings { RankingId, Share }
 import ./state { Backlog, Board, State }
 import ./tally { Earned }
 
@@ -20,13 +19,20 @@ pub fn record_match(edit state: State, id: Str, played: Match) {
   }
 }
 
+// Where the score goes on this board. It's none if the match is out of season, or if the board is
+// for teams and the player had none.
+fn share_of(name: Str, definition: Definition, played: Match, score: Score) -> Share? {
+  start = try definition.period.start_for(played.day())
+  entrant = try score.entrant(definition.ranks)
+  Share { ranking: RankingId { board: name, start }, entrant, player: score.player }
+}
+
 fn count_match(edit state: State, name: Str, board: Board, id: Str, played: Match) {
-  start = board.definition.period.start_for(played.day()) else return
-  ranking = RankingId { board: name, start }
   for score in played.scores {
+    share = share_of(name, board.definition, played, score) else continue
     if state.disqualifications.has((id, score.player)) { continue }
     earned = Earned { points: score.points, day: played.day() }
-    state.rankings.add_score(ranking, board.definition.scoring, score.player, earned)
+    state.rankings.add_score(share, board.definition.scoring, earned)
   }
 }
 
@@ -39,31 +45,29 @@ pub fn disqualify(
 ) {
   state.disqualifications.insert((id, score.player), ruling)
   for (name, board) in state.boards.all_with_key(it => it.mode, played.mode).to_list() {
-    start = board.definition.period.start_for(played.day()) else continue
-    remaining = counted_scores(state, board, start, score.player)
-    state.rankings.recount(
-      RankingId { board: name, start },
-      board.definition.scoring,
-      score.player,
-      remaining,
-    )
+    share = share_of(name, board.definition, played, score) else continue
+    remaining = counted_scores(state, board, share)
+    state.rankings.recount(share, board.definition.scoring, remaining)
   }
 }
 
-// The player's scores that should be in the board's ranking that begins on `start`.
-fn counted_scores(state: State, board: Board, start: Date, player: Str) -> List<Earned> {
-  (from, through) = board.definition.period.span_from(start)
+// The scores that should be in the share's tally.
+fn counted_scores(state: State, board: Board, share: Share) -> List<Earned> {
+  Share { ranking, entrant, player } = share
+  (from, through) = board.definition.period.span_from(ranking.start)
+  in_period =
+    state.matches.all_by(it => it.by_player).from((player, from)).through((player, through))
+
   var scores = List<Earned>()
-  for row in state.matches
-      .all_by(it => it.by_player)
-      .from((player, from))
-      .through((player, through)) {
+  for row in in_period {
     id = row.key()
     played = row.value()
     if played.mode != board.definition.mode or board.has_yet_to_count(id, played) { continue }
     if state.disqualifications.has((id, player)) { continue }
     score = played.score_of(player) else panic("the index has the match under this player")
-    scores.push(Earned { points: score.points, day: played.day() })
+    if score.entrant(board.definition.ranks) is some(credited) and credited == entrant {
+      scores.push(Earned { points: score.points, day: played.day() })
+    }
   }
 
   scores

@@ -1,6 +1,7 @@
 // What game servers and moderators have reported. It's only ever added to.
 import time { Date }
 import server/store
+import ./board { Entrants }
 import ./names { Name }
 import ./tally { Points }
 
@@ -8,7 +9,17 @@ import ./tally { Points }
 pub data Match { mode: Name, ended_at: Moment, posted_at: Moment, scores: List<Score> }
   where ended_at <= posted_at
 
-pub data Score { player: Name, points: Points }
+// `team` is the player's when the match ended. It's fixed as the match is posted, and boards look
+// nowhere else, so that a later move can't reach it.
+pub data Score { player: Name, points: Points, team: Name? }
+
+// Whom the score counts for on a board of players or of teams.
+pub fn Score.entrant(self, ranks: Entrants) -> Name? {
+  match ranks {
+    :players => @player
+    :teams => @team
+  }
+}
 
 pub fn Match.day(self) -> Date { time.date(@ended_at) }
 

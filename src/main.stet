@@ -14,6 +14,7 @@ import ./matches
 import ./moderation
 import ./standings
 import ./state { database }
+import ./teams
 
 fn add_routes(edit router: http.Router<Text>) {
   boards.add_routes(edit router)
@@ -21,6 +22,7 @@ fn add_routes(edit router: http.Router<Text>) {
   matches.add_routes(edit router)
   moderation.add_routes(edit router)
   standings.add_routes(edit router)
+  teams.add_routes(edit router)
   router.health("/healthz", () => true)
 }
 

@@ -8,6 +8,7 @@ import ./access { GameServer, Official }
 import ./counting
 import ./ledger { Match, Score }
 import ./names { Name }
+import ./rosters { Rosters }
 import ./state { State, database }
 import ./tally { Points }
 
@@ -27,13 +28,14 @@ type PostedScores = List<PostedScore> where 1 <= it.size <= 200
 // With no `ended_at`, the match has just ended.
 data PostedMatch is Json { mode: Name, ended_at: Moment?, scores: PostedScores }
 
-data ScoreView { player: Text, points: Int, disqualified: Bool }
+data ScoreView { player: Text, points: Int, team: Text?, disqualified: Bool }
 data MatchView is Json { id: Text, mode: Text, ended_at: Moment, scores: List<ScoreView> }
 
 fn view(state: State, id: Str, played: Match) -> MatchView {
   scores = played.scores.map(score => ScoreView {
     player: score.player,
     points: score.points,
+    team: score.team,
     disqualified: state.disqualifications.has((id, score.player)),
   })
 
@@ -47,21 +49,22 @@ fn PostedMatch.repeats(self, played: Match) -> Bool {
       == played.scores.map(score => PostedScore { player: score.player, points: score.points })
 }
 
-fn PostedMatch.to_match(self, now: Moment) -> Match {
-  ended_at = @ended_at else now
-  error.check(ended_at <= now + max_clock_lead, "That match hasn't ended yet.", code: "in_future")
-  error.check(ended_at.ms() >= time.min_millis, "That's before the year 0.", code: "too_early")
+fn PostedMatch.to_match(self, rosters: Rosters, now: Moment) -> Match {
+  reported = @ended_at else now
+  error.check(reported <= now + max_clock_lead, "That match hasn't ended yet.", code: "in_future")
+  error.check(reported.ms() >= time.min_millis, "That's before the year 0.", code: "too_early")
 
   players = Set.of(@scores.map(score => score.player))
   error.check(players.size == @scores.size, "A player has two scores.", code: "duplicate_player")
 
-  scores = @scores.map(score => Score { player: score.player, points: score.points })
-  Match {
-    mode: @mode,
-    ended_at: min(ended_at, now),
-    posted_at: now,
-    scores: scores.sorted_by(score => score.player[..]),
-  }
+  ended_at = min(reported, now)
+  scores = @scores.sorted_by(score => score.player[..]).map(score => Score {
+    player: score.player,
+    points: score.points,
+    team: rosters.team_at(score.player, ended_at),
+  })
+
+  Match { mode: @mode, ended_at, posted_at: now, scores }
 }
 
 // The match's id makes this safe to repeat, at any time and from any game server.
@@ -75,7 +78,7 @@ fn post(game: GameServer, request: Request, id: Name, posted: PostedMatch) -> Re
       return http.json_of(200, view(state, id, played))
     }
 
-    played = posted.to_match(tx.now)
+    played = posted.to_match(state.rosters, tx.now)
     counting.record_match(edit state, id, played)
     http.json_of(201, view(state, id, played))
   })

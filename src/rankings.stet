@@ -3,18 +3,26 @@
 import time { Date }
 import server/store
 import ./board { Scoring }
+import ./standing { Standing }
 import ./tally { Earned, Tally }
 
 // A ranking is one table of standings: a daily board's for one day, or a season's.
 pub data RankingId { board: Text, start: Date }
 
-// A ranking's board and start, and then a name.
+// A ranking's board and start, and then the name of a player or a team.
 type EntrantKey = (Text, Date, Text)
 
 fn RankingId.key(self, name: Str) -> EntrantKey { (@board, @start, name) }
 
+// One player's part in an entrant's standing. On a board of players, the two names are the same.
+pub data Share { ranking: RankingId, entrant: Text, player: Text }
+
+type ShareKey = (Text, Date, Text, Text)
+
+fn Share.key(self) -> ShareKey { (@ranking.board, @ranking.start, @entrant, @player) }
+
 pub type Rankings {
-  pub readonly tallies: store.Table<EntrantKey, Tally> = store.Table(),
+  pub readonly tallies: store.Table<ShareKey, Tally> = store.Table(),
   pub readonly standings: store.Table<EntrantKey, Standing, store.InMemory, StandingIndexes> =
     store.Table(),
 }
@@ -22,8 +30,6 @@ pub type Rankings {
 pub Rankings is store.Tables
 
 pub fn Rankings.new() -> Rankings { Rankings {} }
-
-pub data Standing { points: Int }
 
 // Points are negated, so that the leader comes first and a tie is in the order of its names.
 pub data StandingIndexes { place: store.Index<(Text, Date, Int, Text)> }
@@ -35,34 +41,25 @@ pub StandingIndexes is store.Indexes<EntrantKey, Standing> {
   }
 }
 
-pub fn Rankings.add_score(
-  edit self,
-  ranking: RankingId,
-  scoring: Scoring,
-  player: Str,
-  score: Earned,
-) {
-  key = ranking.key(player)
-  added = tally.add_score(@tallies.get(key), scoring, score)
-  @standings.put(key, Standing { points: added.all.points })
-  @tallies.put(key, added)
+pub fn Rankings.add_score(edit self, share: Share, scoring: Scoring, score: Earned) {
+  @set_tally(share, tally.add_score(@tallies.get(share.key()), scoring, score))
 }
 
-// Replaces the player's tally with that of `scores`, which are all that count for them.
-pub fn Rankings.recount(
-  edit self,
-  ranking: RankingId,
-  scoring: Scoring,
-  player: Str,
-  scores: [Earned],
-) {
-  key = ranking.key(player)
-  if tally.tally_of(scoring, scores) is some(recounted) {
-    @standings.put(key, Standing { points: recounted.all.points })
-    @tallies.put(key, recounted)
-  } else {
-    @standings.remove(key)
-    @tallies.remove(key)
+// Replaces the share's tally with that of `scores`, which are all that count toward it.
+pub fn Rankings.recount(edit self, share: Share, scoring: Scoring, scores: [Earned]) {
+  @set_tally(share, tally.tally_of(scoring, scores))
+}
+
+fn Rankings.set_tally(edit self, share: Share, take new: Tally?) {
+  entrant = share.ranking.key(share.entrant)
+  match standing.replace_tally(@standings.get(entrant), @tallies.get(share.key()), new) {
+    some(changed) => @standings.put(entrant, changed)
+    none => @standings.remove(entrant)
+  }
+
+  match take new {
+    some(changed) => @tallies.put(share.key(), changed)
+    none => @tallies.remove(share.key())
   }
 }
 

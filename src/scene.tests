@@ -34,8 +34,8 @@ pub const best = `{"kind":"best"}`
 pub const total = `{"kind":"total"}`
 pub const best_two = `{"kind":"best_few","count":2}`
 
-pub fn definition(period: Str, scoring: Str) -> Text {
-  "\{\"mode\":\"arena\",\"period\":{period},\"scoring\":{scoring}}"
+pub fn definition(period: Str, scoring: Str, ranks: Str = "players") -> Text {
+  "\{\"mode\":\"arena\",\"period\":{period},\"scoring\":{scoring},\"ranks\":\"{ranks}\"}"
 }
 
 // The body that posts a match in the mode "arena".
@@ -48,12 +48,17 @@ pub fn results(scores: [(Str, Int)], ended_at: Str? = none) -> Text {
   "\{\"mode\":\"arena\",{ending}\"scores\":[{listed.join(",")}]}"
 }
 
-pub fn define_board(name: Str, period: Str, scoring: Str) {
-  expect admin().put("/boards/{name}", definition(period, scoring)).status() == 201
+pub fn define_board(name: Str, period: Str, scoring: Str, ranks: Str = "players") {
+  expect admin().put("/boards/{name}", definition(period, scoring, ranks)).status() == 201
 }
 
 pub fn play(game: TestClient, id: Str, scores: [(Str, Int)], ended_at: Str? = none) {
   expect game.put("/matches/{id}", results(scores, ended_at)).status() == 201
+}
+
+pub fn join_team(game: TestClient, player: Str, team: Str) {
+  body = json.object().put("team", team).finish()
+  expect game.put("/players/{player}/team", body).status() == 204
 }
 
 pub fn rule_out(client: TestClient, match_id: Str, player: Str) -> Reply {

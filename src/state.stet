@@ -7,6 +7,7 @@ import ./board { Definition }
 import ./ledger { Disqualification, DisqualificationIndexes, Match, MatchIndexes, Position }
 import ./rankings { Rankings }
 import ./roles { Role }
+import ./rosters { Rosters }
 
 pub type State {
   pub boards: store.Table<Text, Board, store.InMemory, BoardIndexes> = store.Table(),
@@ -15,6 +16,7 @@ pub type State {
     Text,
     Text,
   ), Disqualification, store.InMemory, DisqualificationIndexes> = store.Table(),
+  pub rosters: Rosters = Rosters(),
   pub rankings: Rankings = Rankings(),
   pub keys: store.Table<Text, ApiKey, store.InMemory, KeyIndexes> = store.Table(),
 }
@@ -74,7 +76,7 @@ pub State is saved_state.Stored {
   }
 
   fn rules(before: State, after: State, edit tx: Tx) {
-    State { boards, matches, disqualifications, rankings: _, keys } = after
+    State { boards, matches, disqualifications, rosters, rankings: _, keys } = after
     is_admin = tx.role == Role.admin.code
     is_game_server = tx.role == Role.game_server.code
     may_moderate = tx.role == Role.moderator.code or is_admin
@@ -94,6 +96,12 @@ pub State is saved_state.Stored {
 
     rulings_stay = disqualifications.all_old_rows(before.disqualifications, _ => false)
     tx.guard_rule("a disqualification is never edited or removed", rulings_stay)
+
+    moved_by_game = rosters.moves.all_changes(before.rosters.moves, (_, _, _) => is_game_server)
+    tx.guard_rule("only a game server moves a player", moved_by_game)
+
+    moves_stay = rosters.moves.all_old_rows(before.rosters.moves, _ => false)
+    tx.guard_rule("a player's past teams are never edited or removed", moves_stay)
 
     keyed_by_admin = keys.all_changes(before.keys, (_, _, _) => is_admin)
     tx.guard_rule("only an administrator issues or revokes a key", keyed_by_admin)

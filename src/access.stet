@@ -39,6 +39,10 @@ pub GameServer is verbs.Caller<Text> {
   }
 }
 
+pub fn GameServer.key_id(self) -> Text {
+  Role.game_server.name_in(@caller.id) else panic("a game server signs in with a key")
+}
+
 // An administrator may moderate too.
 pub check Moderator { pub caller: SignedIn<Text> }
 
@@ -59,6 +63,11 @@ pub Official is verbs.Caller<Text> {
     require_role(by, [:game_server, :moderator, :admin])
     Official {}
   }
+}
+
+// Returns none unless the caller is a player.
+pub fn player_name(caller: SignedIn<Text>) -> Text? {
+  if caller.role == Role.player.code { Role.player.name_in(caller.id) } else { none }
 }
 
 fn require_role(caller: SignedIn<Text>, allowed: [Role]) {

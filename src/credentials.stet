@@ -1,18 +1,20 @@
-// The routes that issue and revoke keys.
+// The routes that issue and revoke keys, and issue players' tokens.
 import codec
 import error
 import json { Json }
 import server/auth
 import server/http { Request, Response }
 import server/verbs { Verbs }
-import ./access { Admin }
+import ./access { Admin, GameServer }
+import ./names { Name }
 import ./paging { Paging }
-import ./state { ApiKey, KeyRole, database }
+import ./state { ApiKey, KeyRole, PlayerToken, database }
 
 pub fn add_routes(edit router: http.Router<Text>) {
   router.write("POST /keys", issue_key)
   router.read("GET /keys", list_keys)
   router.write("DELETE /keys/:id", revoke_key)
+  router.write("POST /players/:player/token", issue_player_token)
 }
 
 type Label = Text where 1 <= it.char_count() <= 100
@@ -49,4 +51,18 @@ fn revoke_key(admin: Admin, request: Request, id: Str) -> Response {
     if not state.keys.update(id, key => { key.is_revoked = true }) { fail error.not_found() }
     http.empty(204)
   })
+}
+
+data TokenView is Json { player: Text }
+
+// The game knows who its players are, so it vouches for them, and they need no password here.
+fn issue_player_token(game: GameServer, request: Request, player: Name) -> Response {
+  token = auth.new_token()
+  saved = PlayerToken { token_hash: codec.hex(token.hash), issued_by: game.key_id() }
+  response = database.write(request, game.caller, (state, _) => {
+    state.player_tokens.put(player, saved)
+    http.json_of(201, TokenView { player })
+  })
+
+  response.with_token("token", token)
 }

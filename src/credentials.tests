@@ -1,5 +1,5 @@
 import server/scenarios { count_writes_containing }
-import ./scene { admin, holder_of, new_key, moderator, with_server }
+import ./scene { admin, holder_of, new_key, moderator, signed_in, with_server }
 
 with scenarios
 
@@ -23,5 +23,19 @@ test "only an administrator issues keys, and none makes another administrator" {
   with_server(() => {
     expect moderator().post("/keys", `{"label":"x","role":"moderator"}`).status() == 403
     expect new_key("admin").status() == 400
+  })
+}
+
+test "a player's token lasts until it's replaced, or the key that issued it is revoked" {
+  with_server(() => {
+    issued = new_key("game_server")
+    game = holder_of("game", issued)
+    (first, second) = (signed_in(game, "ann"), signed_in(game, "ann"))
+    bo = signed_in(scene.game_server(), "bo")
+    expect first.get("/boards").status() == 401 and second.get("/boards").status() == 200
+    expect second.post("/players/bo/token", "").status() == 403
+
+    expect admin().delete("/keys/{issued.text_at("id")}").status() == 204
+    expect second.get("/boards").status() == 401 and bo.get("/boards").status() == 200
   })
 }

@@ -97,3 +97,20 @@ pub fn Rankings.leaders(self, ranking: RankingId, cursor: Str, limit: Int) -> st
   in_order = @standings.all_by(it => it.place).under((ranking.board, ranking.start))
   in_order.page(cursor, limit, ((_, _, name), standing) => @entry(ranking, name, standing))
 }
+
+// The entrant, with up to `radius` others on each side. It's empty if they aren't ranked.
+pub fn Rankings.around(self, ranking: RankingId, name: Str, radius: Int) -> List<Entry> {
+  own = @standings.get(ranking.key(name)) else return []
+  RankingId { board, start } = ranking
+  place = (board, start, -own.points, name)
+  above = @standings
+    .all_by(it => it.place)
+    .under((board, start))
+    .before(place)
+    .reversed()
+    .limit(radius)
+    .to_list()
+  rest =
+    @standings.all_by(it => it.place).under((board, start)).from(place).limit(1 + radius).to_list()
+  (above.reversed() + rest).map((((_, _, other), standing)) => @entry(ranking, other, standing))
+}

@@ -27,6 +27,10 @@ pub fn game_server() -> TestClient { holder_of("game", new_key("game_server")) }
 
 pub fn moderator() -> TestClient { holder_of("moderator", new_key("moderator")) }
 
+pub fn signed_in(game: TestClient, player: Str) -> TestClient {
+  holder_of(player, game.post("/players/{player}/token", ""))
+}
+
 pub const daily = `{"kind":"daily"}`
 pub const spring = `{"kind":"season","first_day":"2027-02-01","last_day":"2027-04-30"}`
 

@@ -4,6 +4,8 @@ import json { Json }
 import time { Date }
 import server/http { Request, SignedIn }
 import server/verbs { Verbs }
+import ./access
+import ./board { Definition, Entrants }
 import ./names { Name }
 import ./paging { Paging }
 import ./rankings { Entry, RankingId }
@@ -11,26 +13,48 @@ import ./state { State, database }
 
 pub fn add_routes(edit router: http.Router<Text>) {
   router.read("GET /boards/:board/leaders", leaders)
+  router.read("GET /boards/:board/nearby", nearby)
 }
 
 // Which of a daily board's rankings to read. It's today's unless the caller says.
 data OnDay is http.Query { day: Date? }
 
-fn find_ranking(state: State, name: Str, wanted: OnDay, today: Date) -> RankingId {
+fn ready_board(state: State, name: Str) -> Definition {
   board = error.found(state.boards.get(name))
   if board.backlog is not none {
     fail error.conflict("That board is still counting earlier matches.", code: "still_counting")
   }
 
-  start = match board.definition.period {
-    :daily => wanted.day else today
+  board.definition
+}
+
+fn OnDay.ranking(self, board: Str, definition: Definition, today: Date) -> RankingId {
+  start = match definition.period {
+    :daily => @day else today
     :season(season) => {
-      error.check(wanted.day is none, "Only a daily board takes a day.", code: "not_daily")
+      error.check(@day is none, "Only a daily board takes a day.", code: "not_daily")
       season.first_day
     }
   }
 
-  RankingId { board: name, start }
+  RankingId { board, start }
+}
+
+// The name under which a player appears now on a board of players or of teams.
+fn entrant_of(state: State, ranks: Entrants, player: Str) -> Text? {
+  match ranks {
+    :players => player
+    :teams => state.rosters.team_now(player)
+  }
+}
+
+// Which player or team to look up. A player who doesn't say gets their own standing, or their
+// team's.
+data Whose is http.Query { name: Name? }
+
+fn Whose.entrant(self, state: State, ranks: Entrants, asking_player: Text?) -> Text? {
+  if @name is some(name) { return name }
+  entrant_of(state, ranks, error.check_field("name", asking_player, "is needed"))
 }
 
 // `ranked` is how many are in the whole ranking.
@@ -39,8 +63,31 @@ data Leaders is Json { ranked: Int, entries: List<Entry>, next: Text? }
 fn leaders(_: SignedIn<Text>, request: Request, board: Name, on: OnDay, paging: Paging) -> Leaders {
   today = time.date(Clock.now())
   database.read(request, state => {
-    ranking = find_ranking(state, board, on, today)
+    ranking = on.ranking(board, ready_board(state, board), today)
     page = state.rankings.leaders(ranking, paging.cursor, paging.limit)
     Leaders { ranked: state.rankings.size(ranking), entries: page.items, next: page.next }
+  })
+}
+
+type Radius = Int where 0 <= it <= 100
+data Reach is http.Query { radius: Radius = 5 }
+
+data Neighborhood is Json { name: Text?, ranked: Int, entries: List<Entry> }
+
+fn nearby(
+  caller: SignedIn<Text>,
+  request: Request,
+  board: Name,
+  on: OnDay,
+  whose: Whose,
+  reach: Reach,
+) -> Neighborhood {
+  (today, player) = (time.date(Clock.now()), access.player_name(caller))
+  database.read(request, state => {
+    definition = ready_board(state, board)
+    ranking = on.ranking(board, definition, today)
+    name = whose.entrant(state, definition.ranks, player)
+    entries = name.map(found => state.rankings.around(ranking, found, reach.radius)) else []
+    Neighborhood { name, ranked: state.rankings.size(ranking), entries }
   })
 }

@@ -1,6 +1,7 @@
 import server/scenarios
 import ./scene {
-  best, best_two, daily, define_board, game_server, listed, play, spring, total, with_server,
+  best, best_two, daily, define_board, game_server, join_team, listed, play, signed_in, spring,
+  total, with_server,
 }
 
 with scenarios
@@ -62,5 +63,39 @@ test "a repeated match and another mode's match add nothing" {
     expect game.put("/matches/m1", body).status() == 200
     expect game.put("/matches/m2", body.replace("arena", "race")).status() == 201
     expect listed(game.get("/boards/b/leaders")) == "1 ann 5"
+  })
+}
+
+test "a player's neighborhood has the ranks of the whole table, and stops at its ends" {
+  with_server(() => {
+    game = game_server()
+    define_board("b", daily, best)
+    play(game, "old", [("low", 0), ("high", 99)], "2027-02-28T12:00:00Z")
+    play(game, "m1", [("ann", 9), ("bo", 7), ("cy", 7), ("di", 7), ("eve", 3), ("fay", 1)])
+
+    di = signed_in(game, "di")
+    expect listed(di.get("/boards/b/nearby?radius=1")) == "2 cy 7, 2 di 7, 5 eve 3"
+    expect listed(di.get("/boards/b/nearby?radius=0")) == "2 di 7"
+    expect listed(di.get("/boards/b/nearby?radius=2&name=ann")) == "1 ann 9, 2 bo 7, 2 cy 7"
+    expect listed(game.get("/boards/b/nearby?radius=1&name=fay")) == "5 eve 3, 6 fay 1"
+    expect listed(game.get("/boards/b/nearby?name=low&day=2027-02-28")) == "1 high 99, 2 low 0"
+    expect listed(di.get("/boards/b/nearby?day=2027-02-28")) == ""
+    expect game.get("/boards/b/nearby").status() == 400
+  })
+}
+
+test "on a board of teams, a player's neighborhood is their present team's" {
+  with_server(() => {
+    game = game_server()
+    define_board("b", daily, best, "teams")
+    join_team(game, "ann", "red")
+    join_team(game, "bo", "blue")
+    play(game, "m1", [("ann", 9), ("bo", 7)])
+
+    ann = signed_in(game, "ann")
+    expect listed(ann.get("/boards/b/nearby?radius=0")) == "1 red 9"
+    join_team(game, "ann", "blue")
+    expect listed(ann.get("/boards/b/nearby?radius=0")) == "2 blue 7"
+    expect listed(signed_in(game, "loner").get("/boards/b/nearby")) == ""
   })
 }

@@ -19,6 +19,8 @@ pub type State {
   pub rosters: Rosters = Rosters(),
   pub rankings: Rankings = Rankings(),
   pub keys: store.Table<Text, ApiKey, store.InMemory, KeyIndexes> = store.Table(),
+  pub player_tokens: store.Table<Text, PlayerToken, store.InMemory, PlayerTokenIndexes> =
+    store.Table(),
 }
 
 pub State is store.Tables
@@ -62,10 +64,27 @@ pub KeyIndexes is store.Indexes<Text, ApiKey> {
   }
 }
 
+// A player has one token at a time. `issued_by` is the id of a game server's key.
+pub data PlayerToken { token_hash: Text, issued_by: Text }
+
+pub data PlayerTokenIndexes { token_hash: store.Index<Text> }
+
+pub PlayerTokenIndexes is store.Indexes<Text, PlayerToken> {
+  fn add_keys(edit self, _player: Text, token: PlayerToken) {
+    @token_hash.add_unique(token.token_hash)
+  }
+}
+
 // Returns the caller's id and role, unless the token is unknown or no longer works.
 pub fn State.token_holder(self, token_hash: Str) -> (Text, Role)? {
-  (id, key) = try @keys.find(it => it.token_hash, token_hash)
-  ("{key.role.name}:{id}", key.role.role)
+  if @keys.find(it => it.token_hash, token_hash) is some((id, key)) {
+    return (key.role.role.caller_id(id), key.role.role)
+  }
+
+  // Whoever stole a game server's key may have made players' tokens with it, so those end with it.
+  (player, token) = try @player_tokens.find(it => it.token_hash, token_hash)
+  issuer = @keys.get(token.issued_by) else panic("keys are never removed")
+  if issuer.is_revoked { none } else { (Role.player.caller_id(player), Role.player) }
 }
 
 pub State is saved_state.Stored {
@@ -76,7 +95,7 @@ pub State is saved_state.Stored {
   }
 
   fn rules(before: State, after: State, edit tx: Tx) {
-    State { boards, matches, disqualifications, rosters, rankings: _, keys } = after
+    State { boards, matches, disqualifications, rosters, rankings: _, keys, player_tokens } = after
     is_admin = tx.role == Role.admin.code
     is_game_server = tx.role == Role.game_server.code
     may_moderate = tx.role == Role.moderator.code or is_admin
@@ -105,5 +124,8 @@ pub State is saved_state.Stored {
 
     keyed_by_admin = keys.all_changes(before.keys, (_, _, _) => is_admin)
     tx.guard_rule("only an administrator issues or revokes a key", keyed_by_admin)
+
+    signed_in_by_game = player_tokens.all_changes(before.player_tokens, (_, _, _) => is_game_server)
+    tx.guard_rule("only a game server issues a player's token", signed_in_by_game)
   }
 }

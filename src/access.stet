@@ -65,6 +65,16 @@ pub Official is verbs.Caller<Text> {
   }
 }
 
+pub check Player { pub caller: SignedIn<Text>, pub name: Text }
+
+pub Player is verbs.Caller<Text> {
+  checks = ["player"]
+  fn admit(take by: SignedIn<Text>, _given: (), edit _tx: NoDatabase) -> Player {
+    name = player_name(by) else fail error.forbidden(code: "not_allowed")
+    Player { caller: by, name }
+  }
+}
+
 // Returns none unless the caller is a player.
 pub fn player_name(caller: SignedIn<Text>) -> Text? {
   if caller.role == Role.player.code { Role.player.name_in(caller.id) } else { none }

@@ -10,6 +10,7 @@ import server/saved_state
 import ./access
 import ./boards
 import ./credentials
+import ./friends
 import ./matches
 import ./moderation
 import ./standings
@@ -19,6 +20,7 @@ import ./teams
 fn add_routes(edit router: http.Router<Text>) {
   boards.add_routes(edit router)
   credentials.add_routes(edit router)
+  friends.add_routes(edit router)
   matches.add_routes(edit router)
   moderation.add_routes(edit router)
   standings.add_routes(edit router)

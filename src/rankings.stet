@@ -93,6 +93,10 @@ fn Rankings.entry(self, ranking: RankingId, name: Str, standing: Standing) -> En
   Entry { rank: @rank(ranking, standing.points), name, points: standing.points }
 }
 
+pub fn Rankings.find(self, ranking: RankingId, name: Str) -> Entry? {
+  @entry(ranking, name, try @standings.get(ranking.key(name)))
+}
+
 pub fn Rankings.leaders(self, ranking: RankingId, cursor: Str, limit: Int) -> store.Page<Entry> {
   in_order = @standings.all_by(it => it.place).under((ranking.board, ranking.start))
   in_order.page(cursor, limit, ((_, _, name), standing) => @entry(ranking, name, standing))

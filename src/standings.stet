@@ -4,8 +4,9 @@ import json { Json }
 import time { Date }
 import server/http { Request, SignedIn }
 import server/verbs { Verbs }
-import ./access
+import ./access { Player }
 import ./board { Definition, Entrants }
+import ./circle { CircleEntry }
 import ./names { Name }
 import ./paging { Paging }
 import ./rankings { Entry, RankingId }
@@ -14,6 +15,7 @@ import ./state { State, database }
 pub fn add_routes(edit router: http.Router<Text>) {
   router.read("GET /boards/:board/leaders", leaders)
   router.read("GET /boards/:board/nearby", nearby)
+  router.read("GET /boards/:board/friends", among_friends)
 }
 
 // Which of a daily board's rankings to read. It's today's unless the caller says.
@@ -89,5 +91,20 @@ fn nearby(
     name = whose.entrant(state, definition.ranks, player)
     entries = name.map(found => state.rankings.around(ranking, found, reach.radius)) else []
     Neighborhood { name, ranked: state.rankings.size(ranking), entries }
+  })
+}
+
+data Circle is Json { ranked: Int, entries: List<CircleEntry> }
+
+// The player and their friends, or on a board of teams, the teams that they're in now.
+fn among_friends(player: Player, request: Request, board: Name, on: OnDay) -> Circle {
+  (today, own_name) = (time.date(Clock.now()), player.name)
+  database.read(request, state => {
+    definition = ready_board(state, board)
+    ranking = on.ranking(board, definition, today)
+    people = state.friends_of(own_name) + [own_name]
+    entrants = Set.of(people.filter_map(name => entrant_of(state, definition.ranks, name)))
+    entries = entrants.filter_map(name => state.rankings.find(ranking, name))
+    Circle { ranked: state.rankings.size(ranking), entries: circle.ranked(entries) }
   })
 }

@@ -18,6 +18,7 @@ pub type State {
   ), Disqualification, store.InMemory, DisqualificationIndexes> = store.Table(),
   pub rosters: Rosters = Rosters(),
   pub rankings: Rankings = Rankings(),
+  pub friends: store.Table<(Text, Text), Friend> = store.Table(),
   pub keys: store.Table<Text, ApiKey, store.InMemory, KeyIndexes> = store.Table(),
   pub player_tokens: store.Table<Text, PlayerToken, store.InMemory, PlayerTokenIndexes> =
     store.Table(),
@@ -44,6 +45,13 @@ pub BoardIndexes is store.Indexes<Text, Board> {
     @mode.add(board.definition.mode)
     if board.backlog is not none { @upkeep.add(board.upkeep_at) }
   }
+}
+
+// Its key is the caller's id of the player whose list it's in, and the friend's name.
+pub data Friend {}
+
+pub fn State.friends_of(self, player: Str) -> List<Text> {
+  @friends.all().under(Role.player.caller_id(player)).keys().map(((_, friend)) => friend)
 }
 
 // The key of a game server or a moderator. A revoked one is kept, to show whose it was.
@@ -95,7 +103,17 @@ pub State is saved_state.Stored {
   }
 
   fn rules(before: State, after: State, edit tx: Tx) {
-    State { boards, matches, disqualifications, rosters, rankings: _, keys, player_tokens } = after
+    State {
+      boards,
+      matches,
+      disqualifications,
+      rosters,
+      rankings: _,
+      friends,
+      keys,
+      player_tokens,
+    } = after
+
     is_admin = tx.role == Role.admin.code
     is_game_server = tx.role == Role.game_server.code
     may_moderate = tx.role == Role.moderator.code or is_admin
@@ -121,6 +139,9 @@ pub State is saved_state.Stored {
 
     moves_stay = rosters.moves.all_old_rows(before.rosters.moves, _ => false)
     tx.guard_rule("a player's past teams are never edited or removed", moves_stay)
+
+    own_friends = friends.all_changes(before.friends, ((owner, _), _, _) => owner == tx.user_id)
+    tx.guard_rule("only its owner changes a list of friends", own_friends)
 
     keyed_by_admin = keys.all_changes(before.keys, (_, _, _) => is_admin)
     tx.guard_rule("only an administrator issues or revokes a key", keyed_by_admin)

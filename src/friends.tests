@@ -1,0 +1,53 @@
+import server/scenarios
+import ./scene {
+  best, daily, define_board, game_server, join_team, listed, play, signed_in, with_server,
+}
+
+with scenarios
+
+test "a player sees their friends' ranks on the board and among themselves" {
+  with_server(() => {
+    game = game_server()
+    define_board("b", daily, best)
+    play(game, "m1", [("top", 99), ("di", 7), ("bo", 7), ("other", 5), ("ann", 3), ("ex", 50)])
+
+    ann = signed_in(game, "ann")
+    for name in ["di", "bo", "bo", "idle", "ex"] {
+      expect ann.put("/friends/{name}", "").status() == 204
+    }
+
+    expect ann.delete("/friends/ex").status() == 204
+    expect ann.get("/friends").json_at("friends") == `["bo","di","idle"]`
+
+    circle = ann.get("/boards/b/friends")
+    expect listed(circle) == "3 bo 7, 3 di 7, 6 ann 3"
+    expect [0, 1, 2].map(at => circle.int_at("entries.{at}.circle_rank")) == [1, 1, 3]
+    expect listed(signed_in(game, "bo").get("/boards/b/friends")) == "3 bo 7"
+    expect game.get("/boards/b/friends").status() == 403
+  })
+}
+
+test "on a board of teams, each friend's team is listed once" {
+  with_server(() => {
+    game = game_server()
+    define_board("b", daily, best, "teams")
+    for (player, team) in [("ann", "red"), ("bo", "red"), ("cy", "blue"), ("di", "green")] {
+      join_team(game, player, team)
+    }
+
+    play(game, "m1", [("ann", 1), ("bo", 2), ("cy", 9), ("di", 5)])
+    ann = signed_in(game, "ann")
+    for name in ["bo", "cy", "loner"] { _ = ann.put("/friends/{name}", "") }
+    expect listed(ann.get("/boards/b/friends")) == "1 blue 9, 3 red 3"
+  })
+}
+
+test "a player has at most 500 friends, and isn't one of them" {
+  with_server(() => {
+    ann = signed_in(game_server(), "ann")
+    expect ann.put("/friends/ann", "").status() == 400
+    for n in 0..500 { expect ann.put("/friends/p{n}", "").status() == 204 }
+    expect ann.put("/friends/p500", "").status() == 409
+    expect ann.put("/friends/p0", "").status() == 204
+  })
+}

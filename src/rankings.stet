@@ -3,7 +3,7 @@
 import time { Date }
 import server/store
 import ./board { Scoring }
-import ./standing { Standing }
+import ./standing { Standing, Sum }
 import ./tally { Earned, Tally }
 
 // A ranking is one table of standings: a daily board's for one day, or a season's.
@@ -32,12 +32,24 @@ pub Rankings is store.Tables
 pub fn Rankings.new() -> Rankings { Rankings {} }
 
 // Points are negated, so that the leader comes first and a tie is in the order of its names.
-pub data StandingIndexes { place: store.Index<(Text, Date, Int, Text)> }
+pub data StandingIndexes {
+  place: store.Index<(Text, Date, Int, Text)>,
+
+  // These two go by `last_day`, and then by the points with and without that day's. They leave out
+  // a ranking's first day, which has no yesterday, and so a daily board doesn't pay for them.
+  with_last_day: store.Index<(Text, Date, Date, Int)>,
+  without_last_day: store.Index<(Text, Date, Date, Int)>,
+}
 
 pub StandingIndexes is store.Indexes<EntrantKey, Standing> {
   fn add_keys(edit self, key: EntrantKey, standing: Standing) {
     (board, start, name) = key
-    @place.add((board, start, -standing.points, name))
+    Standing { last_day, all, earlier } = standing
+    @place.add((board, start, -all.points, name))
+    if last_day > start { @with_last_day.add((board, start, last_day, -all.points)) }
+    if earlier.players > 0 {
+      @without_last_day.add((board, start, last_day, -earlier.points))
+    }
   }
 }
 
@@ -71,7 +83,7 @@ pub fn Rankings.size(self, ranking: RankingId) -> Int {
 
 spec fn Rankings.count_ahead(self, ranking: RankingId, points: Int) -> Int {
   @standings.entries().count((((board, start, _), standing)) => {
-    board == ranking.board and start == ranking.start and standing.points > points
+    board == ranking.board and start == ranking.start and standing.all.points > points
   })
 }
 
@@ -90,7 +102,7 @@ fn Rankings.rank(self, ranking: RankingId, points: Int) -> Int {
 }
 
 fn Rankings.entry(self, ranking: RankingId, name: Str, standing: Standing) -> Entry {
-  Entry { rank: @rank(ranking, standing.points), name, points: standing.points }
+  Entry { rank: @rank(ranking, standing.all.points), name, points: standing.all.points }
 }
 
 pub fn Rankings.find(self, ranking: RankingId, name: Str) -> Entry? {
@@ -106,7 +118,7 @@ pub fn Rankings.leaders(self, ranking: RankingId, cursor: Str, limit: Int) -> st
 pub fn Rankings.around(self, ranking: RankingId, name: Str, radius: Int) -> List<Entry> {
   own = @standings.get(ranking.key(name)) else return []
   RankingId { board, start } = ranking
-  place = (board, start, -own.points, name)
+  place = (board, start, -own.all.points, name)
   above = @standings
     .all_by(it => it.place)
     .under((board, start))
@@ -117,4 +129,27 @@ pub fn Rankings.around(self, ranking: RankingId, name: Str, radius: Int) -> List
   rest =
     @standings.all_by(it => it.place).under((board, start)).from(place).limit(1 + radius).to_list()
   (above.reversed() + rest).map((((_, _, other), standing)) => @entry(ranking, other, standing))
+}
+
+// The entrant's place among the scores from before `today`.
+//
+// No snapshot is taken at midnight, since a late score or a disqualification would put it out of
+// date. Whoever hasn't played today still has yesterday's points, so yesterday's rank is today's,
+// with those who have played taken out and put back at their earlier points.
+pub fn Rankings.find_yesterday(self, ranking: RankingId, name: Str, today: Date) -> Entry? {
+  day = max(today, @last_day(ranking))  // in case the clock has been set back past midnight
+  Sum { players, points } = (try @standings.get(ranking.key(name))).before(day)
+  if players == 0 { return none }
+
+  RankingId { board, start } = ranking
+  played = (board, start, day)
+  bar = (board, start, day, -points)
+  ahead_now = @standings.all_by(it => it.with_last_day).under(played).before(bar).count()
+  ahead_then = @standings.all_by(it => it.without_last_day).under(played).before(bar).count()
+  Entry { rank: @rank(ranking, points) - ahead_now + ahead_then, name, points }
+}
+
+fn Rankings.last_day(self, ranking: RankingId) -> Date {
+  by_day = @standings.all_by(it => it.with_last_day).under((ranking.board, ranking.start))
+  by_day.reversed().first().map(row => row.value().last_day) else ranking.start
 }

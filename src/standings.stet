@@ -16,6 +16,7 @@ pub fn add_routes(edit router: http.Router<Text>) {
   router.read("GET /boards/:board/leaders", leaders)
   router.read("GET /boards/:board/nearby", nearby)
   router.read("GET /boards/:board/friends", among_friends)
+  router.read("GET /boards/:board/movement", movement)
 }
 
 // Which of a daily board's rankings to read. It's today's unless the caller says.
@@ -108,3 +109,37 @@ fn among_friends(player: Player, request: Request, board: Name, on: OnDay) -> Ci
     Circle { ranked: state.rankings.size(ranking), entries: circle.ranked(entries) }
   })
 }
+
+// `places_gained` is negative for a fall, and none unless they're ranked on both days.
+data Movement { name: Text?, today: Entry?, yesterday: Entry?, places_gained: Int? }
+Movement is Json { writes_null = true }
+
+fn movement(
+  caller: SignedIn<Text>,
+  request: Request,
+  board: Name,
+  on: OnDay,
+  whose: Whose,
+) -> Movement {
+  (today, player) = (time.date(Clock.now()), access.player_name(caller))
+  database.read(request, state => {
+    definition = ready_board(state, board)
+    ranking = on.ranking(board, definition, today)
+    name = whose.entrant(state, definition.ranks, player)
+      else return Movement { name: none, today: none, yesterday: none, places_gained: none }
+
+    now = state.rankings.find(ranking, name)
+    yesterday = match definition.period {
+      :daily => find_on_previous_day(state, ranking, name)
+      :season(_) => state.rankings.find_yesterday(ranking, name, today)
+    }
+
+    Movement { name, today: now, yesterday, places_gained: places_gained(yesterday, now) }
+  })
+}
+
+fn find_on_previous_day(state: State, ranking: RankingId, name: Str) -> Entry? {
+  state.rankings.find(RankingId { ..ranking, start: try ranking.start.plus_days(-1) }, name)
+}
+
+fn places_gained(before: Entry?, after: Entry?) -> Int? { (try before).rank - (try after).rank }

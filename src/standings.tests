@@ -1,7 +1,7 @@
-import server/scenarios
+import server/scenarios { TestClient, day, move_clock }
 import ./scene {
-  best, best_two, daily, define_board, game_server, join_team, listed, play, signed_in, spring,
-  total, with_server,
+  best, best_two, daily, define_board, game_server, join_team, listed, play, rule_out, signed_in,
+  spring, total, with_server,
 }
 
 with scenarios
@@ -97,5 +97,69 @@ test "on a board of teams, a player's neighborhood is their present team's" {
     join_team(game, "ann", "blue")
     expect listed(ann.get("/boards/b/nearby?radius=0")) == "2 blue 7"
     expect listed(signed_in(game, "loner").get("/boards/b/nearby")) == ""
+  })
+}
+
+fn moved(client: TestClient, query: Str = "") -> Text {
+  reply = client.get("/boards/b/movement{query}")
+  ranks = ["yesterday", "today"].map(when => {
+    if reply.json_at(when) == "null" { "-" } else { reply.json_at("{when}.rank") }
+  })
+
+  "{ranks.join(" to ")}: {reply.json_at("places_gained")}"
+}
+
+test "movement in a season is from the standings as they were at midnight" {
+  with_server(() => {
+    game = game_server()
+    define_board("b", spring, total)
+    (ann, bo, di) = (signed_in(game, "ann"), signed_in(game, "bo"), signed_in(game, "di"))
+    play(game, "m1", [("ann", 10), ("bo", 20), ("cy", 30)], "2027-02-20T12:00:00Z")
+    play(game, "m2", [("ann", 50), ("di", 25)])
+    expect moved(ann) == "3 to 1: 2" and moved(bo) == "2 to 4: -2" and moved(di) == "- to 3: null"
+    expect ann.get("/boards/b/movement").int_at("yesterday.points") == 10
+
+    move_clock(day)
+    expect moved(ann) == "1 to 1: 0" and moved(di) == "3 to 3: 0"
+    expect moved(game, "?name=nobody") == "- to -: null"
+  })
+}
+
+test "a late score and a disqualification both correct yesterday's ranks" {
+  with_server(() => {
+    game = game_server()
+    define_board("b", each(spring, daily), best)
+    ann = signed_in(game, "ann")
+    play(game, "m1", [("ann", 10), ("cheat", 999)], "2027-02-28T12:00:00Z")
+    play(game, "m2", [("ann", 1000)])
+    expect moved(ann) == "2 to 1: 1"
+
+    play(game, "late", [("bo", 11)], "2027-02-28T23:00:00Z")
+    expect moved(ann) == "3 to 1: 2"
+    expect rule_out(scene.admin(), "m1", "cheat").status() == 201
+    expect moved(ann) == "2 to 1: 1"
+  })
+}
+
+test "movement on a daily board compares a day with the one before" {
+  with_server(() => {
+    game = game_server()
+    define_board("b", daily, total)
+    play(game, "m1", [("ann", 1), ("bo", 2)], "2027-02-27T12:00:00Z")
+    play(game, "m2", [("ann", 2), ("bo", 1)], "2027-02-28T12:00:00Z")
+    expect moved(game, "?name=ann") == "1 to -: null"
+    expect moved(game, "?name=ann&day=2027-02-28") == "2 to 1: 1"
+    expect moved(game, "?name=ann&day=0000-01-01") == "- to -: null"
+  })
+}
+
+test "movement still reads if the clock is set back past midnight" {
+  with_server(() => {
+    game = game_server()
+    define_board("b", spring, total)
+    play(game, "m1", [("ann", 1), ("bo", 2)], "2027-02-28T12:00:00Z")
+    play(game, "m2", [("ann", 5)])
+    move_clock(-10h)
+    expect moved(game, "?name=ann") == "2 to 1: 1"
   })
 }

@@ -45,21 +45,19 @@ fn Count.plus(self, scoring: Scoring, score: Points) -> Count {
   Count { points: best.sum(kept => Int(kept)), best }
 }
 
-spec fn points_before(scores: [Earned], day: Date) -> [Points] {
-  scores.filter(score => score.day < day).map(score => score.points)
+spec fn is_count_before(count: Count?, scoring: Scoring, scores: [Earned], day: Date) -> Bool {
+  before = scores.filter(score => score.day < day).map(score => score.points)
+  found = count else return before.is_empty()
+  not before.is_empty() and found.is_right(scoring, before)
 }
 
 // A player has a tally once they have a score.
-pub spec fn is_tally_of(tally: Tally?, scoring: Scoring, scores: [Earned]) -> Bool {
+spec fn is_tally_of(tally: Tally?, scoring: Scoring, scores: [Earned]) -> Bool {
   found = tally else return scores.is_empty()
-  before = points_before(scores, found.last_day)
   scores.any(score => score.day == found.last_day)
     and scores.all(score => score.day <= found.last_day)
     and found.all.is_right(scoring, scores.map(score => score.points))
-    and match found.earlier {
-      some(earlier) => not before.is_empty() and earlier.is_right(scoring, before)
-      none => before.is_empty()
-    }
+    and is_count_before(found.earlier, scoring, scores, found.last_day)
 }
 
 pub fn add_score(take tally: Tally?, scoring: Scoring, score: Earned) -> Tally {
@@ -93,4 +91,14 @@ pub fn tally_of(scoring: Scoring, scores: [Earned]) -> Tally? {
   }
 
   tally
+}
+
+// What the player had as `day` began, or none if they had no score yet.
+pub fn Tally.before(self, day: Date) -> Count? {
+  require day >= @last_day
+  claim every scoring: Scoring, scores: [Earned] {
+    if is_tally_of(self, scoring, scores) { is_count_before(result, scoring, scores, day) }
+  }
+
+  if day > @last_day { @all } else { @earlier }
 }

@@ -1,5 +1,6 @@
 // Compares the server with a plain model of the spec, which keeps only lists of what has happened,
 // and works each table out from nothing. It shares no code with the server.
+import random
 import server/scenarios { TestClient, kill, move_clock, start }
 import ./scene { define_board, game_server, join_team, listed, play, rule_out, signed_in }
 
@@ -118,8 +119,6 @@ data Round {
   has_pause: Bool,
 }
 
-type Rounds = List<Round> where it.size <= 12
-
 fn Model.play_round(edit self, game: TestClient, id: Str, round: Round) {
   if round.move is some((person, team)) {
     if team is some(joined) {
@@ -169,8 +168,7 @@ fn Rules.define(self) {
   define_board("b", period, scoring, if @is_for_teams { "teams" } else { "players" })
 }
 
-test "the server agrees with a plain model" (rules: Rules, before_board: Rounds, rounds: Rounds)
-    with scenarios {
+fn expect_agreement(rules: Rules, before_board: [Round], rounds: [Round]) {
   scene.with_server(() => {
     game = game_server()
     ann = signed_in(game, "ann")
@@ -197,4 +195,38 @@ test "the server agrees with a plain model" (rules: Rules, before_board: Rounds,
     start([])
     model.compare(ann)
   })
+}
+
+test "the server agrees with a plain model" (
+  rules: Rules,
+  before_board: [Round; 3],
+  rounds: [Round; 10],
+) with scenarios {
+  expect_agreement(rules, before_board, rounds)
+}
+
+fn busy_round(edit rng: random.Rng) -> Round {
+  var points: [Value?; 4] = [none; 4]
+  for edit slot in points { slot = Value.of(rng.below(9) - 2) }
+  move = (Person.all[rng.below(4)], Team.all.get(rng.below(4)))
+  Round {
+    move,
+    points,
+    lateness: Lateness(rng.below(4)),
+    disqualified: Pick.of(rng.below(60)),
+    has_pause: rng.below(4) == 0,
+  }
+}
+
+// Generated runs are few and often quiet, so this has a busy one for every kind of board.
+test "every kind of board agrees with the model through a busy season" with scenarios {
+  rules = Rules {
+    is_daily: each(false, true),
+    is_for_teams: each(false, true),
+    rule: each(Rule.all),
+  }
+
+  var rng = random.new(each(1, 2, 3)), rounds = List<Round>()
+  for _ in 0..20 { rounds.push(busy_round(edit rng)) }
+  expect_agreement(rules, rounds[..3], rounds[3..])
 }

@@ -163,3 +163,13 @@ test "movement still reads if the clock is set back past midnight" {
     expect moved(game, "?name=ann") == "2 to 1: 1"
   })
 }
+
+test "yesterday's ranks include those who then had no points or fewer" {
+  with_server(() => {
+    game = game_server()
+    define_board("b", spring, total)
+    play(game, "m1", [("ann", -5), ("bo", 0), ("cy", -2)], "2027-02-28T12:00:00Z")
+    play(game, "m2", [("bo", -9), ("cy", -9)])
+    expect moved(game, "?name=ann") == "3 to 1: 2" and moved(game, "?name=bo") == "1 to 2: -1"
+  })
+}

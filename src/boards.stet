@@ -1,43 +1,52 @@
-// The routes that define and list boards.
+// The routes that define, list and remove boards.
 import error
 import json { Json }
 import server/http { Request, Response, SignedIn }
 import server/jobs
+import server/saved_state { Tx }
 import server/verbs { Verbs }
 import ./access { Admin }
 import ./board { Definition }
 import ./counting
 import ./names { Name }
 import ./paging { Paging }
-import ./state { Board, database }
+import ./state { Board, State, database }
 
 pub fn add_routes(edit router: http.Router<Text>) {
   router.write("PUT /boards/:name", define)
   router.read("GET /boards", list)
   router.read("GET /boards/:name", show)
-  router.background(() => {
-    jobs.when_due(
-      database,
-      state => state.boards.times(it => it.upkeep),
-      (state, _, name) => {
-        counting.count_backlog(edit state, name, counting.batch_size)
-      },
-    )
-  })
+  router.write("DELETE /boards/:name", remove)
+  router.background(
+    () => jobs.when_due(database, state => state.boards.times(it => it.upkeep), upkeep)
+  )
 }
 
-type Status = counting | ready
+fn upkeep(edit state: State, edit _tx: Tx, name: Str) {
+  counting.do_upkeep(edit state, name, counting.batch_size)
+}
+
+type Status = counting | ready | removing
 data BoardView is Json { name: Text, definition: Definition, status: Status }
 data BoardPage is Json { boards: List<BoardView>, next: Text? }
 
 fn view(name: Str, board: Board) -> BoardView {
-  status: Status = if board.backlog is none { :ready } else { :counting }
+  status: Status = match board.stage {
+    :counting(_) => :counting
+    :ready => :ready
+    :removing => :removing
+  }
+
   BoardView { name, definition: board.definition, status }
 }
 
 fn define(admin: Admin, request: Request, name: Name, definition: Definition) -> Response {
   database.write(request, admin.caller, (state, tx) => {
     if state.boards.get(name) is some(existing) {
+      if existing.stage is :removing {
+        fail error.conflict("That board is still being removed.", code: "still_removing")
+      }
+
       if existing.definition != definition {
         fail error.conflict("That board has another definition.", code: "board_exists")
       }
@@ -46,8 +55,18 @@ fn define(admin: Admin, request: Request, name: Name, definition: Definition) ->
     }
 
     counting.add_board(edit state, name, definition, tx.now)
-    counting.count_backlog(edit state, name, counting.batch_size)
+    upkeep(edit state, edit tx, name)  // With few matches to count, the board is ready at once.
     http.json_of(201, view(name, state.boards.get(name) else panic("it has just been added")))
+  })
+}
+
+// The ledger is left as it is, so defining the board again brings its standings back.
+fn remove(admin: Admin, request: Request, name: Name) -> Response {
+  database.write(request, admin.caller, (state, tx) => {
+    board = error.found(state.boards.get(name))
+    state.boards.put(name, Board { ..board, stage: :removing, upkeep_at: tx.now })
+    upkeep(edit state, edit tx, name)
+    http.empty(204)
   })
 }
 

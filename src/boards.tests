@@ -83,3 +83,25 @@ test "a long backlog is counted in the background, through a crash, and isn't sh
     expect listed(leaders) == players.sorted().map(player => "1 {player} 31").join(", ")
   })
 }
+
+test "a removed board leaves nothing behind for the next of its name, and takes no other's rows" {
+  with_server(() => {
+    game = game_server()
+    for name in ["b", "b2"] { define_board(name, daily, total) }
+    for n in 0..each(1, 21) {
+      play(game, "m{n}", List.filled_by(200, at => "p{n}-{at}").map(player => (player[..], 1)))
+    }
+
+    kept = game.get("/boards/b2/leaders")
+
+    expect game.delete("/boards/b").status() == 403
+    expect admin().delete("/boards/b").status() == 204
+    expect game.get("/boards/b/leaders").status() == 404
+    expect becomes_true(10s, () => game.get("/boards/b").status() == 404)
+    expect game.get("/boards/b2/leaders").body == kept.body
+
+    define_board("b", daily, total, "teams")
+    expect becomes_true(10s, () => game.get("/boards/b").text_at("status") == "ready")
+    expect listed(game.get("/boards/b/leaders")) == ""
+  })
+}

@@ -6,10 +6,10 @@
 import ./board { Definition }
 import ./ledger { Disqualification, Match, Position, Score }
 import ./rankings { RankingId, Share }
-import ./state { Backlog, Board, State }
+import ./state { Backlog, Board, Stage, State }
 import ./tally { Earned }
 
-// About how many scores a new board counts in one change, while other writers wait.
+// About how many scores a board counts or forgets in one change, while other writers wait.
 pub const batch_size = 2000
 
 pub fn record_match(edit state: State, id: Str, played: Match) {
@@ -80,18 +80,42 @@ pub fn add_board(edit state: State, name: Str, definition: Definition, now: Mome
     .all_by(it => it.by_mode)
     .from((definition.mode, from))
     .through((definition.mode, through))
-  backlog = missed.reversed().first().map(row => Backlog {
-    next: Position { ended_at: from, id: "" },
-    last: row.value().position(row.key()),
-  })
+  stage: Stage = match missed.reversed().first() {
+    some(row) => :counting(Backlog {
+      next: Position { ended_at: from, id: "" },
+      last: row.value().position(row.key()),
+    })
+    none => :ready
+  }
 
-  state.boards.insert(name, Board { definition, backlog, upkeep_at: now })
+  state.boards.insert(name, Board { definition, stage, upkeep_at: now })
 }
 
-// Counts whole matches from the board's backlog, until that's empty or `budget` scores are counted.
-pub fn count_backlog(edit state: State, name: Str, budget: Int) {
+// Does one batch of the board's background work, if it has any.
+pub fn do_upkeep(edit state: State, name: Str, budget: Int) {
   var board = state.boards.get(name) else panic("the board is there")
-  Backlog { next, last } = board.backlog.take() else return
+  match board.stage {
+    :ready => return
+    :counting(backlog) => board.stage = count_backlog(edit state, name, board, backlog, budget)
+    :removing => {
+      state.rankings.forget_some(name, budget)
+      if not state.rankings.has_rows_of(name) { return state.boards.remove(name) }
+    }
+  }
+
+  board.upkeep_at += 1ms  // The scheduler only runs a step again if its time has changed.
+  state.boards.put(name, board)
+}
+
+// Counts whole matches from the backlog, until that's empty or `budget` scores are counted.
+fn count_backlog(
+  edit state: State,
+  name: Str,
+  board: Board,
+  backlog: Backlog,
+  budget: Int,
+) -> Stage {
+  Backlog { next, last } = backlog
   mode = board.definition.mode
 
   // Every match has a score, so this is more than the budget can cover.
@@ -106,14 +130,12 @@ pub fn count_backlog(edit state: State, name: Str, budget: Int) {
   for id in waiting {
     played = state.matches.get(id) else panic("the index has just found it")
     if counted >= budget {
-      board.backlog = Backlog { next: played.position(id), last }
-      break
+      return :counting(Backlog { next: played.position(id), last })
     }
 
     count_match(edit state, name, board, id, played)
     counted += played.scores.size
   }
 
-  board.upkeep_at += 1ms  // The scheduler only runs a step again if its time has changed.
-  state.boards.put(name, board)
+  :ready
 }

@@ -49,7 +49,7 @@ fn take_step(edit state: State, step: Step) {
       ruling = Disqualification { reason: "aimbot", by: "mia", at: Moment.epoch() }
       disqualify(edit state, id, played, score, ruling)
     }
-    :batch => count_backlog(edit state, "b", budget: 1)
+    :batch => do_upkeep(edit state, "b", budget: 1)
   }
 }
 
@@ -78,7 +78,7 @@ test "whatever happens while a board catches up, it ends as if it had always bee
   for played in missed { take_step(edit state, :play(played)) }
   add_board(edit state, "b", definition, Moment.epoch())
   for step in steps { take_step(edit state, step) }
-  while state.boards.get("b")?.backlog is not none { take_step(edit state, :batch) }
+  while state.boards.get("b")?.stage is some(:counting(_)) { take_step(edit state, :batch) }
 
   var clean = State {}
   add_board(edit clean, "b", definition, Moment.epoch())

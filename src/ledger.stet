@@ -45,11 +45,13 @@ pub MatchIndexes is store.Indexes<Text, Match> {
   }
 }
 
-// Its key is the match and the player whose score it rules out.
+// A match's id and a player's name.
+pub type ScoreId = (Text, Text)
+
 pub data Disqualification { reason: Text, by: Text, at: Moment }
 
 pub data DisqualificationIndexes { at: store.Index<Moment> }
 
-pub DisqualificationIndexes is store.Indexes<(Text, Text), Disqualification> {
-  fn add_keys(edit self, _key: (Text, Text), ruling: Disqualification) { @at.add(ruling.at) }
+pub DisqualificationIndexes is store.Indexes<ScoreId, Disqualification> {
+  fn add_keys(edit self, _score: ScoreId, ruling: Disqualification) { @at.add(ruling.at) }
 }

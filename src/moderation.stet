@@ -5,7 +5,7 @@ import server/http { Request, Response }
 import server/verbs { Verbs }
 import ./access { Moderator }
 import ./counting
-import ./ledger { Disqualification }
+import ./ledger { Disqualification, ScoreId }
 import ./names { Name }
 import ./paging { Paging }
 import ./state { database }
@@ -28,7 +28,7 @@ data DisqualificationView is Json {
 
 data DisqualificationPage is Json { disqualifications: List<DisqualificationView>, next: Text? }
 
-fn view(key: (Text, Text), ruling: Disqualification) -> DisqualificationView {
+fn view(key: ScoreId, ruling: Disqualification) -> DisqualificationView {
   (match_id, player) = key
   DisqualificationView { match_id, player, reason: ruling.reason, by: ruling.by, at: ruling.at }
 }
@@ -36,7 +36,7 @@ fn view(key: (Text, Text), ruling: Disqualification) -> DisqualificationView {
 // If the score is already disqualified, the first ruling stands.
 fn disqualify(moderator: Moderator, request: Request, new: NewDisqualification) -> Response {
   database.write(request, moderator.caller, (state, tx) => {
-    key: (Text, Text) = (new.match_id, new.player)
+    key: ScoreId = (new.match_id, new.player)
     if state.disqualifications.get(key) is some(first) {
       return http.json_of(200, view(key, first))
     }

@@ -75,6 +75,16 @@ fn Rankings.set_tally(edit self, share: Share, take new: Tally?) {
   }
 }
 
+// Removes up to `limit` of the board's tallies, and as many standings.
+pub fn Rankings.forget_some(edit self, board: Str, limit: Int) {
+  _ = @tallies.remove_range(:under(board), limit)
+  _ = @standings.remove_range(:under(board), limit)
+}
+
+pub fn Rankings.has_rows_of(self, board: Str) -> Bool {
+  @tallies.count_under(board) > 0 or @standings.count_under(board) > 0
+}
+
 pub data Entry { rank: Int, name: Text, points: Int }
 
 pub fn Rankings.size(self, ranking: RankingId) -> Int {

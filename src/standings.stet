@@ -24,11 +24,12 @@ data OnDay is http.Query { day: Date? }
 
 fn ready_board(state: State, name: Str) -> Definition {
   board = error.found(state.boards.get(name))
-  if board.backlog is not none {
-    fail error.conflict("That board is still counting earlier matches.", code: "still_counting")
+  match board.stage {
+    :ready => board.definition
+    :counting(_) =>
+      fail error.conflict("That board is still counting earlier matches.", code: "still_counting")
+    :removing => fail error.not_found()
   }
-
-  board.definition
 }
 
 fn OnDay.ranking(self, board: Str, definition: Definition, today: Date) -> RankingId {

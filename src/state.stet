@@ -4,7 +4,9 @@ import json { Json }
 import server/saved_state { Tx }
 import server/store
 import ./board { Definition }
-import ./ledger { Disqualification, DisqualificationIndexes, Match, MatchIndexes, Position }
+import ./ledger {
+  Disqualification, DisqualificationIndexes, Match, MatchIndexes, Position, ScoreId,
+}
 import ./rankings { Rankings }
 import ./roles { Role }
 import ./rosters { Rosters }
@@ -12,10 +14,8 @@ import ./rosters { Rosters }
 pub type State {
   pub boards: store.Table<Text, Board, store.InMemory, BoardIndexes> = store.Table(),
   pub matches: store.Table<Text, Match, store.InMemory, MatchIndexes> = store.Table(),
-  pub disqualifications: store.Table<(
-    Text,
-    Text,
-  ), Disqualification, store.InMemory, DisqualificationIndexes> = store.Table(),
+  pub disqualifications: store.Table<ScoreId, Disqualification, store.InMemory, DisqualificationIndexes> =
+    store.Table(),
   pub rosters: Rosters = Rosters(),
   pub rankings: Rankings = Rankings(),
   pub friends: store.Table<(Text, Text), Friend> = store.Table(),
@@ -29,21 +29,23 @@ pub State is store.Tables
 pub const database = saved_state.Database<State>.new()
 
 // `upkeep_at` is when the board's next batch of background work is due, if it has any.
-pub data Board { definition: Definition, backlog: Backlog?, upkeep_at: Moment }
+pub data Board { definition: Definition, stage: Stage, upkeep_at: Moment }
+
+pub type Stage = counting(Backlog) | ready | removing
 
 // The matches that a new board has yet to count, from `next` through `last`.
 pub data Backlog { next: Position, last: Position }
 
 pub fn Board.has_yet_to_count(self, id: Str, played: Match) -> Bool {
-  @backlog is some(backlog) and backlog.next <= played.position(id) <= backlog.last
+  @stage is :counting(backlog) and backlog.next <= played.position(id) <= backlog.last
 }
 
 pub data BoardIndexes { mode: store.Index<Text>, upkeep: store.Due }
 
 pub BoardIndexes is store.Indexes<Text, Board> {
   fn add_keys(edit self, _name: Text, board: Board) {
-    @mode.add(board.definition.mode)
-    if board.backlog is not none { @upkeep.add(board.upkeep_at) }
+    if board.stage is not :removing { @mode.add(board.definition.mode) }
+    if board.stage is not :ready { @upkeep.add(board.upkeep_at) }
   }
 }
 
@@ -95,6 +97,11 @@ pub fn State.token_holder(self, token_hash: Str) -> (Text, Role)? {
   if issuer.is_revoked { none } else { (Role.player.caller_id(player), Role.player) }
 }
 
+fn live_definition(board: Board?) -> Definition? {
+  found = try board
+  if found.stage is :removing { none } else { found.definition }
+}
+
 pub State is saved_state.Stored {
   // A key may be revoked while a request that used it is waiting for its turn.
   fn check_caller(self, user: saved_state.AppUser, _now: Moment) {
@@ -118,8 +125,11 @@ pub State is saved_state.Stored {
     is_game_server = tx.role == Role.game_server.code
     may_moderate = tx.role == Role.moderator.code or is_admin
 
-    defined_by_admin = boards.all_changes(before.boards, (_, was, _) => was is not none or is_admin)
-    tx.guard_rule("only an administrator defines a board", defined_by_admin)
+    defined_by_admin = boards.all_changes(before.boards, (_, was, now) => {
+      is_admin or live_definition(was) == live_definition(now)
+    })
+
+    tx.guard_rule("only an administrator defines or removes a board", defined_by_admin)
 
     posted_by_game = matches.all_changes(before.matches, (_, _, _) => is_game_server)
     tx.guard_rule("only a game server posts a match", posted_by_game)

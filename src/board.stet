@@ -61,3 +61,14 @@ pub fn Period.span_from(self, start: Date) -> (Moment, Moment) {
 }
 
 fn end_of_day(day: Date) -> Moment { day.start_of_day() + 24h - 1us }
+
+// The most of `others` that are open at any one moment of `period`.
+pub fn most_at_once(others: [Period], period: Period) -> Int {
+  (from, through) = period.span()
+  spans = others.map(other => other.span())
+
+  // The number can only rise where one of them begins.
+  moments = spans.map(span => span.0).filter(start => from < start <= through) + [from]
+  counts = moments.map(moment => spans.count(span => span.0 <= moment <= span.1))
+  counts.max() else panic("there's always one moment")
+}

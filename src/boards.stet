@@ -6,7 +6,7 @@ import server/jobs
 import server/saved_state { Tx }
 import server/verbs { Verbs }
 import ./access { Admin }
-import ./board { Definition }
+import ./board { Definition, most_at_once }
 import ./counting
 import ./names { Name }
 import ./paging { Paging }
@@ -40,6 +40,26 @@ fn view(name: Str, board: Board) -> BoardView {
   BoardView { name, definition: board.definition, status }
 }
 
+const max_boards = 1000
+
+// A match reaches all of its boards in one change, which this keeps short.
+const max_boards_per_match = 20
+
+fn check_room(state: State, new: Definition) {
+  if state.boards.size() >= max_boards {
+    fail error.conflict("There are too many boards.", code: "too_many_boards")
+  }
+
+  others =
+    state.boards.all_with_key(it => it.mode, new.mode).map(row => row.value().definition.period)
+  if most_at_once(others, new.period) >= max_boards_per_match {
+    fail error.conflict(
+      "Too many boards already count that mode in that period.",
+      code: "too_many_boards",
+    )
+  }
+}
+
 fn define(admin: Admin, request: Request, name: Name, definition: Definition) -> Response {
   database.write(request, admin.caller, (state, tx) => {
     if state.boards.get(name) is some(existing) {
@@ -54,6 +74,7 @@ fn define(admin: Admin, request: Request, name: Name, definition: Definition) ->
       return http.json_of(200, view(name, existing))
     }
 
+    check_room(state, definition)
     counting.add_board(edit state, name, definition, tx.now)
     upkeep(edit state, edit tx, name)  // With few matches to count, the board is ready at once.
     http.json_of(201, view(name, state.boards.get(name) else panic("it has just been added")))

@@ -105,3 +105,24 @@ test "a removed board leaves nothing behind for the next of its name, and takes 
     expect listed(game.get("/boards/b/leaders")) == ""
   })
 }
+
+test "at most 20 boards count a mode on any one day" {
+  with_server(() => {
+    february = `{"kind":"season","first_day":"2027-02-01","last_day":"2027-02-28"}`
+    march = february.replace("-02-", "-03-")
+    for n in 0..19 {
+      define_board("february-{n}", february, best)
+      define_board("march-{n}", march, best)
+    }
+
+    define_board("spring", spring, best)
+    for period in [daily, spring, march, march.replace("03-01", "03-28")] {
+      expect admin().put("/boards/b", definition(period, best)).text_at("error")
+        == "too_many_boards"
+    }
+
+    define_board("april", march.replace("-03-", "-04-"), best)
+    expect admin().put("/boards/race", definition(daily, best).replace("arena", "race")).status()
+      == 201
+  })
+}

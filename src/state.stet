@@ -97,11 +97,6 @@ pub fn State.token_holder(self, token_hash: Str) -> (Text, Role)? {
   if issuer.is_revoked { none } else { (Role.player.caller_id(player), Role.player) }
 }
 
-fn live_definition(board: Board?) -> Definition? {
-  found = try board
-  if found.stage is :removing { none } else { found.definition }
-}
-
 pub State is saved_state.Stored {
   // A key may be revoked while a request that used it is waiting for its turn.
   fn check_caller(self, user: saved_state.AppUser, _now: Moment) {
@@ -110,53 +105,64 @@ pub State is saved_state.Stored {
   }
 
   fn rules(before: State, after: State, edit tx: Tx) {
-    State {
-      boards,
-      matches,
-      disqualifications,
-      rosters,
-      rankings: _,
-      friends,
-      keys,
-      player_tokens,
-    } = after
+    matches_stay = after.matches.all_old_rows(before.matches, _ => false)
+    kept_matches = tx.keeps_rule("a match is never edited or removed", matches_stay)
+    proved require kept_matches
 
-    is_admin = tx.role == Role.admin.code
-    is_game_server = tx.role == Role.game_server.code
-    may_moderate = tx.role == Role.moderator.code or is_admin
+    rulings_stay = after.disqualifications.all_old_rows(before.disqualifications, _ => false)
+    kept_rulings = tx.keeps_rule("a disqualification is never edited or removed", rulings_stay)
+    proved require kept_rulings
 
-    defined_by_admin = boards.all_changes(before.boards, (_, was, now) => {
-      is_admin or live_definition(was) == live_definition(now)
-    })
+    moves_stay = after.rosters.moves.all_old_rows(before.rosters.moves, _ => false)
+    kept_moves = tx.keeps_rule("a player's past teams are never edited or removed", moves_stay)
+    proved require kept_moves
 
-    tx.guard_rule("only an administrator defines or removes a board", defined_by_admin)
+    nobody_moved = after.rosters.moves.all_changes(before.rosters.moves, (_, _, _) => false)
+    points_stay = after.rankings.tallies.all_changes(before.rankings.tallies, (_, _, _) => false)
+      and after.rankings.standings.all_changes(before.rankings.standings, (_, _, _) => false)
+    kept_points = tx.keeps_rule("a change of team moves no points", nobody_moved or points_stay)
+    proved require kept_points
 
-    posted_by_game = matches.all_changes(before.matches, (_, _, _) => is_game_server)
-    tx.guard_rule("only a game server posts a match", posted_by_game)
-
-    matches_stay = matches.all_old_rows(before.matches, _ => false)
-    tx.guard_rule("a match is never edited or removed", matches_stay)
-
-    ruled_by_moderator =
-      disqualifications.all_changes(before.disqualifications, (_, _, _) => may_moderate)
-    tx.guard_rule("only a moderator or an administrator disqualifies a score", ruled_by_moderator)
-
-    rulings_stay = disqualifications.all_old_rows(before.disqualifications, _ => false)
-    tx.guard_rule("a disqualification is never edited or removed", rulings_stay)
-
-    moved_by_game = rosters.moves.all_changes(before.rosters.moves, (_, _, _) => is_game_server)
-    tx.guard_rule("only a game server moves a player", moved_by_game)
-
-    moves_stay = rosters.moves.all_old_rows(before.rosters.moves, _ => false)
-    tx.guard_rule("a player's past teams are never edited or removed", moves_stay)
-
-    own_friends = friends.all_changes(before.friends, ((owner, _), _, _) => owner == tx.user_id)
-    tx.guard_rule("only its owner changes a list of friends", own_friends)
-
-    keyed_by_admin = keys.all_changes(before.keys, (_, _, _) => is_admin)
-    tx.guard_rule("only an administrator issues or revokes a key", keyed_by_admin)
-
-    signed_in_by_game = player_tokens.all_changes(before.player_tokens, (_, _, _) => is_game_server)
-    tx.guard_rule("only a game server issues a player's token", signed_in_by_game)
+    guard_roles(before, after, edit tx)
   }
+}
+
+fn guard_roles(before: State, after: State, edit tx: Tx) {
+  // A new table won't compile until it's listed here. The rankings follow from the others.
+  State { boards, matches, disqualifications, rosters, rankings: _, friends, keys, player_tokens } =
+    after
+
+  is_admin = tx.role == Role.admin.code
+  is_game_server = tx.role == Role.game_server.code
+  may_moderate = tx.role == Role.moderator.code or is_admin
+
+  defined_by_admin = boards.all_changes(before.boards, (_, was, now) => {
+    is_admin or live_definition(was) == live_definition(now)
+  })
+
+  tx.guard_rule("only an administrator defines or removes a board", defined_by_admin)
+
+  posted_by_game = matches.all_changes(before.matches, (_, _, _) => is_game_server)
+  tx.guard_rule("only a game server posts a match", posted_by_game)
+
+  ruled_by_moderator =
+    disqualifications.all_changes(before.disqualifications, (_, _, _) => may_moderate)
+  tx.guard_rule("only a moderator or an administrator disqualifies a score", ruled_by_moderator)
+
+  moved_by_game = rosters.moves.all_changes(before.rosters.moves, (_, _, _) => is_game_server)
+  tx.guard_rule("only a game server moves a player", moved_by_game)
+
+  own_friends = friends.all_changes(before.friends, ((owner, _), _, _) => owner == tx.user_id)
+  tx.guard_rule("only its owner changes a list of friends", own_friends)
+
+  keyed_by_admin = keys.all_changes(before.keys, (_, _, _) => is_admin)
+  tx.guard_rule("only an administrator issues or revokes a key", keyed_by_admin)
+
+  signed_in_by_game = player_tokens.all_changes(before.player_tokens, (_, _, _) => is_game_server)
+  tx.guard_rule("only a game server issues a player's token", signed_in_by_game)
+}
+
+fn live_definition(board: Board?) -> Definition? {
+  found = try board
+  if found.stage is :removing { none } else { found.definition }
 }

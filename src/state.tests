@@ -1,0 +1,65 @@
+// These tests break each rule in `State.rules` on purpose. The routes never do, so nothing else
+// would notice if a rule were weakened or removed.
+import ./counting
+import ./ledger { Score }
+
+const epoch = Moment.epoch()
+const ruling = Disqualification { reason: "aimbot", by: "mia", at: epoch }
+const daily_best = Definition { mode: "arena", period: :daily, scoring: :best }
+
+fn match_of(player: Str) -> Match {
+  Match {
+    mode: "arena",
+    ended_at: epoch,
+    posted_at: epoch,
+    scores: [Score { player, points: 1, team: none }],
+  }
+}
+
+// The roles that the rules let make this edit, starting from one board and one disqualified match.
+// The caller's name is always "ann".
+fn allowed(make_edit: fn(edit State)) -> List<Role> {
+  var before = State {}
+  counting.add_board(edit before, "b", daily_best, epoch)
+  before.matches.insert("m1", match_of("ann"))
+  before.disqualifications.insert(("m1", "ann"), ruling)
+  before.rosters.move_player("ann", "red", epoch)
+
+  Role.all.filter(role => {
+    var after = copy before, tx = saved_state.fake_tx(role.caller_id("ann"), epoch, role.code)
+    make_edit(edit after)
+    saved_state.run_rules(before, after, edit tx)
+    tx.broken_rule is none
+  })
+}
+
+test "nobody can rewrite the ledger" {
+  expect allowed(state => state.matches.remove("m1")) == []
+  expect allowed(state => state.matches.put("m1", match_of("bo"))) == []
+  expect allowed(state => state.disqualifications.remove(("m1", "ann"))) == []
+  expect allowed(state => { state.rosters = Rosters() }) == []
+}
+
+test "nobody can change a standing as they move a player" {
+  expect allowed(state => state.rosters.move_player("ann", "blue", epoch)) == [:game_server]
+  expect allowed(state => {
+    state.rosters.move_player("ann", "blue", epoch)
+    counting.record_match(edit state, "m2", match_of("ann"))
+  }) == []
+}
+
+test "each table is changed only by those whose job it is" {
+  expect allowed(state => counting.record_match(edit state, "m2", match_of("ann")))
+    == [:game_server]
+  expect allowed(state => state.disqualifications.insert(("m1", "bo"), ruling))
+    == [:moderator, :admin]
+  expect allowed(state => counting.add_board(edit state, "new", daily_best, epoch)) == [:admin]
+  expect allowed(state => state.boards.remove("b")) == [:admin]
+  expect allowed(state => state.friends.insert(("player:ann", "bo"), Friend {})) == [:player]
+  expect allowed(state => state.friends.insert(("player:bo", "ann"), Friend {})) == []
+
+  key = ApiKey { label: "mine", role: :moderator, token_hash: "00" }
+  expect allowed(state => state.keys.insert("k", key)) == [:admin]
+  token = PlayerToken { token_hash: "00", issued_by: "k" }
+  expect allowed(state => state.player_tokens.insert("bo", token)) == [:game_server]
+}

@@ -1,0 +1,111 @@
+// Tests of the whole server: races, failures, and every route as every kind of caller.
+import tasks
+import server/access_test { Customer }
+import server/request_search
+import server/scenarios { Reply, TestClient, becomes_true }
+import ./scene {
+  admin, daily, define_board, game_server, join_team, listed, play, results, rule_out, signed_in,
+  spring, total, with_server,
+}
+
+with scenarios
+
+test "when game servers and moderators act at once, each score counts once or not at all" {
+  with_server(() => {
+    (one, other, mia) = (game_server(), game_server(), scene.moderator())
+    define_board("b", spring, total)
+    play(one, "cheated", [("ann", 1000), ("bo", 1)])
+
+    statuses = simulate(only: [], () => tasks.map_index(5, task => match task {
+      0 => one.put("/matches/m1", results([("ann", 10)])).status()
+      1 => other.put("/matches/m1", results([("ann", 10)])).status()
+      2 => rule_out(mia, "cheated", "ann").status()
+      3 => rule_out(admin(), "cheated", "ann").status()
+      else => other.put("/matches/m2", results([("ann", 100)])).status()
+    }))
+
+    expect statuses[..2].sorted() == [200, 201] and statuses[2..].sorted() == [200, 201, 201]
+    expect listed(one.get("/boards/b/leaders")) == "1 ann 110, 2 bo 1"
+  })
+}
+
+test "when a player moves as their match is posted, just the team on its record is credited" {
+  with_server(() => {
+    game = game_server()
+    define_board("b", spring, total, "teams")
+    join_team(game, "ann", "red")
+
+    simulate(only: [], () => {
+      _ = tasks.all(() => join_team(game, "ann", "blue"), () => play(game, "m1", [("ann", 10)]))
+    })
+
+    team = game.get("/matches/m1").text_at("scores.0.team")
+    expect listed(game.get("/boards/b/leaders")) == "1 {team} 10"
+  })
+}
+
+fn write_number(game: TestClient, number: Int) -> Reply {
+  match number {
+    0 => game.put("/matches/m1", results([("ann", 10), ("bo", 10)]))
+    1 => game.put("/matches/m2", results([("ann", 100)]))
+    else => rule_out(admin(), "cheated", "ann")
+  }
+}
+
+test "whatever fails, what was acknowledged is kept, and a retry doesn't count twice" {
+  with_server(() => {
+    game = game_server()
+    define_board("b", spring, total)
+    play(game, "cheated", [("ann", 1000)])
+    replies = simulate(() => tasks.map_index(3, number => write_number(game, number)))
+
+    // A 200 means that it had been saved already.
+    for number, reply in replies {
+      status = write_number(game, number).status()
+      expect status == 200 or (status == 201 and reply.end is not :status(201))
+    }
+
+    expect listed(game.get("/boards/b/leaders")) == "1 ann 110, 2 bo 10"
+  })
+}
+
+// A customer here is one player. Every table is open to them all, so only their friends are theirs.
+fn set_up_player(name: Str) -> Customer {
+  key = scene.new_key("game_server")
+  (game, mia) = (scene.holder_of("game-{name}", key), scene.moderator())
+  player = signed_in(game, name)
+  define_board("season-{name}", spring, total)
+  define_board("teams-{name}", daily, scene.best_two, "teams")
+  define_board("day-{name}", daily, scene.best)
+  join_team(game, name, "red")
+  play(game, "late-{name}", [(name, 1)], "2027-02-28T12:00:00Z")
+  play(game, "match-{name}", [(name, 2), ("cheat", 9)])
+  expect rule_out(mia, "match-{name}", "cheat").status() == 201
+  expect player.put("/friends/friend-of-{name}", "").status() == 204
+
+  Customer {
+    people: [player],
+    staff: [admin(), game, mia],
+    staff_only: [
+      "/keys/*",
+      "/matches/*",
+      "/disqualifications",
+      "PUT DELETE /boards/*",
+      "POST PUT DELETE /players/*",
+    ],
+  }
+}
+
+test "a player can't use the studio's routes, or reach another's friends" {
+  set_time_limit(5m)
+  access_test.run(with_server, set_up_player, [
+    :shared("GET /boards/*"),
+    :shared("GET /players/:player/team"),
+  ])
+}
+
+// This sends thousands of generated requests, and fails if one breaks a rule in state.stet, causes
+// a panic or gets a 500.
+test "no sequence of requests breaks a rule" (seed: request_search.Seed) {
+  request_search.run(with_server, seed, set_up_player)
+}

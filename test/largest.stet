@@ -1,0 +1,120 @@
+// Runs the largest input that the limits allow through each route of the built server, and then
+// kills it, to see that the standings are really on the disk.
+import exec
+import json { Json }
+import settings
+import tasks
+import web
+
+const admin_token = "the-administrators-long-token"
+
+const board_count = 20
+const player_count = 200
+const match_count = 110
+const top_score = 1_000_000_000
+
+data Issued is Json { token: Text }
+data BoardStatus is Json { status: Text }
+data Score { player: Text, points: Int }
+data Match is Json { mode: Text, scores: List<Score> }
+data Entry { rank: Int, name: Text, points: Int }
+data Standings is Json { entries: List<Entry> }
+data Movement is Json { today: Entry }
+
+// Starts the server, and waits until it says that it's ready.
+fn start() -> exec.Child {
+  program = settings.program("PROGRAM") else panic("PROGRAM isn't set")
+  options = exec.Start {
+    output: :pipe,
+    error: :inherit,
+    settings: [exec.EnvVar { name: "ADMIN_TOKENS", value: "root:the-administrators-long-token" }],
+    overrides: exec.any_environment(),
+  }
+
+  :started(server) = exec.start(program, options) else panic("the server didn't start")
+  if Exec.stream(server, :output)?.next() is none { panic("the server didn't start") }
+  server
+}
+
+fn client(token: Str) -> web.Client {
+  url = settings.url("URL") else panic("URL isn't set")
+  web.Client { site: web.site(url), auth: web.bearer_from_secret(token, url) }
+}
+
+fn put(api: web.Client, path: Url, body: Text) {
+  _ = api.request(path, web.Request {
+    method: "PUT",
+    body: :bytes("application/json", copy body.bytes),
+  })
+}
+
+fn long_name(number: Int) -> Text { number.zero_pad(64) }
+
+fn define_board(admin: web.Client, number: Int) {
+  ranks = if number % 2 == 0 { "players" } else { "teams" }
+  put(
+    admin,
+    "/boards/{long_name(number)}",
+    """
+      \{"mode": "{long_name(0)}", "ranks": "{ranks}", "scoring": \{"kind": "best_few", "count": 100},
+      "period": \{"kind": "season", "first_day": "0000-01-01", "last_day": "9999-12-31"}}
+      """,
+  )
+}
+
+fn main() {
+  var server = start()
+  admin = client(admin_token)
+  game = client(admin.post_json<Issued>("/keys", `{"label":"game","role":"game_server"}`).token)
+  player = client(game.post_json<Issued>("/players/{long_name(0)}/token", "\{}").token)
+  for number in 1..=500 { put(player, "/friends/{long_name(number)}", "") }
+  for number in 0..player_count {
+    put(
+      game,
+      "/players/{long_name(number)}/team",
+      json.object().put("team", long_name(number)).finish(),
+    )
+  }
+
+  // Each player has a point less than the one before, in every match.
+  for number in 1..board_count { define_board(admin, number) }
+  scores =
+    List.filled_by(player_count, at => Score { player: long_name(at), points: top_score - at })
+  results = json.encode(Match { mode: long_name(0), scores })
+  for number in 0..match_count { put(game, "/matches/{long_name(number)}", results) }
+
+  // The last board has them all to catch up on.
+  define_board(admin, 0)
+  ruling = json.object()
+    .put("match_id", long_name(0))
+    .put("player", long_name(0))
+    .put("reason", "é".repeat(1000))
+  _ = admin.post("/disqualifications", :json(ruling.finish()))
+
+  _ = exec.stop(server, :kill, 0s)
+  server = start()
+  while admin.get_json<BoardStatus>("/boards/{long_name(0)}").status != "ready" {
+    _ = tasks.sleep(50ms)
+  }
+
+  expected = List.filled_by(player_count, at => {
+    Entry { rank: at + 1, name: long_name(at), points: 100 * (top_score - at) }
+  })
+
+  for number in 0..board_count {
+    board = long_name(number)
+    leaders = player.get_json<Standings>("/boards/{board}/leaders?limit=200")
+    nearby = player.get_json<Standings>("/boards/{board}/nearby?radius=100&name={long_name(100)}")
+    friends = player.get_json<Standings>("/boards/{board}/friends")
+    if [leaders, nearby, friends].any(read => read.entries != expected) {
+      panic("a table is wrong")
+    }
+
+    if player.get_json<Movement>("/boards/{board}/movement").today != expected[0] {
+      panic("a movement is wrong")
+    }
+  }
+
+  _ = admin.request("/boards/{long_name(0)}", web.Request { method: "DELETE" })
+  if exec.stop(server, :term, 10s) is not :exited(0) { panic("the server didn't stop cleanly") }
+}

@@ -5,17 +5,20 @@
 // no trace of the score can be left.
 import ./board { Definition }
 import ./ledger { Disqualification, Match, Position, Score }
+import ./names { Name }
 import ./rankings { RankingId, Share }
 import ./state { Backlog, Board, Stage, State }
 import ./tally { Earned }
 
 // About how many scores a board counts or forgets in one change, while other writers wait.
-pub const batch_size = 2000
+pub const batch_size = 500
 
 pub fn record_match(edit state: State, id: Str, played: Match) {
   state.matches.insert(id, played)
   for (name, board) in state.boards.all_with_key(it => it.mode, played.mode).to_list() {
-    if not board.has_yet_to_count(id, played) { count_match(edit state, name, board, id, played) }
+    if not board.has_yet_to_count(played.position(id)) {
+      count_match(edit state, name, board, id, played)
+    }
   }
 }
 
@@ -44,30 +47,49 @@ pub fn disqualify(
   ruling: Disqualification,
 ) {
   state.disqualifications.insert((id, score.player), ruling)
-  for (name, board) in state.boards.all_with_key(it => it.mode, played.mode).to_list() {
-    share = share_of(name, board.definition, played, score) else continue
-    remaining = counted_scores(state, board, share)
+
+  boards = state.boards.all_with_key(it => it.mode, played.mode).to_list()
+  affected = boards.filter_map(
+    ((name, board)) => (board, try share_of(name, board.definition, played, score))
+  )
+  spans = affected.map(((board, share)) => board.definition.period.span_from(share.ranking.start))
+  from = spans.map(span => span.0).min() else return
+  through = spans.map(span => span.1).max() else return
+
+  // A cheat may have a great many scores, so they're read once for all of the boards.
+  history = valid_scores(state, score.player, played.mode, from, through)
+  for at, (board, share) in affected {
+    var remaining = List<Earned>()
+    for past in history {
+      is_in_share = spans[at].0 <= past.position.ended_at <= spans[at].1
+        and (board.definition.ranks is :players or past.team == score.team)
+      if is_in_share and not board.has_yet_to_count(past.position) { remaining.push(past.earned) }
+    }
+
     state.rankings.recount(share, board.definition.scoring, remaining)
   }
 }
 
-// The scores that should be in the share's tally.
-fn counted_scores(state: State, board: Board, share: Share) -> List<Earned> {
-  Share { ranking, entrant, player } = share
-  (from, through) = board.definition.period.span_from(ranking.start)
-  in_period =
-    state.matches.all_by(it => it.by_player).from((player, from)).through((player, through))
+data PastScore { position: Position, team: Name?, earned: Earned }
 
-  var scores = List<Earned>()
-  for row in in_period {
+// The player's scores in that mode and span of time, without those that are disqualified.
+fn valid_scores(
+  state: State,
+  player: Str,
+  mode: Str,
+  from: Moment,
+  through: Moment,
+) -> List<PastScore> {
+  in_span = state.matches.all_by(it => it.by_player).from((player, from)).through((player, through))
+
+  var scores = List<PastScore>()
+  for row in in_span {
     id = row.key()
     played = row.value()
-    if played.mode != board.definition.mode or board.has_yet_to_count(id, played) { continue }
-    if state.disqualifications.has((id, player)) { continue }
+    if played.mode != mode or state.disqualifications.has((id, player)) { continue }
     score = played.score_of(player) else panic("the index has the match under this player")
-    if score.entrant(board.definition.ranks) is some(credited) and credited == entrant {
-      scores.push(Earned { points: score.points, day: played.day() })
-    }
+    earned = Earned { points: score.points, day: played.day() }
+    scores.push(PastScore { position: played.position(id), team: score.team, earned })
   }
 
   scores

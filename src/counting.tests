@@ -1,6 +1,5 @@
 import time { Date }
 import ./board { BestFew, Entrants, Period, Scoring, Season }
-import ./names { Name }
 import ./rankings { Entry }
 
 type Person = ann | bo | cy

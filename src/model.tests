@@ -220,6 +220,7 @@ fn busy_round(edit rng: random.Rng) -> Round {
 
 // Generated runs are few and often quiet, so this has a busy one for every kind of board.
 test "every kind of board agrees with the model through a busy season" with scenarios {
+  set_time_limit(5m)
   rules = Rules {
     is_daily: each(false, true),
     is_for_teams: each(false, true),

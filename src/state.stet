@@ -36,8 +36,8 @@ pub type Stage = counting(Backlog) | ready | removing
 // The matches that a new board has yet to count, from `next` through `last`.
 pub data Backlog { next: Position, last: Position }
 
-pub fn Board.has_yet_to_count(self, id: Str, played: Match) -> Bool {
-  @stage is :counting(backlog) and backlog.next <= played.position(id) <= backlog.last
+pub fn Board.has_yet_to_count(self, position: Position) -> Bool {
+  @stage is :counting(backlog) and backlog.next <= position <= backlog.last
 }
 
 pub data BoardIndexes { mode: store.Index<Text>, upkeep: store.Due }

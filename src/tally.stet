@@ -28,21 +28,22 @@ spec fn Count.is_right(self, scoring: Scoring, scores: [Points]) -> Bool {
   }
 }
 
-fn Count.plus(self, scoring: Scoring, score: Points) -> Count {
+fn Count.plus(take self, scoring: Scoring, score: Points) -> Count {
   claim every scores: [Points] {
-    if @is_right(scoring, scores) { result.is_right(scoring, scores + [score]) }
+    if (old self).is_right(scoring, scores) { result.is_right(scoring, scores + [score]) }
   }
 
   limit = scoring.limit() else return Count { points: @points + score }
-  var best = copy @best
+  var points = @points + score, best = take @best
   if best.size < limit {
     best.push(score)
   } else {
     lowest = best.find_min_by(kept => kept) else panic("a limit is at least 1")
-    if score > best[lowest] { best[lowest] = score }
+    points -= min(score, best[lowest])
+    best[lowest] = max(score, best[lowest])
   }
 
-  Count { points: best.sum(kept => Int(kept)), best }
+  Count { points, best }
 }
 
 spec fn is_count_before(count: Count?, scoring: Scoring, scores: [Earned], day: Date) -> Bool {
@@ -65,19 +66,16 @@ pub fn add_score(take tally: Tally?, scoring: Scoring, score: Earned) -> Tally {
     if is_tally_of(tally, scoring, scores) { is_tally_of(result, scoring, scores + [score]) }
   }
 
-  so_far = tally else return Tally {
-    last_day: score.day,
-    all: Count {}.plus(scoring, score.points),
-    earlier: none,
-  }
-
-  all = so_far.all.plus(scoring, score.points)
+  var so_far = tally else Tally { last_day: score.day, all: Count {}, earlier: none }
   if score.day > so_far.last_day {
-    return Tally { last_day: score.day, all, earlier: so_far.all }
+    so_far.earlier = so_far.all
+    so_far.last_day = score.day
+  } else if score.day < so_far.last_day {
+    so_far.earlier = (so_far.earlier.take() else Count {}).plus(scoring, score.points)
   }
 
-  if score.day == so_far.last_day { return Tally { ..so_far, all } }
-  Tally { ..so_far, all, earlier: (so_far.earlier else Count {}).plus(scoring, score.points) }
+  so_far.all = so_far.all.plus(scoring, score.points)
+  so_far
 }
 
 pub fn tally_of(scoring: Scoring, scores: [Earned]) -> Tally? {

@@ -26,3 +26,33 @@
    never taken back.
 6. Only game servers post scores, only moderators and administrators disqualify them, and only
    administrators define boards.
+
+## Other rules
+- A name of a player, team, match, mode or board is 1 to 64 ASCII letters, digits or `_-.:`, and
+  begins with a letter or a digit. Case matters.
+- A match has 1 to 200 scores, one for each player, and each is a whole number within a billion of 0.
+  It's accepted or refused whole, and no score can be added to it later.
+- A match that's posted again with the same results gets 200, and with different ones 409. Posting it
+  again doesn't bring back a disqualified score.
+- A score counts on the day that its match ended, however late it's posted, even after its season.
+- A match with no `ended_at`, or one up to a minute ahead of the server's clock, ended when it arrived.
+  One that's further ahead is refused.
+- A change of team takes effect when it's received, and can't be backdated. A score from a player who
+  had no team then counts on no board of teams.
+- A score that's disqualified again gets 200, and the first ruling stands.
+- A season includes its first and last days. A best-few board counts up to 100 scores, and a player
+  who has fewer than it counts gets the sum of those.
+- Whoever has no valid score on a board isn't on it. Their neighborhood is empty and their movement is
+  null. Someone with 0 points is on it.
+- Within a tie, names are listed in byte order.
+- Standings can change between two pages of leaders, so whoever moves may be on both or on neither.
+- On a board of teams, a player's friends are shown as the teams that they and their friends are in now.
+- If the clock is set back past midnight, a season's "today" stays at the last day that had a score.
+- A board's definition can't be edited. Remove the board and define it again.
+- A new board counts the matches that were posted before it. Until it has, its `status` is `counting`,
+  and its standings get 409 `still_counting`. A removed board's name is free once its rows are cleared.
+- There are at most 1,000 boards, of which at most 20 count one mode on any one day. A player has at
+  most 500 friends, and can't list themselves. A key's label has up to 100 characters, and a reason 1,000.
+- A player has one token at a time. It works until another is issued, or until the key of the game
+  server that issued it is revoked.
+- An administrator can't post matches or move players.

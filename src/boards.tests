@@ -126,3 +126,26 @@ test "at most 20 boards count a mode on any one day" {
       == 201
   })
 }
+
+test "a board's name can't be used again until its rows are cleared" {
+  with_server(() => {
+    game = game_server()
+    define_board("b", daily, total)
+    for n in 0..21 {
+      play(game, "m{n}", List.filled_by(200, at => "p{n}-{at}").map(player => (player[..], 1)))
+    }
+
+    set_disk_fault(:slow(1s))
+    expect admin().delete("/boards/b").status() == 204
+    expect admin().put("/boards/b", definition(daily, total)).text_at("error") == "still_removing"
+  })
+}
+
+test "there are at most 1,000 boards" {
+  with_server(() => {
+    for n in 0..=1000 {
+      reply = admin().put("/boards/b{n}", definition(daily, best).replace("arena", "mode-{n}"))
+      expect reply.status() == if n < 1000 { 201 } else { 409 }
+    }
+  })
+}

@@ -27,6 +27,23 @@ test "a player sees their friends' ranks on the board and among themselves" {
   })
 }
 
+test "friends are ranked on the day that's asked for, which only a daily board takes" {
+  with_server(() => {
+    game = game_server()
+    define_board("b", daily, best)
+    define_board("season", scene.spring, best)
+    play(game, "m1", [("ann", 1), ("bo", 2), ("cy", 3)], "2027-02-28T12:00:00Z")
+    play(game, "m2", [("ann", 9)])
+
+    ann = signed_in(game, "ann")
+    expect ann.put("/friends/bo", "").status() == 204
+    earlier = ann.get("/boards/b/friends?day=2027-02-28")
+    expect listed(earlier) == "2 bo 2, 3 ann 1" and earlier.int_at("ranked") == 3
+    expect listed(ann.get("/boards/b/friends")) == "1 ann 9"
+    expect ann.get("/boards/season/friends?day=2027-02-28").text_at("error") == "not_daily"
+  })
+}
+
 test "on a board of teams, each friend's team is listed once" {
   with_server(() => {
     game = game_server()

@@ -28,6 +28,40 @@ test "a disqualified score gives way to the player's next best, on every board" 
   })
 }
 
+test "a disqualification doesn't bring in the player's scores from another mode" {
+  with_server(() => {
+    game = game_server()
+    define_board("b", each(daily, spring), total)
+    race = scene.results([("ann", 1000)]).replace("arena", "race")
+    expect game.put("/matches/race", race).status() == 201
+    play(game, "m1", [("ann", 1)])
+    play(game, "m2", [("ann", 10)])
+
+    expect rule_out(admin(), "m2", "ann").status() == 201
+    expect listed(game.get("/boards/b/leaders")) == "1 ann 1"
+  })
+}
+
+test "a disqualification recounts each board over its own period, to the microsecond" {
+  with_server(() => {
+    game = game_server()
+    define_board("day", daily, total)
+    define_board("feb", `{"kind":"season","first_day":"2027-02-27","last_day":"2027-02-28"}`, total)
+    define_board("spring", spring, total)
+    play(game, "m1", [("ann", 1)], "2027-02-26T23:59:59.999999Z")
+    play(game, "m2", [("ann", 10)], "2027-02-27T00:00:00Z")
+    play(game, "m3", [("ann", 100)], "2027-02-27T23:59:59.999999Z")
+    play(game, "m4", [("ann", 1000)], "2027-02-28T00:00:00Z")
+    play(game, "m5", [("ann", 10_000)], "2027-03-01T00:00:00Z")
+    play(game, "cheated", [("ann", 5)], "2027-02-27T12:00:00Z")
+
+    expect rule_out(admin(), "cheated", "ann").status() == 201
+    expect listed(game.get("/boards/day/leaders?day=2027-02-27")) == "1 ann 110"
+    expect listed(game.get("/boards/feb/leaders")) == "1 ann 1110"
+    expect listed(game.get("/boards/spring/leaders")) == "1 ann 11111"
+  })
+}
+
 test "a player whose only score is disqualified leaves the board, and posting it again doesn't help" {
   with_server(() => {
     game = game_server()

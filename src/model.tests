@@ -1,7 +1,8 @@
 // Compares the server with a plain model of the spec, which keeps only lists of what has happened,
 // and works each table out from nothing. It shares no code with the server.
 import random
-import server/scenarios { TestClient, kill, move_clock, start }
+import time
+import server/scenarios { Reply, TestClient, kill, move_clock, start }
 import ./scene { define_board, game_server, join_team, listed, play, rule_out, signed_in }
 
 type Person = ann | bo | cy | di
@@ -10,19 +11,33 @@ type Team = red | blue | green
 // With so few values, ties and sums of 0 are common.
 type Value = Int where -2 <= it <= 3
 
+type Mode = arena | race
+type Period = daily | season | short_season
 type Rule = best | total | best_two
-data Rules { is_daily: Bool, is_for_teams: Bool, rule: Rule }
+data Rules { mode: Mode, period: Period, is_for_teams: Bool, rule: Rule }
 
-// Time is counted in hours from the start of 2027-03-01.
-data Posted { id: Text, player: Text, points: Int, hour: Int, team: Text? }
+// Time is counted in hours from the start of 2027-03-01, and in days from that day.
+data Posted { id: Text, mode: Mode, player: Text, points: Int, hour: Int, team: Text? }
 data Moved { player: Text, team: Text?, hour: Int }
 
-data Model { rules: Rules, hour: Int = 9, scores: List<Posted> = [], moves: List<Moved> = [] }
+data Model { hour: Int = 9, scores: List<Posted> = [], moves: List<Moved> = [] }
 
-// The season's days, counted in the same way.
-const first_day = -1
-const last_day = 2
-const season = `{"kind":"season","first_day":"2027-02-28","last_day":"2027-03-03"}`
+// Whether a score from `day` is in the table as it stands at the end of `today`.
+fn Period.counts(self, day: Int, today: Int) -> Bool {
+  match self {
+    :daily => day == today
+    :season => -1 <= day <= min(today, 2)
+    :short_season => 0 <= day <= min(today, 1)
+  }
+}
+
+table Period.as_json(self) -> Str {
+  :daily        => `{"kind":"daily"}`
+  :season       => `{"kind":"season","first_day":"2027-02-28","last_day":"2027-03-03"}`
+  :short_season => `{"kind":"season","first_day":"2027-03-01","last_day":"2027-03-02"}`
+}
+
+fn moment_at(hour: Int) -> Moment { Moment.from_seconds(1_803_859_200) + 1h * hour }
 
 fn Model.team_of(self, player: Str, hour: Int) -> Text? {
   (try @moves.last_where(moved => moved.player == player and moved.hour <= hour)).team
@@ -31,22 +46,21 @@ fn Model.team_of(self, player: Str, hour: Int) -> Text? {
 data Row { rank: Int, name: Text, points: Int }
 
 // The table as it stands at the end of that day.
-fn Model.table_on(self, today: Int) -> List<Row> {
+fn Model.table_on(self, rules: Rules, today: Int) -> List<Row> {
   counted = @scores.filter(score => {
-    on = score.hour.floor_div(24)
-    if @rules.is_daily { on == today } else { first_day <= on <= min(today, last_day) }
+    score.mode == rules.mode and rules.period.counts(score.hour.floor_div(24), today)
   })
 
   var points = Map<Text, Int>()
   for player in Person.all.map(person => person.name) {
-    for name in if @rules.is_for_teams { Team.all.map(team => team.name) } else { [player] } {
+    for name in if rules.is_for_teams { Team.all.map(team => team.name) } else { [player] } {
       own = counted.filter(score => {
-        score.player == player and (not @rules.is_for_teams or score.team == some(name))
+        score.player == player and (not rules.is_for_teams or score.team == some(name))
       })
 
       if own.is_empty() { continue }
       highest_first = own.map(score => score.points).sorted().reversed()
-      points.get_or_insert(name, 0) += match @rules.rule {
+      points.get_or_insert(name, 0) += match rules.rule {
         :best => highest_first[0]
         :total => highest_first.sum()
         :best_two => highest_first.first_items(2).sum()
@@ -68,8 +82,8 @@ fn Model.table_on(self, today: Int) -> List<Row> {
   rows
 }
 
-fn Model.name_on_board(self, player: Str) -> Text? {
-  if @rules.is_for_teams { @team_of(player, @hour) } else { player }
+fn Model.name_on_board(self, rules: Rules, player: Str) -> Text? {
+  if rules.is_for_teams { @team_of(player, @hour) } else { player }
 }
 
 fn shown(rows: [Row]) -> Text {
@@ -81,30 +95,47 @@ fn as_json(row: Row?) -> Text {
   "\{\"rank\":{found.rank},\"name\":\"{found.name}\",\"points\":{found.points}}"
 }
 
-// Ann is the one who asks, and her one friend is Cy.
-fn Model.compare(self, ann: TestClient) {
-  today = @table_on(@hour / 24)
-  yesterday = @table_on(@hour / 24 - 1)
-  expect listed(ann.get("/boards/b/leaders")) == shown(today)
+// Ann is the one who asks, and her one friend is Cy. A daily board is read as of `days_ago`.
+fn Model.compare(self, ann: TestClient, board: Str, rules: Rules, days_ago: Int) {
+  day = @hour / 24 - if rules.period is :daily { days_ago } else { 0 }
+  on = if day == @hour / 24 { "" } else { "day={time.date(moment_at(day * 24))}" }
+  (today, yesterday) = (@table_on(rules, day), @table_on(rules, day - 1))
+  expect_rows(ann.get("/boards/{board}/leaders?{on}"), today, ranked: today.size)
 
-  own = today.find_where(row => some(row.name) == @name_on_board("ann"))
-  around = own.map(at => shown(today[max(at - 1, 0)..min(at + 2, today.size)])) else ""
-  expect listed(ann.get("/boards/b/nearby?radius=1")) == around
+  own = today.find_where(row => some(row.name) == @name_on_board(rules, "ann"))
+  around = if own is some(at) { today[max(at - 1, 0)..min(at + 2, today.size)] } else { today[..0] }
+  expect_rows(ann.get("/boards/{board}/nearby?radius=1&{on}"), around, ranked: today.size)
 
-  circle = [@name_on_board("ann"), @name_on_board("cy")]
-  expect listed(ann.get("/boards/b/friends")) == shown(today.filter(row => circle.has(row.name)))
+  friends = [@name_on_board(rules, "ann"), @name_on_board(rules, "cy")]
+  circle = today.filter(row => friends.has(row.name))
+  among_friends = ann.get("/boards/{board}/friends?{on}")
+  expect_rows(among_friends, circle, ranked: today.size)
+  for at, row in circle {
+    first_of_tie = circle.find_where(other => other.points == row.points) else panic("it has row")
+    expect among_friends.int_at("entries.{at}.circle_rank") == first_of_tie + 1
+  }
 
-  names = if @rules.is_for_teams {
+  names = if rules.is_for_teams {
     Team.all.map(team => team.name)
   } else {
     Person.all.map(person => person.name)
   }
 
   for name in names {
-    movement = ann.get("/boards/b/movement?name={name}")
-    expect movement.json_at("today") == as_json(today.first_where(row => row.name == name))
-    expect movement.json_at("yesterday") == as_json(yesterday.first_where(row => row.name == name))
+    movement = ann.get("/boards/{board}/movement?name={name}&{on}")
+    now = today.first_where(row => row.name == name)
+    before = yesterday.first_where(row => row.name == name)
+    expect movement.json_at("today") == as_json(now)
+    expect movement.json_at("yesterday") == as_json(before)
+    expect movement.json_at("places_gained") == match (before, now) {
+      (some(from), some(to)) => "{from.rank - to.rank}"
+      else => "null"
+    }
   }
+}
+
+fn expect_rows(reply: Reply, rows: [Row], ranked: Int) {
+  expect listed(reply) == shown(rows) and reply.int_at("ranked") == ranked
 }
 
 type Lateness = Int where 0 <= it <= 3
@@ -113,6 +144,7 @@ type Pick = Int where 0 <= it <= 30
 // Every round has a match, so that tables fill up. The rest is up to chance.
 data Round {
   move: (Person, Team?)?,
+  mode: Mode,
   points: [Value?; 4],
   lateness: Lateness,
   disqualified: Pick?,
@@ -132,13 +164,14 @@ fn Model.play_round(edit self, game: TestClient, id: Str, round: Round) {
 
   // A match ends at half past, so it comes after that hour's moves.
   hour = @hour - [0, 11, 24, 45][round.lateness]
-  ended_at = Moment.from_seconds(1_803_859_200) + 1h * hour + 30m
+  ended_at = moment_at(hour) + 30m
   var scores = List<(Str, Int)>()
   for person in Person.all {
     points = round.points[Int(person)] else continue
     scores.push((person.name, points))
     @scores.push(Posted {
       id,
+      mode: round.mode,
       player: person.name,
       points,
       hour,
@@ -148,7 +181,7 @@ fn Model.play_round(edit self, game: TestClient, id: Str, round: Round) {
 
   @hour += 1
   move_clock(1h)
-  if not scores.is_empty() { play(game, id, scores, "{ended_at}") }
+  if not scores.is_empty() { play(game, id, scores, "{ended_at}", round.mode.name) }
 
   // The model forgets a disqualified score altogether.
   if round.disqualified is some(pick) and not @scores.is_empty() {
@@ -157,34 +190,35 @@ fn Model.play_round(edit self, game: TestClient, id: Str, round: Round) {
   }
 }
 
-fn Rules.define(self) {
+fn Rules.define(self, name: Str) {
   scoring = match @rule {
     :best => scene.best
     :total => scene.total
     :best_two => scene.best_two
   }
 
-  period = if @is_daily { scene.daily } else { season }
-  define_board("b", period, scoring, if @is_for_teams { "teams" } else { "players" })
+  ranks = if @is_for_teams { "teams" } else { "players" }
+  define_board(name, @period.as_json(), scoring, ranks, @mode.name)
 }
 
-fn expect_agreement(rules: Rules, before_board: [Round], rounds: [Round]) {
+// All of the boards run side by side, so that one match or disqualification reaches several.
+fn expect_agreement(boards: [Rules], before_boards: [Round], rounds: [Round]) {
   scene.with_server(() => {
     game = game_server()
     ann = signed_in(game, "ann")
     expect ann.put("/friends/cy", "").status() == 204
 
-    var model = Model { rules }
+    var model = Model {}
     for (player, team) in [("ann", "red"), ("bo", "red"), ("cy", "blue")] {
       join_team(game, player, team)
       model.moves.push(Moved { player, team, hour: model.hour })
     }
 
-    for at, round in before_board { model.play_round(game, "early-{at}", round) }
-    rules.define()
+    for at, round in before_boards { model.play_round(game, "early-{at}", round) }
+    for number, rules in boards { rules.define("b{number}") }
     for at, round in rounds {
       model.play_round(game, "m{at}", round)
-      model.compare(ann)
+      for number, rules in boards { model.compare(ann, "b{number}", rules, days_ago: 0) }
       if round.has_pause {
         model.hour += 13
         move_clock(13h)
@@ -193,16 +227,20 @@ fn expect_agreement(rules: Rules, before_board: [Round], rounds: [Round]) {
 
     kill()
     start([])
-    model.compare(ann)
+    for number, rules in boards {
+      days = if rules.period is :daily { model.hour / 24 + 3 } else { 1 }
+      for days_ago in 0..days { model.compare(ann, "b{number}", rules, days_ago) }
+    }
   })
 }
 
 test "the server agrees with a plain model" (
-  rules: Rules,
-  before_board: [Round; 3],
+  boards: [Rules; 3],
+  before_boards: [Round; 3],
   rounds: [Round; 10],
 ) with scenarios {
-  expect_agreement(rules, before_board, rounds)
+  set_time_limit(5m)
+  expect_agreement(boards, before_boards, rounds)
 }
 
 fn busy_round(edit rng: random.Rng) -> Round {
@@ -211,23 +249,30 @@ fn busy_round(edit rng: random.Rng) -> Round {
   move = (Person.all[rng.below(4)], Team.all.get(rng.below(4)))
   Round {
     move,
+    mode: if rng.below(5) == 0 { :race } else { :arena },
     points,
     lateness: Lateness(rng.below(4)),
     disqualified: Pick.of(rng.below(60)),
-    has_pause: rng.below(4) == 0,
+    has_pause: rng.below(5) == 0,
   }
 }
 
-// Generated runs are few and often quiet, so this has a busy one for every kind of board.
+// Generated runs are few and often quiet, so this has a busy one with every kind of board.
 test "every kind of board agrees with the model through a busy season" with scenarios {
   set_time_limit(5m)
-  rules = Rules {
-    is_daily: each(false, true),
-    is_for_teams: each(false, true),
-    rule: each(Rule.all),
+  var boards: List<Rules> = [
+    Rules { mode: :race, period: :season, is_for_teams: false, rule: :total },
+  ]
+
+  for period in Period.all {
+    for rule in Rule.all {
+      for is_for_teams in [false, true] {
+        boards.push(Rules { mode: :arena, period, is_for_teams, rule })
+      }
+    }
   }
 
   var rng = random.new(each(1, 2, 3)), rounds = List<Round>()
-  for _ in 0..20 { rounds.push(busy_round(edit rng)) }
-  expect_agreement(rules, rounds[..3], rounds[3..])
+  for _ in 0..25 { rounds.push(busy_round(edit rng)) }
+  expect_agreement(boards, rounds[..3], rounds[3..])
 }

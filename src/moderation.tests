@@ -32,8 +32,7 @@ test "a disqualification doesn't bring in the player's scores from another mode"
   with_server(() => {
     game = game_server()
     define_board("b", each(daily, spring), total)
-    race = scene.results([("ann", 1000)]).replace("arena", "race")
-    expect game.put("/matches/race", race).status() == 201
+    play(game, "race", [("ann", 1000)], mode: "race")
     play(game, "m1", [("ann", 1)])
     play(game, "m2", [("ann", 10)])
 

@@ -38,26 +38,38 @@ pub const best = `{"kind":"best"}`
 pub const total = `{"kind":"total"}`
 pub const best_two = `{"kind":"best_few","count":2}`
 
-pub fn definition(period: Str, scoring: Str, ranks: Str = "players") -> Text {
-  "\{\"mode\":\"arena\",\"period\":{period},\"scoring\":{scoring},\"ranks\":\"{ranks}\"}"
+pub fn definition(period: Str, scoring: Str, ranks: Str = "players", mode: Str = "arena") -> Text {
+  "\{\"mode\":\"{mode}\",\"period\":{period},\"scoring\":{scoring},\"ranks\":\"{ranks}\"}"
 }
 
-// The body that posts a match in the mode "arena".
-pub fn results(scores: [(Str, Int)], ended_at: Str? = none) -> Text {
+// The body that posts a match.
+pub fn results(scores: [(Str, Int)], ended_at: Str? = none, mode: Str = "arena") -> Text {
   listed = scores.map(((player, points)) => {
     json.object().put("player", player).put("points", points).finish()
   })
 
   ending = if ended_at is some(at) { "\"ended_at\":\"{at}\"," } else { "" }
-  "\{\"mode\":\"arena\",{ending}\"scores\":[{listed.join(",")}]}"
+  "\{\"mode\":\"{mode}\",{ending}\"scores\":[{listed.join(",")}]}"
 }
 
-pub fn define_board(name: Str, period: Str, scoring: Str, ranks: Str = "players") {
-  expect admin().put("/boards/{name}", definition(period, scoring, ranks)).status() == 201
+pub fn define_board(
+  name: Str,
+  period: Str,
+  scoring: Str,
+  ranks: Str = "players",
+  mode: Str = "arena",
+) {
+  expect admin().put("/boards/{name}", definition(period, scoring, ranks, mode)).status() == 201
 }
 
-pub fn play(game: TestClient, id: Str, scores: [(Str, Int)], ended_at: Str? = none) {
-  expect game.put("/matches/{id}", results(scores, ended_at)).status() == 201
+pub fn play(
+  game: TestClient,
+  id: Str,
+  scores: [(Str, Int)],
+  ended_at: Str? = none,
+  mode: Str = "arena",
+) {
+  expect game.put("/matches/{id}", results(scores, ended_at, mode)).status() == 201
 }
 
 pub fn join_team(game: TestClient, player: Str, team: Str) {

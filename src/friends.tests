@@ -1,4 +1,5 @@
 import server/scenarios
+import server/two_worlds
 import ./scene {
   best, daily, define_board, game_server, join_team, listed, play, signed_in, with_server,
 }
@@ -66,5 +67,21 @@ test "a player has at most 500 friends, and isn't one of them" {
     for n in 0..500 { expect ann.put("/friends/p{n}", "").status() == 204 }
     expect ann.put("/friends/p500", "").status() == 409
     expect ann.put("/friends/p0", "").status() == 204
+  })
+}
+
+test "nobody else can tell who is on a player's list" {
+  set_time_limit(5m)
+  two_worlds.run(with_server, worlds => {
+    game = game_server()
+    define_board("b", daily, best)
+    play(game, "m1", [("ann", 1), ("bo", 2), ("cy", 3)])
+    (ann, bo) = (signed_in(game, "ann"), signed_in(game, "bo"))
+    expect bo.put("/friends/cy", "").status() == 204
+
+    // A game server is left out, since it can issue itself any player's token.
+    outsiders = [bo, signed_in(game, "an"), scene.moderator(), scene.admin(), scenarios.anonymous()]
+    _ = worlds.secretly(owner: ann, outsiders, () => ann.put("/friends/bo", ""))
+    worlds.also_get(["/boards/b/friends", "/boards/b/nearby?name=ann"])
   })
 }

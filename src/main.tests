@@ -69,14 +69,27 @@ test "whatever fails, what was acknowledged is kept, and a retry doesn't count t
   })
 }
 
+fn define_boards(suffix: Str) {
+  define_board("season-{suffix}", spring, total)
+  define_board("teams-{suffix}", daily, scene.best_two, "teams")
+  define_board("day-{suffix}", daily, scene.best)
+}
+
+// The access test would copy a PUT /boards/:name from a customer's set-up, and try the other kinds
+// of board under that same name, where they're rightly refused. So its boards are defined here, and
+// it makes up requests of its own.
+fn with_boards(scene_with_boards: fn()) {
+  with_server(() => {
+    define_boards("all")
+    scene_with_boards()
+  })
+}
+
 // A customer here is one player. Every table is open to them all, so only their friends are theirs.
 fn set_up_player(name: Str) -> Customer {
   key = scene.new_key("game_server")
   (game, mia) = (scene.holder_of("game-{name}", key), scene.moderator())
   player = signed_in(game, name)
-  define_board("season-{name}", spring, total)
-  define_board("teams-{name}", daily, scene.best_two, "teams")
-  define_board("day-{name}", daily, scene.best)
   join_team(game, name, "red")
   play(game, "late-{name}", [(name, 1)], "2027-02-28T12:00:00Z")
   play(game, "match-{name}", [(name, 2), ("cheat", 9)])
@@ -98,15 +111,20 @@ fn set_up_player(name: Str) -> Customer {
 
 test "a player can't use the studio's routes, or reach another's friends" {
   set_time_limit(5m)
-  access_test.run(with_server, set_up_player, [
+  access_test.run(with_boards, set_up_player, [
     :shared("GET /boards/*"),
     :shared("GET /players/:player/team"),
   ])
+}
+
+fn set_up_boards_and_player(name: Str) -> Customer {
+  define_boards(name)
+  set_up_player(name)
 }
 
 // This sends thousands of generated requests, and fails if one breaks a rule in state.stet, causes
 // a panic or gets a 500.
 test "no sequence of requests breaks a rule" (seed: request_search.Seed) {
   set_time_limit(5m)
-  request_search.run(with_server, seed, set_up_player)
+  request_search.run(with_server, seed, set_up_boards_and_player)
 }

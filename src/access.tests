@@ -1,0 +1,89 @@
+import tasks
+import server/scenarios { TestClient, anonymous, set_disk_fault }
+import ./scene {
+  admin, best, daily, define_board, definition, game_server, moderator, play, results, signed_in,
+  with_server,
+}
+
+with scenarios
+
+// A request that works, with the status that it gets, and the roles that may send it.
+data Permit { route: Text, status: Int, roles: List<Role>, body: Text }
+
+fn permit(route: Str, status: Int, roles: [Role], body: Str = "") -> Permit {
+  Permit { route, status, roles, body }
+}
+
+// This is README.md's table of routes.
+fn permits(key_id: Str) -> List<Permit> {
+  ruling = `{"match_id":"m1","player":"ann","reason":"aimbot"}`
+  [
+    permit("GET /boards", 200, Role.all),
+    permit("GET /boards/b", 200, Role.all),
+    permit("GET /boards/b/leaders", 200, Role.all),
+    permit("GET /boards/b/nearby?name=ann", 200, Role.all),
+    permit("GET /boards/b/movement?name=ann", 200, Role.all),
+    permit("GET /players/ann/team", 200, Role.all),
+    permit("GET /boards/b/friends", 200, [:player]),
+    permit("GET /friends", 200, [:player]),
+    permit("PUT /friends/bo", 204, [:player]),
+    permit("DELETE /friends/bo", 204, [:player]),
+    permit("GET /matches/m1", 200, [:game_server, :moderator, :admin]),
+    permit("PUT /matches/m2", 201, [:game_server], results([("ann", 1)])),
+    permit("PUT /players/bo/team", 204, [:game_server], `{"team":"red"}`),
+    permit("DELETE /players/bo/team", 204, [:game_server]),
+    permit("POST /players/bo/token", 201, [:game_server]),
+    permit("GET /disqualifications", 200, [:moderator, :admin]),
+    permit("POST /disqualifications", 201, [:moderator, :admin], ruling),
+    permit("PUT /boards/new", 201, [:admin], definition(daily, best)),
+    permit("DELETE /boards/b", 204, [:admin]),
+    permit("GET /keys", 200, [:admin]),
+    permit("POST /keys", 201, [:admin], `{"label":"x","role":"moderator"}`),
+    permit("DELETE /keys/{key_id}", 204, [:admin]),
+  ]
+}
+
+fn Permit.send(self, client: TestClient) -> Int {
+  (method, path) = @route.cut(' ')
+  client.call(method, path else panic("a route has a path"), @body).status()
+}
+
+test "each route works for just the roles that it's for" {
+  role = each(Role.all)
+  with_server(() => {
+    game = game_server()
+    define_board("b", daily, best)
+    play(game, "m1", [("ann", 1)])
+    client = match role {
+      :player => signed_in(game, "ann")
+      :game_server => game
+      :moderator => moderator()
+      :admin => admin()
+    }
+
+    for request in permits(scene.new_key("moderator").text_at("id")) {
+      expect request.send(anonymous()) == 401
+      expect request.send(client) == if request.roles.has(role) { request.status } else { 403 }
+    }
+  })
+}
+
+test "a write that's waiting for its turn as its key is revoked is refused" {
+  with_server(() => {
+    issued = scene.new_key("game_server")
+    game = scene.holder_of("game", issued)
+
+    // The revocation isn't on the disk yet, so the match gets past sign-in.
+    set_disk_fault(:slow(1s))
+    (revoked, posted) = tasks.all(
+      () => admin().delete("/keys/{issued.text_at("id")}"),
+      () => {
+        _ = tasks.sleep(100ms)
+        game.put("/matches/m1", results([("ann", 1)]))
+      },
+    )
+
+    expect revoked.status() == 204 and posted.text_at("error") == "key_revoked"
+    expect admin().get("/matches/m1").status() == 404
+  })
+}

@@ -3,6 +3,7 @@ import time { Date }
 import server/store
 import ./board { Entrants }
 import ./names { Name }
+import ./rosters { Rosters }
 import ./tally { Points }
 
 // `scores` has one for each player, in the order of their names.
@@ -19,6 +20,11 @@ pub fn Score.entrant(self, ranks: Entrants) -> Name? {
     :players => @player
     :teams => @team
   }
+}
+
+// Each score has the team that its player was in when the match ended.
+pub spec fn Match.credits_teams_in(self, rosters: Rosters) -> Bool {
+  every score in @scores { rosters.was_in(score.player, score.team, @ended_at) }
 }
 
 pub fn Match.day(self) -> Date { time.date(@ended_at) }

@@ -50,6 +50,8 @@ fn PostedMatch.repeats(self, played: Match) -> Bool {
 }
 
 fn PostedMatch.to_match(self, rosters: Rosters, now: Moment) -> Match {
+  claim if succeeds { result.credits_teams_in(rosters) }
+
   reported = @ended_at else now
   error.check(reported <= now + max_clock_lead, "That match hasn't ended yet.", code: "in_future")
   error.check(reported.ms() >= time.min_millis, "That's before the year 0.", code: "too_early")

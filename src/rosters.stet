@@ -12,21 +12,100 @@ pub Rosters is store.Tables
 
 pub fn Rosters.new() -> Rosters { Rosters {} }
 
+spec fn Rosters.is_made_by(self, player: Text, number: Int, moment: Moment) -> Bool {
+  @moves.row((player, number)) is some(move) and move.at <= moment
+}
+
+spec fn Rosters.is_last_by(self, player: Text, number: Int, moment: Moment) -> Bool {
+  @is_made_by(player, number, moment) and every later: Int {
+    if later > number { not @is_made_by(player, later, moment) }
+  }
+}
+
+// At `moment`, the player was in the team of the last move that they had made by then, and in none
+// if they had made no move.
+pub spec fn Rosters.was_in(self, player: Text, team: Name?, moment: Moment) -> Bool {
+  (team is none or any number: Int { @is_made_by(player, number, moment) }) and every number: Int {
+    if @is_last_by(player, number, moment) and @moves.row((player, number)) is some(move) {
+      team == move.team
+    }
+  }
+}
+
+// A new move's number is higher than any that the player has, so it counts as their last.
+pub spec fn Rosters.is_numbered(self) -> Bool {
+  every player: Text, number: Int {
+    if @moves.row((player, number)) is not none { number < @moves.count_in(:under(player)) }
+  }
+}
+
+spec fn Rosters.has_no_move_after(self, player: Text, moment: Moment) -> Bool {
+  every number: Int {
+    if @moves.row((player, number)) is some(move) { move.at <= moment }
+  }
+}
+
 pub fn Rosters.team_now(self, player: Str) -> Name? {
+  claim every moment: Moment {
+    if @has_no_move_after(player, moment) { @was_in(player, result, moment) }
+  }
+
   latest = try @moves.all().under(player).reversed().first()
+  spec key = latest.key()
+  prove key.0 == player
+  prove @moves.row((player, key.1)) == some(latest.value())
+  prove every later: Int {
+    if later > key.1 { @moves.row((player, later)) is none }
+  }
+
+  prove every moment: Moment {
+    if @has_no_move_after(player, moment) { @is_last_by(player, key.1, moment) }
+  }
+
   latest.value().team
 }
 
 // The team of the player's last move that was made by `moment`.
 pub fn Rosters.team_at(self, player: Str, moment: Moment) -> Name? {
+  claim @was_in(player, result, moment)
+
   for row in @moves.all().under(player).reversed() {
-    if row.value().at <= moment { return row.value().team }
+    invariant every number: Int {
+      if @is_made_by(player, number, moment) { _rest.rows_left().has((player, number)) }
+    }
+
+    if row.value().at <= moment {
+      spec key = row.key()
+      prove key.0 == player
+      prove @moves.row((player, key.1)) == some(row.value())
+      prove @is_made_by(player, key.1, moment)
+      prove every later: Int {
+        if later > key.1 { not @is_made_by(player, later, moment) }
+      }
+
+      return row.value().team
+    }
   }
 
   none
 }
 
 pub fn Rosters.move_player(edit self, player: Str, team: Name?, now: Moment) {
+  claim if (old self).is_numbered() { @is_numbered() }
+
+  // They're in the team from now on, and it changes nothing for anyone else, or about the past.
+  claim if (old self).is_numbered() and (old self).has_no_move_after(player, now) {
+    every moment: Moment {
+      if moment >= now { @was_in(player, team, moment) }
+    }
+  }
+
+  claim every anyone: Text, any_team: Name?, moment: Moment {
+    if (anyone != player or moment < now) and (old self).was_in(anyone, any_team, moment) {
+      @was_in(anyone, any_team, moment)
+    }
+  }
+
   if @team_now(player) == team { return }
   @moves.insert((player, @moves.count_under(player)), Move { team, at: now })
 }

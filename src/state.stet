@@ -124,6 +124,20 @@ pub State is saved_state.Stored {
     proved require kept_points
 
     guard_roles(before, after, edit tx)
+
+    // These are only proved, since testing them would take another pass over the rows.
+    if not tx.skips_proof {
+      proved require credits_new_matches(before, after)
+      proved require if before.rosters.is_numbered() { after.rosters.is_numbered() }
+    }
+  }
+}
+
+spec fn credits_new_matches(before: State, after: State) -> Bool {
+  every id: Text {
+    if before.matches.row(id) is none and after.matches.row(id) is some(played) {
+      played.credits_teams_in(before.rosters)
+    }
   }
 }
 
@@ -166,3 +180,5 @@ fn live_definition(board: Board?) -> Definition? {
   found = try board
   if found.stage is :removing { none } else { found.definition }
 }
+
+pub proof fn new_state_is_valid() { claim State {}.rosters.is_numbered() }

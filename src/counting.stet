@@ -14,8 +14,12 @@ import ./tally { Earned }
 pub const batch_size = 500
 
 pub fn record_match(edit state: State, id: Str, played: Match) {
+  claim if (old state).has_right_sums() { state.has_right_sums() }
+
   state.matches.insert(id, played)
   for (name, board) in state.boards.all_with_key(it => it.mode, played.mode).to_list() {
+    invariant state.rankings.keeps_sums(old state.rankings)
+
     if not board.has_yet_to_count(played.position(id)) {
       count_match(edit state, name, board, id, played)
     }
@@ -31,7 +35,11 @@ fn share_of(name: Str, definition: Definition, played: Match, score: Score) -> S
 }
 
 fn count_match(edit state: State, name: Str, board: Board, id: Str, played: Match) {
+  claim state.rankings.keeps_sums(old state.rankings)
+
   for score in played.scores {
+    invariant state.rankings.keeps_sums(old state.rankings)
+
     share = share_of(name, board.definition, played, score) else continue
     if state.disqualifications.has((id, score.player)) { continue }
     earned = Earned { points: score.points, day: played.day() }
@@ -46,6 +54,8 @@ pub fn disqualify(
   score: Score,
   ruling: Disqualification,
 ) {
+  claim if (old state).has_right_sums() { state.has_right_sums() }
+
   state.disqualifications.insert((id, score.player), ruling)
 
   boards = state.boards.all_with_key(it => it.mode, played.mode).to_list()
@@ -59,6 +69,8 @@ pub fn disqualify(
   // A cheat may have a great many scores, so they're read once for all of the boards.
   history = valid_scores(state, score.player, played.mode, from, through)
   for at, (board, share) in affected {
+    invariant state.rankings.keeps_sums(old state.rankings)
+
     var remaining = List<Earned>()
     for past in history {
       is_in_share = spans[at].0 <= past.position.ended_at <= spans[at].1
@@ -115,6 +127,8 @@ pub fn add_board(edit state: State, name: Str, definition: Definition, now: Mome
 
 // Does one batch of the board's background work, if it has any.
 pub fn do_upkeep(edit state: State, name: Str, budget: Int) {
+  claim if (old state).has_right_sums() { state.has_right_sums() }
+
   var board = state.boards.get(name) else panic("the board is there")
   match board.stage {
     :ready => return
@@ -137,6 +151,8 @@ fn count_backlog(
   backlog: Backlog,
   budget: Int,
 ) -> Stage {
+  claim state.rankings.keeps_sums(old state.rankings)
+
   Backlog { next, last } = backlog
   mode = board.definition.mode
 
@@ -150,6 +166,8 @@ fn count_backlog(
 
   var counted = 0
   for id in waiting {
+    invariant state.rankings.keeps_sums(old state.rankings)
+
     played = state.matches.get(id) else panic("the index has just found it")
     if counted >= budget {
       return :counting(Backlog { next: played.position(id), last })

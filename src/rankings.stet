@@ -1,23 +1,26 @@
 // Who stands where on each board. It's all worked out from the ledger, and is kept so that a rank
 // takes a lookup and not a pass over the scores.
+part proofs/rankings
+
 import time { Date }
 import server/store
 import ./board { Scoring }
-import ./standing { Standing, Sum }
+import ./picking { AnyList, has_no_repeats, one_more_pick, same_picks }
+import ./standing { Standing, Sum, is_sum_of, with_tally }
 import ./tally { Earned, Tally }
 
 // A ranking is one table of standings: a daily board's for one day, or a season's.
 pub data RankingId { board: Text, start: Date }
 
 // A ranking's board and start, and then the name of a player or a team.
-type EntrantKey = (Text, Date, Text)
+pub type EntrantKey = (Text, Date, Text)
 
 fn RankingId.key(self, name: Str) -> EntrantKey { (@board, @start, name) }
 
 // One player's part in an entrant's standing. On a board of players, the two names are the same.
 pub data Share { ranking: RankingId, entrant: Text, player: Text }
 
-type ShareKey = (Text, Date, Text, Text)
+pub type ShareKey = (Text, Date, Text, Text)
 
 fn Share.key(self) -> ShareKey { (@ranking.board, @ranking.start, @entrant, @player) }
 
@@ -53,18 +56,57 @@ pub StandingIndexes is store.Indexes<EntrantKey, Standing> {
   }
 }
 
+spec fn Rankings.share_keys(self) -> [ShareKey] {
+  opaque
+
+  claim has_no_repeats(result)
+  claim every key: ShareKey { result.has(key) == (@tallies.row(key) is not none) }
+
+  @tallies.contents().keys()
+}
+
+spec fn Rankings.tally_in(self, entrant: EntrantKey, key: ShareKey) -> Tally? {
+  if (key.0, key.1, key.2) == entrant { @tallies.row(key) } else { none }
+}
+
+spec fn Rankings.tallies_of(self, entrant: EntrantKey) -> [Tally] {
+  @share_keys().filter_map(key => @tally_in(entrant, key))
+}
+
+// The entrant's stored standing is the sum of their stored tallies.
+pub spec fn Rankings.adds_up(self, entrant: EntrantKey) -> Bool {
+  opaque
+  is_sum_of(@standings.row(entrant), @tallies_of(entrant))
+}
+
+// Each standing that added up in `was` still does.
+pub spec fn Rankings.keeps_sums(self, was: Rankings) -> Bool {
+  every entrant: EntrantKey {
+    if was.adds_up(entrant) { @adds_up(entrant) }
+  }
+}
+
 pub fn Rankings.add_score(edit self, share: Share, scoring: Scoring, score: Earned) {
+  claim @keeps_sums(old self)
+
   @set_tally(share, tally.add_score(@tallies.get(share.key()), scoring, score))
 }
 
 // Replaces the share's tally with that of `scores`, which are all that count toward it.
 pub fn Rankings.recount(edit self, share: Share, scoring: Scoring, scores: [Earned]) {
+  claim @keeps_sums(old self)
+
   @set_tally(share, tally.tally_of(scoring, scores))
 }
 
 fn Rankings.set_tally(edit self, share: Share, take new: Tally?) {
+  claim @keeps_sums(old self)
+
+  spec was = self
+  spec now = new
   entrant = share.ranking.key(share.entrant)
-  match standing.replace_tally(@standings.get(entrant), @tallies.get(share.key()), new) {
+  replaced = standing.replace_tally(@standings.get(entrant), @tallies.get(share.key()), new)
+  match replaced {
     some(changed) => @standings.put(entrant, changed)
     none => @standings.remove(entrant)
   }
@@ -73,15 +115,44 @@ fn Rankings.set_tally(edit self, share: Share, take new: Tally?) {
     some(changed) => @tallies.put(share.key(), changed)
     none => @tallies.remove(share.key())
   }
+
+  prove entrant_of(share.key()) == entrant
+  prove identical(@standings.row(entrant), replaced)
+  prove identical(@tallies.row(share.key()), now)
+  prove every key: ShareKey {
+    key == share.key() or identical(@tallies.row(key), was.tallies.row(key))
+  }
+
+  prove every other: EntrantKey {
+    if was.adds_up(other) { @adds_up(other) }
+  } by {
+    if other == entrant {
+      sum_follows_tally(was, self, share.key())
+    } else {
+      sum_stays(was, self, other)
+    }
+  }
 }
 
 // Removes up to `limit` of the board's tallies, and as many standings.
 pub fn Rankings.forget_some(edit self, board: Str, limit: Int) {
+  claim every entrant: EntrantKey {
+    if entrant.0 != board and (old self).adds_up(entrant) { @adds_up(entrant) }
+  } by {
+    sum_stays(old self, self, entrant)
+  }
+
   _ = @tallies.remove_range(:under(board), limit)
   _ = @standings.remove_range(:under(board), limit)
 }
 
 pub fn Rankings.has_rows_of(self, board: Str) -> Bool {
+  claim every entrant: EntrantKey {
+    if entrant.0 == board and not result { @adds_up(entrant) }
+  } by {
+    nothing_adds_up(self, entrant)
+  }
+
   @tallies.count_under(board) > 0 or @standings.count_under(board) > 0
 }
 

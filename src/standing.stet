@@ -1,6 +1,7 @@
 // What a player or a team has on a board: the sum of its players' tallies. A player stands as a
 // team of one.
 import time { Date }
+import ./picking { AnyList }
 import ./tally { Count, Tally }
 
 // `players` is how many have a score in it, which tells 0 points from not being ranked.
@@ -36,7 +37,8 @@ spec fn Sum.is_before(self, day: Date, tallies: [Tally]) -> Bool {
 }
 
 // Nobody has a standing until they have a score.
-spec fn is_sum_of(standing: Standing?, tallies: [Tally]) -> Bool {
+pub spec fn is_sum_of(standing: Standing?, tallies: [Tally]) -> Bool {
+  opaque
   found = standing else return tallies.is_empty()
   not tallies.is_empty()
     and tallies.all(tally => tally.last_day <= found.last_day)
@@ -45,14 +47,29 @@ spec fn is_sum_of(standing: Standing?, tallies: [Tally]) -> Bool {
     and found.earlier.is_before(found.last_day, tallies)
 }
 
-spec fn with_tally(others: [Tally], tally: Tally?) -> [Tally] {
+pub proof fn order_is_ignored(standing: Standing?, a: [Tally], b: [Tally]) {
+  require is_permutation(a, b)
+  claim is_sum_of(standing, a) == is_sum_of(standing, b)
+
+  permutation_size(a, b)
+  found = standing else return
+  permutation_all(a, b, tally => tally.last_day <= found.last_day)
+  permutation_all(b, a, tally => tally.last_day <= found.last_day)
+  permutation_sum(a, b, tally => tally.all.points)
+  permutation_sum(a, b, tally => players_in(count_before(tally, found.last_day)))
+  permutation_sum(a, b, tally => points_in(count_before(tally, found.last_day)))
+}
+
+pub spec fn with_tally(others: [Tally], tally: Tally?) -> [Tally] {
   if tally is some(found) { others + [found] } else { others }
 }
 
 // Returns the standing after one player's tally changes, without looking at their teammates'.
 pub fn replace_tally(standing: Standing?, was: Tally?, now: Tally?) -> Standing? {
-  claim every others: [Tally] {
-    if is_sum_of(standing, with_tally(others, was)) { is_sum_of(result, with_tally(others, now)) }
+  claim every others: AnyList<Tally> {
+    if is_sum_of(standing, with_tally(others.items, was)) {
+      is_sum_of(result, with_tally(others.items, now))
+    }
   }
 
   var changed = standing

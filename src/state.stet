@@ -7,7 +7,7 @@ import ./board { Definition }
 import ./ledger {
   Disqualification, DisqualificationIndexes, Match, MatchIndexes, Position, ScoreId,
 }
-import ./rankings { Rankings }
+import ./rankings { EntrantKey, Rankings }
 import ./roles { Role }
 import ./rosters { Rosters }
 
@@ -25,6 +25,18 @@ pub type State {
 }
 
 pub State is store.Tables
+
+// What holds of the stored rows. A new server's do, and every change is proved to keep it so.
+pub spec fn State.is_valid(self) -> Bool { @rosters.is_numbered() and @has_right_sums() }
+
+// A board that's being removed is never read, and its rows go in any order.
+pub spec fn State.has_right_sums(self) -> Bool {
+  every entrant: EntrantKey { @is_removing(entrant.0) or @rankings.adds_up(entrant) }
+}
+
+pub spec fn State.is_removing(self, name: Text) -> Bool {
+  @boards.row(name) is some(board) and board.stage is :removing
+}
 
 pub const database = saved_state.Database<State>.new()
 
@@ -128,7 +140,7 @@ pub State is saved_state.Stored {
     // These are only proved, since testing them would take another pass over the rows.
     if not tx.skips_proof {
       proved require credits_new_matches(before, after)
-      proved require if before.rosters.is_numbered() { after.rosters.is_numbered() }
+      proved require if before.is_valid() { after.is_valid() }
     }
   }
 }
@@ -181,4 +193,10 @@ fn live_definition(board: Board?) -> Definition? {
   if found.stage is :removing { none } else { found.definition }
 }
 
-pub proof fn new_state_is_valid() { claim State {}.rosters.is_numbered() }
+pub proof fn new_state_is_valid() {
+  claim State {}.is_valid()
+
+  prove every entrant: EntrantKey { State {}.rankings.adds_up(entrant) } by {
+    rankings.nothing_adds_up(State {}.rankings, entrant)
+  }
+}

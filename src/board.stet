@@ -32,8 +32,23 @@ pub fn Scoring.limit(self) -> FewCount? {
   }
 }
 
+// Whether a match that ended on `day` counts toward the ranking that begins on `start`.
+pub spec fn Period.counts_toward(self, start: Date, day: Date) -> Bool {
+  match self {
+    :daily => day == start
+    :season(season) => start == season.first_day and start <= day <= season.last_day
+  }
+}
+
+// Outside the years 0 to 9999, a moment has no date of its own.
+pub fn has_date(moment: Moment) -> Bool {
+  Moment.from_ms(time.min_millis) <= moment <= Moment.from_ms(time.max_millis)
+}
+
 // Returns the first day of the ranking that `day` counts toward, or none if it's out of season.
 pub fn Period.start_for(self, day: Date) -> Date? {
+  claim every start: Date { (result == some(start)) == @counts_toward(start, day) }
+
   match self {
     :daily => day
     :season(season) => if season.first_day <= day <= season.last_day {
@@ -46,6 +61,15 @@ pub fn Period.start_for(self, day: Date) -> Date? {
 
 // The first and last moments at which a match that counts can end.
 pub fn Period.span(self) -> (Moment, Moment) {
+  claim every start: Date, moment: Moment {
+    if has_date(moment) and @counts_toward(start, time.date(moment)) { result.0 <= moment <= result.1 }
+  } by {
+    if self is :season(season) {
+      dates_go_by_moments(moment, season.first_day)
+      dates_go_by_moments(moment, season.last_day)
+    }
+  }
+
   match self {
     :daily => (Moment.from_ms(time.min_millis), Moment.from_ms(time.max_millis))
     :season(season) => (season.first_day.start_of_day(), end_of_day(season.last_day))
@@ -54,6 +78,15 @@ pub fn Period.span(self) -> (Moment, Moment) {
 
 // The same, for just the ranking that begins on `start`.
 pub fn Period.span_from(self, start: Date) -> (Moment, Moment) {
+  claim every moment: Moment {
+    if has_date(moment) and @counts_toward(start, start) {
+      (result.0 <= moment <= result.1) == @counts_toward(start, time.date(moment))
+    }
+  } by {
+    dates_go_by_moments(moment, start)
+    if self is :season(season) { dates_go_by_moments(moment, season.last_day) }
+  }
+
   match self {
     :daily => (start.start_of_day(), end_of_day(start))
     :season(_) => @span()
@@ -61,6 +94,17 @@ pub fn Period.span_from(self, start: Date) -> (Moment, Moment) {
 }
 
 fn end_of_day(day: Date) -> Moment { day.start_of_day() + 24h - 1us }
+
+proof fn dates_go_by_moments(moment: Moment, day: Date) {
+  require has_date(moment)
+  claim (time.date(moment) >= day) == (moment >= day.start_of_day())
+  claim (time.date(moment) <= day) == (moment <= end_of_day(day))
+
+  time.date_round_trip_from_day((moment.ms() + 62_167_219_200_000) / 86_400_000 - 719_528)
+  time.epoch_day_round_trip(day)
+  time.epoch_day_is_monotonic(time.date(moment), day)
+  time.epoch_day_is_monotonic(day, time.date(moment))
+}
 
 // The most of `others` that are open at any one moment of `period`.
 pub fn most_at_once(others: [Period], period: Period) -> Int {

@@ -62,7 +62,9 @@ pub fn Period.start_for(self, day: Date) -> Date? {
 // The first and last moments at which a match that counts can end.
 pub fn Period.span(self) -> (Moment, Moment) {
   claim every start: Date, moment: Moment {
-    if has_date(moment) and @counts_toward(start, time.date(moment)) { result.0 <= moment <= result.1 }
+    if has_date(moment) and @counts_toward(start, time.date(moment)) {
+      result.0 <= moment <= result.1
+    }
   } by {
     if self is :season(season) {
       dates_go_by_moments(moment, season.first_day)

@@ -2,6 +2,7 @@
 // that's needed to take another without looking at the earlier ones.
 import time { Date }
 import ./board { Scoring }
+import ./picking { AnyList }
 
 pub type Points = Int where -1_000_000_000 <= it <= 1_000_000_000
 
@@ -14,13 +15,13 @@ pub data Count { points: Int = 0, best: List<Points> = [] }
 pub data Tally { last_day: Date, all: Count, earlier: Count? }
 
 // `best` is the `n` highest of `scores`: at every height, it has as many as they do, up to `n`.
-spec fn are_highest(best: [Points], n: Int, scores: [Points]) -> Bool {
+spec fn are_highest(best: [Points], n: Int, scores: [Int]) -> Bool {
   best.size == min(n, scores.size) and every height: Int {
     best.count(score => score >= height) == min(n, scores.count(score => score >= height))
   }
 }
 
-spec fn Count.is_right(self, scoring: Scoring, scores: [Points]) -> Bool {
+spec fn Count.is_right(self, scoring: Scoring, scores: [Int]) -> Bool {
   match scoring {
     :total => @points == scores.sum()
     :best => @points == @best.sum() and are_highest(@best, 1, scores)
@@ -29,8 +30,10 @@ spec fn Count.is_right(self, scoring: Scoring, scores: [Points]) -> Bool {
 }
 
 fn Count.plus(take self, scoring: Scoring, score: Points) -> Count {
-  claim every scores: [Points] {
-    if (old self).is_right(scoring, scores) { result.is_right(scoring, scores + [score]) }
+  claim every scores: AnyList<Int> {
+    if (old self).is_right(scoring, scores.items) {
+      result.is_right(scoring, scores.items + [score])
+    }
   }
 
   limit = scoring.limit() else return Count { points: @points + score }
@@ -53,7 +56,7 @@ spec fn is_count_before(count: Count?, scoring: Scoring, scores: [Earned], day: 
 }
 
 // A player has a tally once they have a score.
-spec fn is_tally_of(tally: Tally?, scoring: Scoring, scores: [Earned]) -> Bool {
+pub spec fn is_tally_of(tally: Tally?, scoring: Scoring, scores: [Earned]) -> Bool {
   found = tally else return scores.is_empty()
   scores.any(score => score.day == found.last_day)
     and scores.all(score => score.day <= found.last_day)
@@ -62,8 +65,28 @@ spec fn is_tally_of(tally: Tally?, scoring: Scoring, scores: [Earned]) -> Bool {
 }
 
 pub fn add_score(take tally: Tally?, scoring: Scoring, score: Earned) -> Tally {
-  claim every scores: [Earned] {
-    if is_tally_of(tally, scoring, scores) { is_tally_of(result, scoring, scores + [score]) }
+  claim every scores: AnyList<Earned> {
+    if is_tally_of(tally, scoring, scores.items) {
+      is_tally_of(result, scoring, scores.items + [score])
+    }
+  } by {
+    all = AnyList<Int> { items: scores.items.map(earned => earned.points) }
+    prove all.items + [score.points] == (scores.items + [score]).map(earned => earned.points)
+    prove result.all.is_right(scoring, all.items + [score.points])
+    if tally is some(was) and score.day < was.last_day {
+      before = AnyList<Int> {
+        items: scores.items
+          .filter(earned => earned.day < was.last_day)
+          .map(earned => earned.points),
+      }
+
+      prove before.items + [score.points]
+        == (scores.items + [score])
+          .filter(earned => earned.day < was.last_day)
+          .map(earned => earned.points)
+      prove result.earlier is some(earlier)
+        and earlier.is_right(scoring, before.items + [score.points])
+    }
   }
 
   var so_far = tally else Tally { last_day: score.day, all: Count {}, earlier: none }
@@ -85,7 +108,10 @@ pub fn tally_of(scoring: Scoring, scores: [Earned]) -> Tally? {
   for at, score in scores {
     invariant is_tally_of(tally, scoring, scores[..at])
 
+    spec done = AnyList { items: scores[..at] }
+    prove is_tally_of(tally, scoring, done.items)
     tally = add_score(tally, scoring, score)
+    prove is_tally_of(tally, scoring, done.items + [score])
   }
 
   tally
@@ -99,4 +125,36 @@ pub fn Tally.before(self, day: Date) -> Count? {
   }
 
   if day > @last_day { @all } else { @earlier }
+}
+
+proof fn count_ignores_order(count: Count, scoring: Scoring, a: [Earned], b: [Earned]) {
+  require is_permutation(a, b), count.is_right(scoring, a.map(score => score.points))
+  claim count.is_right(scoring, b.map(score => score.points))
+
+  (xs, ys) = (a.map(score => score.points), b.map(score => score.points))
+  permutation_map(a, b, score => score.points)
+  permutation_size(xs, ys)
+  permutation_sum(xs, ys, points => points)
+  prove every height: Int {
+    xs.count(score => score >= height) == ys.count(score => score >= height)
+  } by {
+    permutation_filter(xs, ys, score => score >= height)
+    permutation_size(xs.filter(score => score >= height), ys.filter(score => score >= height))
+  }
+}
+
+pub proof fn order_is_ignored(tally: Tally?, scoring: Scoring, a: [Earned], b: [Earned]) {
+  require is_permutation(a, b), is_tally_of(tally, scoring, a)
+  claim is_tally_of(tally, scoring, b)
+
+  permutation_size(a, b)
+  found = tally else return
+  permutation_has_same_items(a, b)
+  count_ignores_order(found.all, scoring, a, b)
+
+  (xs, ys) =
+    (a.filter(score => score.day < found.last_day), b.filter(score => score.day < found.last_day))
+  permutation_filter(a, b, score => score.day < found.last_day)
+  permutation_size(xs, ys)
+  if found.earlier is some(earlier) { count_ignores_order(earlier, scoring, xs, ys) }
 }

@@ -5,6 +5,7 @@
 // no trace of the score can be left.
 import ./board { Definition }
 import ./ledger { Disqualification, Match, Position, Score }
+import ./lookups
 import ./names { Name }
 import ./rankings { RankingId, Share }
 import ./state { Backlog, Board, Stage, State }
@@ -92,12 +93,14 @@ fn valid_scores(
   from: Moment,
   through: Moment,
 ) -> List<PastScore> {
-  in_span = state.matches.all_by(it => it.by_player).from((player, from)).through((player, through))
+  ids = lookups.with_player(state.matches, player, from, through)
+  prove if lookups.are_right(state.matches) {
+    lookups.has_all_with_player(ids, state.matches, player, from, through)
+  }
 
   var scores = List<PastScore>()
-  for row in in_span {
-    id = row.key()
-    played = row.value()
+  for id in ids {
+    played = state.matches.get(id) else panic("the index has just found it")
     if played.mode != mode or state.disqualifications.has((id, player)) { continue }
     score = played.score_of(player) else panic("the index has the match under this player")
     earned = Earned { points: score.points, day: played.day() }
@@ -110,15 +113,8 @@ fn valid_scores(
 // Adds a board, whose backlog is the matches that it has missed.
 pub fn add_board(edit state: State, name: Str, definition: Definition, now: Moment) {
   (from, through) = definition.period.span()
-  missed = state.matches
-    .all_by(it => it.by_mode)
-    .from((definition.mode, from))
-    .through((definition.mode, through))
-  stage: Stage = match missed.reversed().first() {
-    some(row) => :counting(Backlog {
-      next: Position { ended_at: from, id: "" },
-      last: row.value().position(row.key()),
-    })
+  stage: Stage = match lookups.last_in_mode(state.matches, definition.mode, from, through) {
+    some(last) => :counting(Backlog { next: Position { ended_at: from, id: "" }, last })
     none => :ready
   }
 
@@ -157,12 +153,7 @@ fn count_backlog(
   mode = board.definition.mode
 
   // Every match has a score, so this is more than the budget can cover.
-  waiting = state.matches
-    .all_by(it => it.by_mode)
-    .from((mode, next.ended_at, next.id))
-    .through((mode, last.ended_at, last.id))
-    .limit(budget + 1)
-    .keys()
+  waiting = lookups.first_in_mode(state.matches, mode, next, last, budget + 1)
 
   var counted = 0
   for id in waiting {

@@ -51,6 +51,8 @@ pub MatchIndexes is store.Indexes<Text, Match> {
   }
 }
 
+pub type Matches = store.Table<Text, Match, store.InMemory, MatchIndexes>
+
 // A match's id and a player's name.
 pub type ScoreId = (Text, Text)
 

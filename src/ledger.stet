@@ -1,7 +1,7 @@
 // What game servers and moderators have reported. It's only ever added to.
 import time { Date }
 import server/store
-import ./board { Entrants }
+import ./board { Entrants, has_date }
 import ./names { Name }
 import ./rosters { Rosters }
 import ./tally { Points }
@@ -20,6 +20,10 @@ pub fn Score.entrant(self, ranks: Entrants) -> Name? {
     :players => @player
     :teams => @team
   }
+}
+
+pub spec fn Match.is_well_formed(self) -> Bool {
+  has_date(@ended_at) and @scores.size > 0 and @scores.all_distinct(score => score.player)
 }
 
 // Each score has the team that its player was in when the match ended.
@@ -63,3 +67,6 @@ pub data DisqualificationIndexes { at: store.Index<Moment> }
 pub DisqualificationIndexes is store.Indexes<ScoreId, Disqualification> {
   fn add_keys(edit self, _score: ScoreId, ruling: Disqualification) { @at.add(ruling.at) }
 }
+
+pub type Disqualifications =
+  store.Table<ScoreId, Disqualification, store.InMemory, DisqualificationIndexes>

@@ -5,6 +5,7 @@ import time
 import server/http { Request, Response }
 import server/verbs { Verbs }
 import ./access { GameServer, Official }
+import ./board { has_date }
 import ./counting
 import ./ledger { Match, Score }
 import ./names { Name }
@@ -50,7 +51,7 @@ fn PostedMatch.repeats(self, played: Match) -> Bool {
 }
 
 fn PostedMatch.to_match(self, rosters: Rosters, now: Moment) -> Match {
-  claim if succeeds { result.credits_teams_in(rosters) }
+  claim if succeeds { result.credits_teams_in(rosters) and result.is_well_formed() }
 
   reported = @ended_at else now
   error.check(reported <= now + max_clock_lead, "That match hasn't ended yet.", code: "in_future")
@@ -60,6 +61,7 @@ fn PostedMatch.to_match(self, rosters: Rosters, now: Moment) -> Match {
   error.check(players.size == @scores.size, "A player has two scores.", code: "duplicate_player")
 
   ended_at = min(reported, now)
+  if not has_date(ended_at) { panic("the clock is past the year 9999") }
   scores = @scores.sorted_by(score => score.player[..]).map(score => Score {
     player: score.player,
     points: score.points,

@@ -67,6 +67,17 @@ pub proof fn one_more_pick<K: Key, V: Exact>(
   }
 }
 
+// Picking from rows is the same as picking by their keys.
+pub proof fn picks_by_key<T: Exact, K: Key, V: Exact>(
+  rows: [T],
+  key: fn(T) -> K,
+  by_key: fn(K) -> V?,
+  by_row: fn(T) -> V?,
+) {
+  require every row in rows { identical(by_key(key(row)), by_row(row)) }
+  claim identical(rows.map(key).filter_map(by_key), rows.filter_map(by_row))
+}
+
 proof fn copies_picked<K: Key, V: Exact>(keys: [K], pick: fn(K) -> V?, value: V) {
   claim keys.filter_map(pick).count_of(value)
     == keys.count(key => identical(pick(key), some(value)))

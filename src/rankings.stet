@@ -7,7 +7,7 @@ import server/store
 import ./board { Scoring }
 import ./picking { AnyList, has_no_repeats, one_more_pick, same_picks }
 import ./standing { Standing, Sum, is_sum_of, with_tally }
-import ./tally { Earned, Tally }
+import ./tally { Earned, Tally, is_tally_of, takes_in }
 
 // A ranking is one table of standings: a daily board's for one day, or a season's.
 pub data RankingId { board: Text, start: Date }
@@ -22,7 +22,7 @@ pub data Share { ranking: RankingId, entrant: Text, player: Text }
 
 pub type ShareKey = (Text, Date, Text, Text)
 
-fn Share.key(self) -> ShareKey { (@ranking.board, @ranking.start, @entrant, @player) }
+pub fn Share.key(self) -> ShareKey { (@ranking.board, @ranking.start, @entrant, @player) }
 
 pub type Rankings {
   pub readonly tallies: store.Table<ShareKey, Tally> = store.Table(),
@@ -87,6 +87,8 @@ pub spec fn Rankings.keeps_sums(self, was: Rankings) -> Bool {
 }
 
 pub fn Rankings.add_score(edit self, share: Share, scoring: Scoring, score: Earned) {
+  claim takes_in((old @tallies).row(share.key()), @tallies.row(share.key()), scoring, score)
+  claim @tallies.differs_only_at(old @tallies, share.key())
   claim @keeps_sums(old self)
 
   @set_tally(share, tally.add_score(@tallies.get(share.key()), scoring, score))
@@ -94,12 +96,16 @@ pub fn Rankings.add_score(edit self, share: Share, scoring: Scoring, score: Earn
 
 // Replaces the share's tally with that of `scores`, which are all that count toward it.
 pub fn Rankings.recount(edit self, share: Share, scoring: Scoring, scores: [Earned]) {
+  claim is_tally_of(@tallies.row(share.key()), scoring, scores)
+  claim @tallies.differs_only_at(old @tallies, share.key())
   claim @keeps_sums(old self)
 
   @set_tally(share, tally.tally_of(scoring, scores))
 }
 
 fn Rankings.set_tally(edit self, share: Share, take new: Tally?) {
+  claim identical(@tallies.row(share.key()), old new)
+  claim @tallies.differs_only_at(old @tallies, share.key())
   claim @keeps_sums(old self)
 
   spec was = self
@@ -136,6 +142,10 @@ fn Rankings.set_tally(edit self, share: Share, take new: Tally?) {
 
 // Removes up to `limit` of the board's tallies, and as many standings.
 pub fn Rankings.forget_some(edit self, board: Str, limit: Int) {
+  claim every key: ShareKey {
+    key.0 == board or identical(@tallies.row(key), (old @tallies).row(key))
+  }
+
   claim every entrant: EntrantKey {
     if entrant.0 != board and (old self).adds_up(entrant) { @adds_up(entrant) }
   } by {
@@ -147,6 +157,10 @@ pub fn Rankings.forget_some(edit self, board: Str, limit: Int) {
 }
 
 pub fn Rankings.has_rows_of(self, board: Str) -> Bool {
+  claim every key: ShareKey {
+    if key.0 == board and not result { @tallies.row(key) is none }
+  }
+
   claim every entrant: EntrantKey {
     if entrant.0 == board and not result { @adds_up(entrant) }
   } by {

@@ -7,7 +7,9 @@ import ./board { Definition }
 import ./ledger {
   Disqualification, DisqualificationIndexes, Match, MatchIndexes, Position, ScoreId,
 }
-import ./rankings { EntrantKey, Rankings }
+import ./lookups
+import ./owed { Ledger }
+import ./rankings { EntrantKey, Rankings, ShareKey }
 import ./roles { Role }
 import ./rosters { Rosters }
 
@@ -26,8 +28,20 @@ pub type State {
 
 pub State is store.Tables
 
-// What holds of the stored rows. A new server's do, and every change is proved to keep it so.
-pub spec fn State.is_valid(self) -> Bool { @rosters.is_numbered() and @has_right_sums() }
+pub spec fn State.ledger(self) -> Ledger {
+  Ledger { matches: @matches, disqualifications: @disqualifications }
+}
+
+// Each stored tally is the one that the ledger owes, and a board that's gone has left none behind.
+pub spec fn State.has_right_tallies(self) -> Bool {
+  @ledger().is_well_formed() and every share: ShareKey { @has_right_tally(share) }
+}
+
+pub spec fn State.has_right_tally(self, share: ShareKey) -> Bool {
+  stored = @rankings.tallies.row(share)
+  board = @boards.row(share.0) else return stored is none
+  board.stage is :removing or @ledger().owes(board, share, stored)
+}
 
 // A board that's being removed is never read, and its rows go in any order.
 pub spec fn State.has_right_sums(self) -> Bool {
@@ -140,7 +154,11 @@ pub State is saved_state.Stored {
     // These are only proved, since testing them would take another pass over the rows.
     if not tx.skips_proof {
       proved require credits_new_matches(before, after)
-      proved require if before.is_valid() { after.is_valid() }
+      proved require if before.rosters.is_numbered() { after.rosters.is_numbered() }
+      proved require if before.has_right_sums() { after.has_right_sums() }
+      proved require if before.has_right_tallies() and lookups.are_right(before.matches) {
+        after.has_right_tallies()
+      }
     }
   }
 }
@@ -193,8 +211,11 @@ fn live_definition(board: Board?) -> Definition? {
   if found.stage is :removing { none } else { found.definition }
 }
 
+// A new server starts out with what `rules` says that every change keeps.
 pub proof fn new_state_is_valid() {
-  claim State {}.is_valid()
+  claim State {}.rosters.is_numbered()
+    and State {}.has_right_sums()
+    and State {}.has_right_tallies()
 
   prove every entrant: EntrantKey { State {}.rankings.adds_up(entrant) } by {
     rankings.nothing_adds_up(State {}.rankings, entrant)

@@ -57,6 +57,7 @@ spec fn is_count_before(count: Count?, scoring: Scoring, scores: [Earned], day: 
 
 // A player has a tally once they have a score.
 pub spec fn is_tally_of(tally: Tally?, scoring: Scoring, scores: [Earned]) -> Bool {
+  opaque
   found = tally else return scores.is_empty()
   scores.any(score => score.day == found.last_day)
     and scores.all(score => score.day <= found.last_day)
@@ -99,6 +100,18 @@ pub fn add_score(take tally: Tally?, scoring: Scoring, score: Earned) -> Tally {
 
   so_far.all = so_far.all.plus(scoring, score.points)
   so_far
+}
+
+// Whatever scores `was` is the tally of, `now` is the tally of those and `score`, if there is one.
+pub spec fn takes_in(was: Tally?, now: Tally?, scoring: Scoring, score: Earned?) -> Bool {
+  opaque
+
+  claim if score is none { result == identical(now, was) }
+
+  added = score else return identical(now, was)
+  every scores: AnyList<Earned> {
+    if is_tally_of(was, scoring, scores.items) { is_tally_of(now, scoring, scores.items + [added]) }
+  }
 }
 
 pub fn tally_of(scoring: Scoring, scores: [Earned]) -> Tally? {

@@ -1,0 +1,398 @@
+// Why each change in counting.stet leaves every tally as the ledger owes it (owed.stet).
+part of counting
+
+// `boards` has each of the mode's boards once, apart from those that are being removed.
+spec fn lists_boards(boards: [(Text, Board)], state: State, mode: Str) -> Bool {
+  boards.all_distinct(row => row.0)
+    and (every (name, board) in boards {
+      identical(state.boards.row(name), some(board))
+        and board.definition.mode == mode
+        and board.stage is not :removing
+    })
+    and every name: Text {
+      if state.boards.row(name) is some(board)
+          and board.definition.mode == mode
+          and board.stage is not :removing {
+        boards.any(row => row.0 == name)
+      }
+    }
+}
+
+spec fn touches_only(name: Str, was: State, now: State) -> Bool {
+  every share: ShareKey { share.0 == name or is_unchanged(was, now, share) }
+}
+
+spec fn is_unchanged(was: State, now: State, share: ShareKey) -> Bool {
+  identical(now.rankings.tallies.row(share), was.rankings.tallies.row(share))
+}
+
+// Posting a match.
+
+// The share's tally has taken in what the match gives it on this board, and nothing else.
+spec fn has_counted(
+  was: State,
+  now: State,
+  name: Str,
+  definition: Definition,
+  id: Str,
+  played: Match,
+  share: ShareKey,
+) -> Bool {
+  is_due = share.0 == name and was.disqualifications.row((id, share.3)) is none
+  takes_in(
+    was.rankings.tallies.row(share),
+    now.rankings.tallies.row(share),
+    definition.scoring,
+    if is_due { earned_in(played, definition, share) } else { none },
+  )
+}
+
+spec fn has_counted_some(
+  done: [Score],
+  was: State,
+  now: State,
+  name: Str,
+  definition: Definition,
+  id: Str,
+  played: Match,
+) -> Bool {
+  every share: ShareKey {
+    if done.any(score => score.player == share.3) {
+      has_counted(was, now, name, definition, id, played, share)
+    } else {
+      is_unchanged(was, now, share)
+    }
+  }
+}
+
+// These boards have taken in the new match, and no others have changed.
+spec fn has_reached(done: [(Text, Board)], was: State, now: State, id: Str) -> Bool {
+  every share: ShareKey {
+    if done.any(row => row.0 == share.0) {
+      now.boards.row(share.0) is some(board)
+        and takes_in(
+          was.rankings.tallies.row(share),
+          now.rankings.tallies.row(share),
+          board.definition.scoring,
+          now.ledger().score(board, share, id),
+        )
+    } else {
+      is_unchanged(was, now, share)
+    }
+  }
+}
+
+proof fn posted(was: State, now: State, boards: [(Text, Board)], id: Text, played: Match) {
+  require was.has_right_tallies(), played.is_well_formed()
+  require identical(now.boards, was.boards), identical(now.disqualifications, was.disqualifications)
+  require was.matches.row(id) is none, identical(now.matches.row(id), some(played))
+  require now.matches.differs_only_at(was.matches, id)
+  require lists_boards(boards, now, played.mode), has_reached(boards, was, now, id)
+  claim now.has_right_tallies()
+
+  prove every share: ShareKey { now.has_right_tally(share) } by {
+    prove was.has_right_tally(share)
+    if now.boards.row(share.0) is some(board) and board.stage is not :removing {
+      one_more_match(
+        was.ledger(),
+        board,
+        now.ledger(),
+        board,
+        share,
+        id,
+        was.rankings.tallies.row(share),
+        now.rankings.tallies.row(share),
+      )
+    }
+  }
+}
+
+// Disqualifying a score.
+
+spec fn is_place_on(definition: Definition, share: Share) -> Bool {
+  definition.period.counts_toward(share.ranking.start, share.ranking.start)
+    and (definition.ranks is :teams or share.entrant == share.player)
+}
+
+spec fn is_share_of(state: State, played: Match, score: Score, board: Board, share: Share) -> Bool {
+  identical(state.boards.row(share.ranking.board), some(board))
+    and board.definition.mode == played.mode
+    and share.player == score.player
+    and is_place_on(board.definition, share)
+}
+
+spec fn reaches(state: State, played: Match, score: Score, key: ShareKey) -> Bool {
+  state.boards.row(key.0) is some(board)
+    and board.stage is not :removing
+    and key.3 == score.player
+    and earned_in(played, board.definition, key) is not none
+}
+
+spec fn has_share(shares: [(Board, Share)], key: ShareKey) -> Bool {
+  shares.any(row => row.1.key() == key)
+}
+
+// A ruling changes nothing for the shares that its score doesn't reach.
+proof fn others_stay(
+  was: State,
+  now: State,
+  affected: [(Board, Share)],
+  id: Text,
+  played: Match,
+  score: Score,
+) {
+  require was.has_right_tallies(), identical(was.matches.row(id), some(played))
+  require identical(now, State { ..was, disqualifications: now.disqualifications })
+  require now.disqualifications.differs_only_at(was.disqualifications, (id, score.player))
+  require every key: ShareKey {
+    if reaches(now, played, score, key) { has_share(affected, key) }
+  }
+
+  claim every share: ShareKey { now.has_right_tally(share) or has_share(affected, share) }
+
+  prove every share: ShareKey {
+    if not has_share(affected, share) { now.has_right_tally(share) }
+  } by {
+    prove was.has_right_tally(share) and not reaches(now, played, score, share)
+    if now.boards.row(share.0) is some(board) and board.stage is not :removing {
+      same_scores(was.ledger(), board, now.ledger(), board, share, now.rankings.tallies.row(share))
+    }
+  }
+}
+
+spec fn past_score(ledger: Ledger, player: Str, mode: Str, id: Text) -> PastScore? {
+  played = try ledger.matches.row(id)
+  score = try played.scores.first_where(score => score.player == player)
+  if played.mode != mode or ledger.disqualifications.row((id, player)) is not none { return none }
+  PastScore {
+    position: played.position(id),
+    team: score.team,
+    earned: Earned { points: score.points, day: played.day() },
+  }
+}
+
+spec fn is_history(
+  history: [PastScore],
+  ledger: Ledger,
+  player: Str,
+  mode: Str,
+  from: Moment,
+  through: Moment,
+) -> Bool {
+  history.all_distinct(past => past.position.id)
+    and (every past in history {
+      past_score(ledger, player, mode, past.position.id) == some(past)
+    })
+    and every id: Text {
+      if past_score(ledger, player, mode, id) is some(past)
+          and from <= past.position.ended_at <= through {
+        history.any(found => found.position.id == id)
+      }
+    }
+}
+
+spec fn PastScore.in_share(self, board: Board, share: Share) -> Earned? {
+  (from, through) = board.definition.period.span_from(share.ranking.start)
+  is_credited =
+    board.definition.ranks is :players or (@team is some(team) and team == share.entrant)
+  if from <= @position.ended_at <= through
+      and is_credited
+      and not board.has_yet_to_count(@position) {
+    @earned
+  } else {
+    none
+  }
+}
+
+proof fn recounted(
+  ledger: Ledger,
+  board: Board,
+  share: Share,
+  history: [PastScore],
+  from: Moment,
+  through: Moment,
+  made: Tally?,
+) {
+  require ledger.is_well_formed()
+  require is_place_on(board.definition, share)
+  require from <= board.definition.period.span_from(share.ranking.start).0
+  require board.definition.period.span_from(share.ranking.start).1 <= through
+  require is_history(history, ledger, share.player, board.definition.mode, from, through)
+  require is_tally_of(
+    made,
+    board.definition.scoring,
+    history.filter_map(past => past.in_share(board, share)),
+  )
+  claim ledger.owes(board, share.key(), made)
+
+  prove every id: Text {
+    ledger.score(board, share.key(), id)
+      == if past_score(ledger, share.player, board.definition.mode, id) is some(past) {
+        past.in_share(board, share)
+      } else {
+        none
+      }
+  }
+
+  ids = history.map(past => past.position.id)
+  prove every past in history {
+    ledger.score(board, share.key(), past.position.id) == past.in_share(board, share)
+  }
+
+  picks_by_key(
+    history,
+    past => past.position.id,
+    id => ledger.score(board, share.key(), id),
+    past => past.in_share(board, share),
+  )
+  all_listed(ledger, board, share.key(), ids, made)
+}
+
+// Adding a board, and working through its backlog.
+
+// A new board is owed nothing yet.
+proof fn added(was: State, now: State, name: Text) {
+  require was.has_right_tallies(), was.boards.row(name) is none
+  require identical(now, State { ..was, boards: now.boards }),
+    now.boards.differs_only_at(was.boards, name)
+  require now.boards.row(name) is some(new)
+    and every share: ShareKey, id: Text { now.ledger().score(new, share, id) is none }
+  claim now.has_right_tallies()
+
+  prove every share: ShareKey { now.has_right_tally(share) } by {
+    prove was.has_right_tally(share)
+    if share.0 == name and now.boards.row(name) is some(board) {
+      all_listed(now.ledger(), board, share, [], none)
+    }
+  }
+}
+
+// The board's tallies are right for one that has reached `stage`.
+spec fn is_up_to(state: State, name: Str, board: Board, stage: Stage) -> Bool {
+  every share: ShareKey {
+    if share.0 == name {
+      state.ledger().owes(Board { ..board, stage }, share, state.rankings.tallies.row(share))
+    }
+  }
+}
+
+proof fn upkept(was: State, now: State, name: Text) {
+  require was.has_right_tallies(), identical(now.ledger(), was.ledger())
+  require touches_only(name, was, now), now.boards.differs_only_at(was.boards, name)
+  require was.boards.row(name) is some(first)
+    and now.boards.row(name) is some(saved)
+    and saved.definition == first.definition
+    and (saved.stage is :removing or is_up_to(now, name, first, saved.stage))
+  claim now.has_right_tallies()
+
+  prove every share: ShareKey { now.has_right_tally(share) } by {
+    prove was.has_right_tally(share)
+    if share.0 == name
+        and was.boards.row(name) is some(before)
+        and now.boards.row(name) is some(board)
+        and board.stage is not :removing {
+      same_scores(
+        now.ledger(),
+        Board { ..before, stage: board.stage },
+        now.ledger(),
+        board,
+        share,
+        now.rankings.tallies.row(share),
+      )
+    }
+  }
+}
+
+// The board's stage once it has counted the first `done` of `waiting`.
+spec fn stage_after(matches: Matches, waiting: [Text], last: Position, done: Int) -> Stage {
+  if 0 <= done < waiting.size {
+    :counting(Backlog { next: lookups.position_of(matches, waiting[done]), last })
+  } else {
+    :ready
+  }
+}
+
+proof fn skips_to_first(
+  state: State,
+  name: Str,
+  board: Board,
+  backlog: Backlog,
+  waiting: [Text],
+  limit: Int,
+) {
+  require limit > 0, is_up_to(state, name, board, :counting(backlog))
+  require lookups.are_first_in_mode(
+    waiting, state.matches, board.definition.mode, backlog.next, backlog.last, limit,
+  )
+  claim is_up_to(state, name, board, stage_after(state.matches, waiting, backlog.last, 0))
+
+  was = Board { ..board, stage: :counting(backlog) }
+  now = Board { ..board, stage: stage_after(state.matches, waiting, backlog.last, 0) }
+  prove every id: Text {
+    if state.matches.row(id) is some(played) and played.mode == board.definition.mode {
+      now.has_yet_to_count(played.position(id)) == was.has_yet_to_count(played.position(id))
+    }
+  }
+
+  prove every share: ShareKey {
+    if share.0 == name {
+      state.ledger().owes(now, share, state.rankings.tallies.row(share))
+    }
+  } by {
+    same_scores(state.ledger(), was, state.ledger(), now, share, state.rankings.tallies.row(share))
+  }
+}
+
+proof fn counts_next(
+  before: State,
+  state: State,
+  name: Str,
+  board: Board,
+  backlog: Backlog,
+  waiting: [Text],
+  limit: Int,
+  at: Int,
+  played: Match,
+) {
+  require 0 <= at < waiting.size, at + 1 < limit, identical(before.ledger(), state.ledger())
+  require identical(state.matches.row(waiting[at]), some(played))
+  require lookups.are_first_in_mode(
+    waiting, state.matches, board.definition.mode, backlog.next, backlog.last, limit,
+  )
+  require is_up_to(before, name, board, stage_after(state.matches, waiting, backlog.last, at))
+  require every share: ShareKey {
+    has_counted(before, state, name, board.definition, waiting[at], played, share)
+  }
+
+  claim is_up_to(state, name, board, stage_after(state.matches, waiting, backlog.last, at + 1))
+
+  was = Board { ..board, stage: stage_after(state.matches, waiting, backlog.last, at) }
+  now = Board { ..board, stage: stage_after(state.matches, waiting, backlog.last, at + 1) }
+  prove was.has_yet_to_count(played.position(waiting[at]))
+  prove not now.has_yet_to_count(played.position(waiting[at]))
+  prove every id: Text {
+    if id != waiting[at]
+        and state.matches.row(id) is some(other)
+        and other.mode == board.definition.mode {
+      now.has_yet_to_count(other.position(id)) == was.has_yet_to_count(other.position(id))
+    }
+  }
+
+  prove every share: ShareKey {
+    if share.0 == name {
+      state.ledger().owes(now, share, state.rankings.tallies.row(share))
+    }
+  } by {
+    prove has_counted(before, state, name, board.definition, waiting[at], played, share)
+    one_more_match(
+      before.ledger(),
+      was,
+      state.ledger(),
+      now,
+      share,
+      waiting[at],
+      before.rankings.tallies.row(share),
+      state.rankings.tallies.row(share),
+    )
+  }
+}

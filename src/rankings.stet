@@ -6,7 +6,7 @@ import time { Date }
 import server/store
 import ./board { Scoring }
 import ./picking { AnyList, has_no_repeats, one_more_pick, same_picks }
-import ./standing { Standing, Sum, is_sum_of, with_tally }
+import ./standing { Standing, Sum, is_sum_of, points_before, with_tally }
 import ./tally { Earned, Tally, is_tally_of, takes_in }
 
 // A ranking is one table of standings: a daily board's for one day, or a season's.
@@ -176,15 +176,44 @@ pub fn Rankings.size(self, ranking: RankingId) -> Int {
   @standings.count_under((ranking.board, ranking.start))
 }
 
+spec fn Rankings.standings_in(self, ranking: RankingId) -> [Standing] {
+  @standings.all().under((ranking.board, ranking.start)).values()
+}
+
 spec fn Rankings.count_ahead(self, ranking: RankingId, points: Int) -> Int {
-  @standings.entries().count((((board, start, _), standing)) => {
-    board == ranking.board and start == ranking.start and standing.all.points > points
+  @standings_in(ranking).count(standing => standing.all.points > points)
+}
+
+// Whoever has the most points ranks first, and the next rank skips by the size of a tie.
+pub proof fn ranks_skip_ties(rankings: Rankings, ranking: RankingId, higher: Int, lower: Int) {
+  spec all = rankings.standings_in(ranking)
+  claim if all.all(standing => standing.all.points <= higher) {
+    rankings.count_ahead(ranking, higher) == 0
+  }
+
+  claim if lower < higher and all.all(standing => not (lower < standing.all.points < higher)) {
+    rankings.count_ahead(ranking, lower)
+      == rankings.count_ahead(ranking, higher)
+        + all.count(standing => standing.all.points == higher)
+  }
+}
+
+// The store tells a proof nothing about the count of an index's range. So the two functions that
+// take such counts have tested claims, and the proofs of ranks have this as a condition.
+spec fn Rankings.has_right_counts(self) -> Bool {
+  opaque
+  (every ranking: RankingId, points: Int {
+    if @rank(ranking, points) returns rank { rank == 1 + @count_ahead(ranking, points) }
   })
+    and every ranking: RankingId, day: Date, points: Int {
+      if @played_ahead(ranking, day, points) returns counts {
+        @are_played_ahead(counts, ranking, day, points)
+      }
+    }
 }
 
 // The rank of whoever has these points.
 fn Rankings.rank(self, ranking: RankingId, points: Int) -> Int {
-  // The store tells a proof nothing about the count of an index's range.
   tested claim result == 1 + @count_ahead(ranking, points)
 
   RankingId { board, start } = ranking
@@ -196,21 +225,39 @@ fn Rankings.rank(self, ranking: RankingId, points: Int) -> Int {
       .count()
 }
 
+spec fn Rankings.is_ranked_right(self, ranking: RankingId, entry: Entry) -> Bool {
+  if @has_right_counts() { entry.rank == 1 + @count_ahead(ranking, entry.points) } else { true }
+}
+
 fn Rankings.entry(self, ranking: RankingId, name: Str, standing: Standing) -> Entry {
+  claim result.name == name and result.points == standing.all.points
+  claim @is_ranked_right(ranking, result)
+
   Entry { rank: @rank(ranking, standing.all.points), name, points: standing.all.points }
 }
 
 pub fn Rankings.find(self, ranking: RankingId, name: Str) -> Entry? {
+  claim result?.points == @standings.row(ranking.key(name))?.all.points
+  claim if result is some(entry) { entry.name == name and @is_ranked_right(ranking, entry) }
+
   @entry(ranking, name, try @standings.get(ranking.key(name)))
 }
 
 pub fn Rankings.leaders(self, ranking: RankingId, cursor: Str, limit: Int) -> store.Page<Entry> {
+  claim every entry in result.items { @is_ranked_right(ranking, entry) }
+
   in_order = @standings.all_by(it => it.place).under((ranking.board, ranking.start))
-  in_order.page(cursor, limit, ((_, _, name), standing) => @entry(ranking, name, standing))
+  page = in_order.page(cursor, limit, ((_, _, name), standing) => (name, standing))
+  store.Page {
+    items: page.items.map(((name, standing)) => @entry(ranking, name, standing)),
+    next: page.next,
+  }
 }
 
 // The entrant, with up to `radius` others on each side. It's empty if they aren't ranked.
 pub fn Rankings.around(self, ranking: RankingId, name: Str, radius: Int) -> List<Entry> {
+  claim every entry in result { @is_ranked_right(ranking, entry) }
+
   own = @standings.get(ranking.key(name)) else return []
   RankingId { board, start } = ranking
   place = (board, start, -own.all.points, name)
@@ -232,16 +279,77 @@ pub fn Rankings.around(self, ranking: RankingId, name: Str, radius: Int) -> List
 // date. Whoever hasn't played today still has yesterday's points, so yesterday's rank is today's,
 // with those who have played taken out and put back at their earlier points.
 pub fn Rankings.find_yesterday(self, ranking: RankingId, name: Str, today: Date) -> Entry? {
+  claim if @is_today(ranking, today) and @adds_up(ranking.key(name)) {
+    result?.points == points_before(@standings.row(ranking.key(name)), today)
+  }
+
+  claim if @is_today(ranking, today) and @has_right_counts() and result is some(entry) {
+    entry.rank
+      == 1 + @standings_in(ranking).count(standing => was_ahead(standing, today, entry.points))
+  }
+
   day = max(today, @last_day(ranking))  // in case the clock has been set back past midnight
-  Sum { players, points } = (try @standings.get(ranking.key(name))).before(day)
+  prove if @is_today(ranking, today) { day == today }
+  own = try @standings.get(ranking.key(name))
+  prove if @adds_up(ranking.key(name)) { own.all.players > 0 and own.earlier.players >= 0 } by {
+    standing.has_players(own, @tallies_of(ranking.key(name)))
+  }
+
+  Sum { players, points } = own.before(day)
   if players == 0 { return none }
+
+  (ahead_now, ahead_then) = @played_ahead(ranking, day, points)
+  prove if @has_right_counts() {
+    @are_played_ahead((ahead_now, ahead_then), ranking, day, points)
+  }
+
+  proof put_back(@standings_in(ranking), day, points)
+
+  Entry { rank: @rank(ranking, points) - ahead_now + ahead_then, name, points }
+}
+
+// The ranking began before `today`, and no standing is from after it.
+spec fn Rankings.is_today(self, ranking: RankingId, today: Date) -> Bool {
+  ranking.start < today and every key: EntrantKey {
+    if @standings.row(key) is some(standing) { standing.last_day <= today }
+  }
+}
+
+spec fn was_ahead(standing: Standing, day: Date, points: Int) -> Bool {
+  points_before(standing, day) is some(own) and own > points
+}
+
+spec fn is_ahead_now(standing: Standing, day: Date, points: Int) -> Bool {
+  standing.last_day == day and standing.all.points > points
+}
+
+spec fn is_ahead_then(standing: Standing, day: Date, points: Int) -> Bool {
+  standing.last_day == day and standing.earlier.players > 0 and standing.earlier.points > points
+}
+
+spec fn Rankings.are_played_ahead(
+  self,
+  counts: (Int, Int),
+  ranking: RankingId,
+  day: Date,
+  points: Int,
+) -> Bool {
+  all = @standings_in(ranking)
+  day <= ranking.start
+    or (counts.0 == all.count(standing => is_ahead_now(standing, day, points))
+      and counts.1 == all.count(standing => is_ahead_then(standing, day, points)))
+}
+
+// Of those who last played on `day`, how many have more than `points`, and how many had before it.
+fn Rankings.played_ahead(self, ranking: RankingId, day: Date, points: Int) -> (Int, Int) {
+  tested claim @are_played_ahead(result, ranking, day, points)
 
   RankingId { board, start } = ranking
   played = (board, start, day)
   bar = (board, start, day, -points)
   ahead_now = @standings.all_by(it => it.with_last_day).under(played).before(bar).count()
   ahead_then = @standings.all_by(it => it.without_last_day).under(played).before(bar).count()
-  Entry { rank: @rank(ranking, points) - ahead_now + ahead_then, name, points }
+  (ahead_now, ahead_then)
 }
 
 fn Rankings.last_day(self, ranking: RankingId) -> Date {

@@ -21,6 +21,13 @@ pub fn Standing.before(self, day: Date) -> Sum {
   if day > @last_day { @all } else { @earlier }
 }
 
+// Its points as `day` began, or none if it wasn't ranked yet. `day` is its last day or a later one.
+pub spec fn points_before(standing: Standing?, day: Date) -> Int? {
+  found = try standing
+  if found.last_day != day { return found.all.points }
+  if found.earlier.players > 0 { found.earlier.points } else { none }
+}
+
 spec fn players_in(count: Count?) -> Int {
   if count is none { 0 } else { 1 }
 }
@@ -45,6 +52,12 @@ pub spec fn is_sum_of(standing: Standing?, tallies: [Tally]) -> Bool {
     and found.all.players == tallies.size
     and found.all.points == tallies.sum(tally => tally.all.points)
     and found.earlier.is_before(found.last_day, tallies)
+}
+
+pub proof fn has_players(standing: Standing, tallies: [Tally]) {
+  claim if is_sum_of(standing, tallies) {
+    standing.all.players > 0 and standing.earlier.players >= 0
+  }
 }
 
 pub proof fn order_is_ignored(standing: Standing?, a: [Tally], b: [Tally]) {

@@ -103,3 +103,10 @@ proof fn sum_follows_tally(was: Rankings, now: Rankings, own: ShareKey) {
     now.tallies_of(entrant),
   )
 }
+
+proof fn put_back(all: [Standing], day: Date, points: Int) {
+  claim all.count(standing => was_ahead(standing, day, points))
+    == all.count(standing => standing.all.points > points)
+      - all.count(standing => is_ahead_now(standing, day, points))
+      + all.count(standing => is_ahead_then(standing, day, points))
+}

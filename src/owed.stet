@@ -1,12 +1,14 @@
 // What the ledger says that each tally should hold. This is only for proofs, and shares none of the
 // code that picks scores for a board.
-import time
+part proofs/owed
+
+import time { Date }
 import ./board { Definition, Scoring }
 import ./ledger { Disqualifications, Match, Matches, Score }
 import ./picking { AnyList, has_no_repeats, one_more_pick, same_picks }
-import ./rankings { ShareKey }
-import ./state { Board }
-import ./tally { Earned, Tally, is_tally_of, takes_in }
+import ./rankings { EntrantKey, ShareKey, show_alike }
+import ./state { Board, State }
+import ./tally { Earned, Tally, is_tally_of, read_alike, takes_in }
 
 pub spec data Ledger { matches: Matches, disqualifications: Disqualifications }
 
@@ -63,98 +65,69 @@ pub spec fn Ledger.owes(self, board: Board, share: ShareKey, tally: Tally?) -> B
   is_tally_of(tally, board.definition.scoring, @scores(board, share))
 }
 
-// A tally is right if it's made from a list of matches that leaves out none of the share's scores.
-pub proof fn all_listed(ledger: Ledger, board: Board, share: ShareKey, ids: [Text], made: Tally?) {
-  require has_no_repeats(ids)
-  require every id: Text { ledger.score(board, share, id) is none or ids.has(id) }
-  require is_tally_of(
-    made,
-    board.definition.scoring,
-    ids.filter_map(id => ledger.score(board, share, id)),
-  )
-  claim ledger.owes(board, share, made)
-
-  same_picks(
-    ids,
-    id => ledger.score(board, share, id),
-    ledger.ids(),
-    id => ledger.score(board, share, id),
-  )
-  tally.order_is_ignored(
-    made,
-    board.definition.scoring,
-    ids.filter_map(id => ledger.score(board, share, id)),
-    ledger.scores(board, share),
-  )
+// A player's score in a match, with all that a board could go by. It's none if it was never posted.
+spec fn Ledger.posted(self, id: Text, player: Text) -> (Text, Moment, Score)? {
+  played = try @matches.row(id)
+  (played.mode, played.ended_at, try played.scores.first_where(score => score.player == player))
 }
 
-pub proof fn same_scores(
-  was: Ledger,
-  was_board: Board,
-  now: Ledger,
-  board: Board,
-  share: ShareKey,
-  kept: Tally?,
-) {
-  require was.owes(was_board, share, kept), was_board.definition == board.definition
-  require every id: Text {
-    now.score(board, share, id) == was.score(was_board, share, id)
+// `clean` was never sent the scores that are disqualified here, and got all of the others.
+spec fn Ledger.is_cleaned_to(self, clean: Ledger) -> Bool {
+  every id: Text, player: Text {
+    clean.disqualifications.row((id, player)) is none
+      and clean.posted(id, player)
+        == if @disqualifications.row((id, player)) is none { @posted(id, player) } else { none }
   }
-
-  claim now.owes(board, share, kept)
-
-  same_picks(
-    was.ids(),
-    id => was.score(was_board, share, id),
-    now.ids(),
-    id => now.score(board, share, id),
-  )
-  tally.order_is_ignored(
-    kept,
-    board.definition.scoring,
-    was.scores(was_board, share),
-    now.scores(board, share),
-  )
 }
 
-pub proof fn one_more_match(
-  was: Ledger,
-  was_board: Board,
-  now: Ledger,
-  board: Board,
-  share: ShareKey,
-  added: Text,
-  before: Tally?,
-  after: Tally?,
-) {
-  require was.owes(was_board, share, before), was_board.definition == board.definition
-  require was.score(was_board, share, added) is none
-  require every id: Text {
-    id == added or now.score(board, share, id) == was.score(was_board, share, id)
+// Take two servers, of which only `real` was ever sent the disqualified scores. However else their
+// histories differ, a board that's ready on both has the same entrants with the same points.
+pub proof fn as_though_never_posted(real: State, clean: State, entrant: EntrantKey, today: Date) {
+  require real.has_right_tallies(), real.has_right_sums()
+  require clean.has_right_tallies(), clean.has_right_sums()
+  require real.ledger().is_cleaned_to(clean.ledger())
+  require real.boards.row(entrant.0) is some(one)
+    and clean.boards.row(entrant.0) is some(other)
+    and one.stage is :ready
+    and other.stage is :ready
+    and one.definition == other.definition
+  claim show_alike(real.rankings, clean.rankings, entrant, today)
+
+  board = real.boards.row(entrant.0) else return
+  clean_board = clean.boards.row(entrant.0) else return
+  prove every share: ShareKey {
+    if share.0 == entrant.0 {
+      read_alike(real.rankings.tallies.row(share), clean.rankings.tallies.row(share))
+    }
+  } by {
+    prove real.has_right_tally(share) and clean.has_right_tally(share)
+    prove every id: Text {
+      clean.ledger().score(clean_board, share, id) == real.ledger().score(board, share, id)
+    } by {
+      prove clean.ledger().disqualifications.row((id, share.3)) is none
+      prove clean.ledger().posted(id, share.3)
+        == if real.ledger().disqualifications.row((id, share.3)) is none {
+          real.ledger().posted(id, share.3)
+        } else {
+          none
+        }
+    }
+
+    same_scores(
+      real.ledger(),
+      board,
+      clean.ledger(),
+      clean_board,
+      share,
+      real.rankings.tallies.row(share),
+    )
+    tally.tallies_agree(
+      real.rankings.tallies.row(share),
+      clean.rankings.tallies.row(share),
+      clean_board.definition.scoring,
+      clean.ledger().scores(clean_board, share),
+    )
   }
 
-  require takes_in(before, after, board.definition.scoring, now.score(board, share, added))
-  claim now.owes(board, share, after)
-
-  if now.score(board, share, added) is some(earned) {
-    scores = AnyList { items: was.scores(was_board, share) }
-    prove is_tally_of(before, board.definition.scoring, scores.items)
-    prove is_tally_of(after, board.definition.scoring, scores.items + [earned])
-    one_more_pick(
-      was.ids(),
-      id => was.score(was_board, share, id),
-      now.ids(),
-      id => now.score(board, share, id),
-      added,
-      earned,
-    )
-    tally.order_is_ignored(
-      after,
-      board.definition.scoring,
-      scores.items + [earned],
-      now.scores(board, share),
-    )
-  } else {
-    same_scores(was, was_board, now, board, share, before)
-  }
+  rankings.sums_agree(real.rankings, clean.rankings, entrant, today)
 }

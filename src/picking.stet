@@ -112,3 +112,43 @@ proof fn no_more_copies<K: Key, V: Exact>(
     no_more_copies(rest, pick_a, b, pick_b, value)
   }
 }
+
+pub spec fn measured<V: Exact>(picked: V?, amount: fn(V) -> Int) -> Int? {
+  if picked is some(value) { amount(value) } else { none }
+}
+
+// Two lists of picks have the same sum if `amount` agrees on them, key by key.
+pub proof fn same_sum<K: Key, V: Exact>(
+  a: [K],
+  pick_a: fn(K) -> V?,
+  b: [K],
+  pick_b: fn(K) -> V?,
+  amount: fn(V) -> Int,
+) {
+  require has_no_repeats(a), has_no_repeats(b)
+  require every key in a {
+    pick_a(key) is none
+      or (b.has(key) and measured(pick_b(key), amount) == measured(pick_a(key), amount))
+  }
+
+  require every key in b {
+    pick_b(key) is none
+      or (a.has(key) and measured(pick_a(key), amount) == measured(pick_b(key), amount))
+  }
+
+  claim a.filter_map(pick_a).sum(amount) == b.filter_map(pick_b).sum(amount)
+
+  same_picks(a, key => measured(pick_a(key), amount), b, key => measured(pick_b(key), amount))
+  permutation_sum(
+    a.filter_map(key => measured(pick_a(key), amount)),
+    b.filter_map(key => measured(pick_b(key), amount)),
+    n => n,
+  )
+  sum_of_picks(a, pick_a, amount)
+  sum_of_picks(b, pick_b, amount)
+}
+
+proof fn sum_of_picks<K: Key, V: Exact>(keys: [K], pick: fn(K) -> V?, amount: fn(V) -> Int) {
+  claim keys.filter_map(pick).sum(amount)
+    == keys.filter_map(key => measured(pick(key), amount)).sum(n => n)
+}

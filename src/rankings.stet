@@ -5,9 +5,11 @@ part proofs/rankings
 import time { Date }
 import server/store
 import ./board { Scoring }
-import ./picking { AnyList, has_no_repeats, one_more_pick, same_picks }
-import ./standing { Standing, Sum, is_sum_of, points_before, with_tally }
-import ./tally { Earned, Tally, is_tally_of, takes_in }
+import ./picking { same_sum, AnyList, has_no_repeats, one_more_pick, same_picks }
+import ./standing {
+  Standing, Sum, count_before, is_by, is_sum_of, players_in, points_in, points_before, with_tally,
+}
+import ./tally { Earned, Tally, is_tally_of, read_alike, takes_in }
 
 // A ranking is one table of standings: a daily board's for one day, or a season's.
 pub data RankingId { board: Text, start: Date }

@@ -1,5 +1,7 @@
 // What a player or a team has on a board: the sum of its players' tallies. A player stands as a
 // team of one.
+part proofs/standing
+
 import time { Date }
 import ./picking { AnyList }
 import ./tally { Count, Tally }
@@ -28,13 +30,13 @@ pub spec fn points_before(standing: Standing?, day: Date) -> Int? {
   if found.earlier.players > 0 { found.earlier.points } else { none }
 }
 
-spec fn players_in(count: Count?) -> Int {
+pub spec fn players_in(count: Count?) -> Int {
   if count is none { 0 } else { 1 }
 }
 
-spec fn points_in(count: Count?) -> Int { count?.points else 0 }
+pub spec fn points_in(count: Count?) -> Int { count?.points else 0 }
 
-spec fn count_before(tally: Tally, day: Date) -> Count? {
+pub spec fn count_before(tally: Tally, day: Date) -> Count? {
   if tally.last_day < day { tally.all } else { tally.earlier }
 }
 
@@ -54,24 +56,7 @@ pub spec fn is_sum_of(standing: Standing?, tallies: [Tally]) -> Bool {
     and found.earlier.is_before(found.last_day, tallies)
 }
 
-pub proof fn has_players(standing: Standing, tallies: [Tally]) {
-  claim if is_sum_of(standing, tallies) {
-    standing.all.players > 0 and standing.earlier.players >= 0
-  }
-}
-
-pub proof fn order_is_ignored(standing: Standing?, a: [Tally], b: [Tally]) {
-  require is_permutation(a, b)
-  claim is_sum_of(standing, a) == is_sum_of(standing, b)
-
-  permutation_size(a, b)
-  found = standing else return
-  permutation_all(a, b, tally => tally.last_day <= found.last_day)
-  permutation_all(b, a, tally => tally.last_day <= found.last_day)
-  permutation_sum(a, b, tally => tally.all.points)
-  permutation_sum(a, b, tally => players_in(count_before(tally, found.last_day)))
-  permutation_sum(a, b, tally => points_in(count_before(tally, found.last_day)))
-}
+pub spec fn is_by(standing: Standing?, day: Date) -> Bool { (standing?.last_day else day) <= day }
 
 pub spec fn with_tally(others: [Tally], tally: Tally?) -> [Tally] {
   if tally is some(found) { others + [found] } else { others }

@@ -1,5 +1,7 @@
 // What a board's rule makes of one player's scores. A tally takes scores in any order, and has all
 // that's needed to take another without looking at the earlier ones.
+part proofs/tally
+
 import time { Date }
 import ./board { Scoring }
 import ./picking { AnyList }
@@ -140,34 +142,9 @@ pub fn Tally.before(self, day: Date) -> Count? {
   if day > @last_day { @all } else { @earlier }
 }
 
-proof fn count_ignores_order(count: Count, scoring: Scoring, a: [Earned], b: [Earned]) {
-  require is_permutation(a, b), count.is_right(scoring, a.map(score => score.points))
-  claim count.is_right(scoring, b.map(score => score.points))
-
-  (xs, ys) = (a.map(score => score.points), b.map(score => score.points))
-  permutation_map(a, b, score => score.points)
-  permutation_size(xs, ys)
-  permutation_sum(xs, ys, points => points)
-  prove every height: Int {
-    xs.count(score => score >= height) == ys.count(score => score >= height)
-  } by {
-    permutation_filter(xs, ys, score => score >= height)
-    permutation_size(xs.filter(score => score >= height), ys.filter(score => score >= height))
-  }
-}
-
-pub proof fn order_is_ignored(tally: Tally?, scoring: Scoring, a: [Earned], b: [Earned]) {
-  require is_permutation(a, b), is_tally_of(tally, scoring, a)
-  claim is_tally_of(tally, scoring, b)
-
-  permutation_size(a, b)
-  found = tally else return
-  permutation_has_same_items(a, b)
-  count_ignores_order(found.all, scoring, a, b)
-
-  (xs, ys) =
-    (a.filter(score => score.day < found.last_day), b.filter(score => score.day < found.last_day))
-  permutation_filter(a, b, score => score.day < found.last_day)
-  permutation_size(xs, ys)
-  if found.earlier is some(earlier) { count_ignores_order(earlier, scoring, xs, ys) }
+// They're the same, apart from the order in which they keep their best scores.
+pub spec fn read_alike(a: Tally?, b: Tally?) -> Bool {
+  a?.last_day == b?.last_day
+    and a?.all.points == b?.all.points
+    and a?.earlier?.points == b?.earlier?.points
 }

@@ -110,3 +110,57 @@ proof fn put_back(all: [Standing], day: Date, points: Int) {
       - all.count(standing => is_ahead_now(standing, day, points))
       + all.count(standing => is_ahead_then(standing, day, points))
 }
+
+// The entrant has the same points in both, or is in neither, both now and as `day` began.
+pub spec fn show_alike(a: Rankings, b: Rankings, entrant: EntrantKey, day: Date) -> Bool {
+  (one, other) = (a.standings.row(entrant), b.standings.row(entrant))
+  one?.all == other?.all
+    and (not is_by(one, day)
+      or not is_by(other, day)
+      or points_before(one, day) == points_before(other, day))
+}
+
+pub proof fn sums_agree(a: Rankings, b: Rankings, entrant: EntrantKey, day: Date) {
+  require a.adds_up(entrant), b.adds_up(entrant)
+  require every key: ShareKey {
+    key.0 != entrant.0 or read_alike(a.tallies.row(key), b.tallies.row(key))
+  }
+
+  claim show_alike(a, b, entrant, day)
+
+  same_sum(
+    a.share_keys(),
+    key => a.tally_in(entrant, key),
+    b.share_keys(),
+    key => b.tally_in(entrant, key),
+    _ => 1,
+  )
+  same_sum(
+    a.share_keys(),
+    key => a.tally_in(entrant, key),
+    b.share_keys(),
+    key => b.tally_in(entrant, key),
+    tally => tally.all.points,
+  )
+  same_sum(
+    a.share_keys(),
+    key => a.tally_in(entrant, key),
+    b.share_keys(),
+    key => b.tally_in(entrant, key),
+    tally => players_in(count_before(tally, day)),
+  )
+  same_sum(
+    a.share_keys(),
+    key => a.tally_in(entrant, key),
+    b.share_keys(),
+    key => b.tally_in(entrant, key),
+    tally => points_in(count_before(tally, day)),
+  )
+  standing.standings_agree(
+    a.standings.row(entrant),
+    a.tallies_of(entrant),
+    b.standings.row(entrant),
+    b.tallies_of(entrant),
+    day,
+  )
+}

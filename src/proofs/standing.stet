@@ -1,0 +1,48 @@
+part of standing
+
+pub proof fn has_players(standing: Standing, tallies: [Tally]) {
+  claim if is_sum_of(standing, tallies) {
+    standing.all.players > 0 and standing.earlier.players >= 0
+  }
+}
+
+// What a standing shows, now and as `day` began, is settled by these sums over its tallies.
+pub proof fn standings_agree(a: Standing?, of_a: [Tally], b: Standing?, of_b: [Tally], day: Date) {
+  require is_sum_of(a, of_a), is_sum_of(b, of_b)
+  require of_a.sum(_ => 1) == of_b.sum(_ => 1)
+  require of_a.sum(tally => tally.all.points) == of_b.sum(tally => tally.all.points)
+  require of_a.sum(tally => players_in(count_before(tally, day)))
+    == of_b.sum(tally => players_in(count_before(tally, day)))
+  require of_a.sum(tally => points_in(count_before(tally, day)))
+    == of_b.sum(tally => points_in(count_before(tally, day)))
+  claim a?.all == b?.all
+  claim if is_by(a, day) and is_by(b, day) { points_before(a, day) == points_before(b, day) }
+
+  prove of_a.size == of_b.size
+
+  if a is some(one) and b is some(other) and day >= one.last_day and day >= other.last_day {
+    sums_before(one, of_a, day)
+    sums_before(other, of_b, day)
+  }
+}
+
+proof fn sums_before(standing: Standing, tallies: [Tally], day: Date) {
+  require is_sum_of(standing, tallies), day >= standing.last_day
+  claim (if day > standing.last_day { standing.all } else { standing.earlier }).is_before(
+    day, tallies,
+  )
+  claim standing.all.players > 0
+}
+
+pub proof fn order_is_ignored(standing: Standing?, a: [Tally], b: [Tally]) {
+  require is_permutation(a, b)
+  claim is_sum_of(standing, a) == is_sum_of(standing, b)
+
+  permutation_size(a, b)
+  found = standing else return
+  permutation_all(a, b, tally => tally.last_day <= found.last_day)
+  permutation_all(b, a, tally => tally.last_day <= found.last_day)
+  permutation_sum(a, b, tally => tally.all.points)
+  permutation_sum(a, b, tally => players_in(count_before(tally, found.last_day)))
+  permutation_sum(a, b, tally => points_in(count_before(tally, found.last_day)))
+}

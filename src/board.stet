@@ -65,11 +65,6 @@ pub fn Period.span(self) -> (Moment, Moment) {
     if has_date(moment) and @counts_toward(start, time.date(moment)) {
       result.0 <= moment <= result.1
     }
-  } by {
-    if self is :season(season) {
-      dates_go_by_moments(moment, season.first_day)
-      dates_go_by_moments(moment, season.last_day)
-    }
   }
 
   match self {
@@ -84,9 +79,6 @@ pub fn Period.span_from(self, start: Date) -> (Moment, Moment) {
     if has_date(moment) and @counts_toward(start, start) {
       (result.0 <= moment <= result.1) == @counts_toward(start, time.date(moment))
     }
-  } by {
-    dates_go_by_moments(moment, start)
-    if self is :season(season) { dates_go_by_moments(moment, season.last_day) }
   }
 
   match self {
@@ -96,17 +88,6 @@ pub fn Period.span_from(self, start: Date) -> (Moment, Moment) {
 }
 
 fn end_of_day(day: Date) -> Moment { day.start_of_day() + 24h - 1us }
-
-proof fn dates_go_by_moments(moment: Moment, day: Date) {
-  require has_date(moment)
-  claim (time.date(moment) >= day) == (moment >= day.start_of_day())
-  claim (time.date(moment) <= day) == (moment <= end_of_day(day))
-
-  time.date_round_trip_from_day((moment.ms() + 62_167_219_200_000) / 86_400_000 - 719_528)
-  time.epoch_day_round_trip(day)
-  time.epoch_day_is_monotonic(time.date(moment), day)
-  time.epoch_day_is_monotonic(day, time.date(moment))
-}
 
 // The most of `others` that are open at any one moment of `period`.
 pub fn most_at_once(others: [Period], period: Period) -> Int {

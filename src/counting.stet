@@ -61,10 +61,6 @@ fn share_of(name: Str, definition: Definition, played: Match, score: Score) -> S
     }
   }
 
-  prove if played.is_well_formed() and played.scores.has(score) {
-    played.scores.first_where(other => other.player == score.player) == some(score)
-  }
-
   start = try definition.period.start_for(played.day())
   entrant = try score.entrant(definition.ranks)
   Share { ranking: RankingId { board: name, start }, entrant, player: score.player }
@@ -126,12 +122,10 @@ pub fn disqualify(
   // A cheat may have a great many scores, so they're read once for all of the boards.
   history = valid_scores(state, score.player, played.mode, from, through)
   for at, (board, share) in affected {
-    invariant state.rankings.keeps_sums(old state.rankings)
     invariant if was.has_right_tallies() and lookups.are_right(state.matches) {
       every key: ShareKey { state.has_right_tally(key) or has_share(affected[at..], key) }
     }
 
-    spec before = state
     remaining = scores_in(history, board, share)
     state.rankings.recount(share, board.definition.scoring, remaining)
     prove if was.has_right_tallies() and lookups.are_right(state.matches) {
@@ -150,10 +144,6 @@ pub fn disqualify(
         state.rankings.tallies.row(share.key()),
       )
     }
-
-    prove every key: ShareKey {
-      if key != share.key() and before.has_right_tally(key) { state.has_right_tally(key) }
-    }
   }
 }
 
@@ -170,7 +160,6 @@ fn shares_of(state: State, played: Match, score: Score) -> List<(Board, Share)> 
   prove lists_boards(boards, state, played.mode)
   var shares = List<(Board, Share)>()
   for at, (name, board) in boards {
-    invariant every (found, share) in shares { is_share_of(state, played, score, found, share) }
     invariant if played.is_well_formed() and played.scores.has(score) {
       every key: ShareKey {
         if boards[..at].any(row => row.0 == key.0) and reaches(state, played, score, key) {
@@ -287,15 +276,7 @@ pub fn do_upkeep(edit state: State, name: Str, budget: Int) {
   var board = state.boards.get(name) else panic("the board is there")
   match board.stage {
     :ready => return
-    :counting(backlog) => {
-      prove if was.has_right_tallies() { is_up_to(state, name, board, board.stage) } by {
-        prove every share: ShareKey {
-          if share.0 == name { was.has_right_tally(share) }
-        }
-      }
-
-      board.stage = count_backlog(edit state, name, board, backlog, budget)
-    }
+    :counting(backlog) => board.stage = count_backlog(edit state, name, board, backlog, budget)
     :removing => {
       state.rankings.forget_some(name, budget)
       if not state.rankings.has_rows_of(name) { return state.boards.remove(name) }
@@ -335,9 +316,6 @@ fn count_backlog(
   spec was_right = state.ledger().is_well_formed()
     and lookups.are_right(state.matches)
     and is_up_to(state, name, board, :counting(backlog))
-  prove if was_right {
-    lookups.are_first_in_mode(waiting, state.matches, mode, next, last, budget + 1)
-  }
 
   prove if was_right {
     is_up_to(state, name, board, stage_after(state.matches, waiting, last, 0))
@@ -347,8 +325,6 @@ fn count_backlog(
 
   var counted = 0
   for at, id in waiting {
-    invariant state.rankings.keeps_sums(old state.rankings)
-    invariant touches_only(name, old state, state)
     invariant if was_right {
       counted >= at and is_up_to(state, name, board, stage_after(state.matches, waiting, last, at))
     }

@@ -100,19 +100,6 @@ pub proof fn as_though_never_posted(real: State, clean: State, entrant: EntrantK
       read_alike(real.rankings.tallies.row(share), clean.rankings.tallies.row(share))
     }
   } by {
-    prove real.has_right_tally(share) and clean.has_right_tally(share)
-    prove every id: Text {
-      clean.ledger().score(clean_board, share, id) == real.ledger().score(board, share, id)
-    } by {
-      prove clean.ledger().disqualifications.row((id, share.3)) is none
-      prove clean.ledger().posted(id, share.3)
-        == if real.ledger().disqualifications.row((id, share.3)) is none {
-          real.ledger().posted(id, share.3)
-        } else {
-          none
-        }
-    }
-
     same_scores(
       real.ledger(),
       board,

@@ -139,13 +139,7 @@ pub proof fn same_sum<K: Key, V: Exact>(
   claim a.filter_map(pick_a).sum(amount) == b.filter_map(pick_b).sum(amount)
 
   same_picks(a, key => measured(pick_a(key), amount), b, key => measured(pick_b(key), amount))
-  permutation_sum(
-    a.filter_map(key => measured(pick_a(key), amount)),
-    b.filter_map(key => measured(pick_b(key), amount)),
-    n => n,
-  )
   sum_of_picks(a, pick_a, amount)
-  sum_of_picks(b, pick_b, amount)
 }
 
 proof fn sum_of_picks<K: Key, V: Exact>(keys: [K], pick: fn(K) -> V?, amount: fn(V) -> Int) {

@@ -5,7 +5,7 @@ part proofs/rankings
 import time { Date }
 import server/store
 import ./board { Scoring }
-import ./picking { same_sum, AnyList, has_no_repeats, one_more_pick, same_picks }
+import ./picking { AnyList, has_no_repeats, one_more_pick, same_picks, same_sum }
 import ./standing {
   Standing, Sum, count_before, is_by, is_sum_of, players_in, points_in, points_before, with_tally,
 }
@@ -165,8 +165,6 @@ pub fn Rankings.has_rows_of(self, board: Str) -> Bool {
 
   claim every entrant: EntrantKey {
     if entrant.0 == board and not result { @adds_up(entrant) }
-  } by {
-    nothing_adds_up(self, entrant)
   }
 
   @tallies.count_under(board) > 0 or @standings.count_under(board) > 0

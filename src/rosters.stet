@@ -77,8 +77,6 @@ pub fn Rosters.team_at(self, player: Str, moment: Moment) -> Name? {
     if row.value().at <= moment {
       spec key = row.key()
       prove key.0 == player
-      prove @moves.row((player, key.1)) == some(row.value())
-      prove @is_made_by(player, key.1, moment)
       prove every later: Int {
         if later > key.1 { not @is_made_by(player, later, moment) }
       }

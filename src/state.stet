@@ -216,8 +216,4 @@ pub proof fn new_state_is_valid() {
   claim State {}.rosters.is_numbered()
     and State {}.has_right_sums()
     and State {}.has_right_tallies()
-
-  prove every entrant: EntrantKey { State {}.rankings.adds_up(entrant) } by {
-    rankings.nothing_adds_up(State {}.rankings, entrant)
-  }
 }

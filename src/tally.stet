@@ -73,6 +73,7 @@ pub fn add_score(take tally: Tally?, scoring: Scoring, score: Earned) -> Tally {
       is_tally_of(result, scoring, scores.items + [score])
     }
   } by {
+    // These are the two lists that `plus` is asked about. Naming them saves a long search.
     all = AnyList<Int> { items: scores.items.map(earned => earned.points) }
     prove all.items + [score.points] == (scores.items + [score]).map(earned => earned.points)
     prove result.all.is_right(scoring, all.items + [score.points])
@@ -120,14 +121,7 @@ pub fn tally_of(scoring: Scoring, scores: [Earned]) -> Tally? {
   claim is_tally_of(result, scoring, scores)
 
   var tally: Tally? = none
-  for at, score in scores {
-    invariant is_tally_of(tally, scoring, scores[..at])
-
-    spec done = AnyList { items: scores[..at] }
-    prove is_tally_of(tally, scoring, done.items)
-    tally = add_score(tally, scoring, score)
-    prove is_tally_of(tally, scoring, done.items + [score])
-  }
+  for score in scores { tally = add_score(tally, scoring, score) }
 
   tally
 }

@@ -91,7 +91,6 @@ proof fn posted(was: State, now: State, boards: [(Text, Board)], id: Text, playe
   claim now.has_right_tallies()
 
   prove every share: ShareKey { now.has_right_tally(share) } by {
-    prove was.has_right_tally(share)
     if now.boards.row(share.0) is some(board) and board.stage is not :removing {
       one_more_match(
         was.ledger(),
@@ -153,7 +152,6 @@ proof fn others_stay(
   prove every share: ShareKey {
     if not has_share(affected, share) { now.has_right_tally(share) }
   } by {
-    prove was.has_right_tally(share) and not reaches(now, played, score, share)
     if now.boards.row(share.0) is some(board) and board.stage is not :removing {
       same_scores(was.ledger(), board, now.ledger(), board, share, now.rankings.tallies.row(share))
     }
@@ -225,19 +223,7 @@ proof fn recounted(
   )
   claim ledger.owes(board, share.key(), made)
 
-  prove every id: Text {
-    ledger.score(board, share.key(), id)
-      == if past_score(ledger, share.player, board.definition.mode, id) is some(past) {
-        past.in_share(board, share)
-      } else {
-        none
-      }
-  }
-
   ids = history.map(past => past.position.id)
-  prove every past in history {
-    ledger.score(board, share.key(), past.position.id) == past.in_share(board, share)
-  }
 
   picks_by_key(
     history,
@@ -258,13 +244,6 @@ proof fn added(was: State, now: State, name: Text) {
   require now.boards.row(name) is some(new)
     and every share: ShareKey, id: Text { now.ledger().score(new, share, id) is none }
   claim now.has_right_tallies()
-
-  prove every share: ShareKey { now.has_right_tally(share) } by {
-    prove was.has_right_tally(share)
-    if share.0 == name and now.boards.row(name) is some(board) {
-      all_listed(now.ledger(), board, share, [], none)
-    }
-  }
 }
 
 // The board's tallies are right for one that has reached `stage`.
@@ -286,7 +265,6 @@ proof fn upkept(was: State, now: State, name: Text) {
   claim now.has_right_tallies()
 
   prove every share: ShareKey { now.has_right_tally(share) } by {
-    prove was.has_right_tally(share)
     if share.0 == name
         and was.boards.row(name) is some(before)
         and now.boards.row(name) is some(board)
@@ -328,11 +306,6 @@ proof fn skips_to_first(
 
   was = Board { ..board, stage: :counting(backlog) }
   now = Board { ..board, stage: stage_after(state.matches, waiting, backlog.last, 0) }
-  prove every id: Text {
-    if state.matches.row(id) is some(played) and played.mode == board.definition.mode {
-      now.has_yet_to_count(played.position(id)) == was.has_yet_to_count(played.position(id))
-    }
-  }
 
   prove every share: ShareKey {
     if share.0 == name {
@@ -368,22 +341,12 @@ proof fn counts_next(
 
   was = Board { ..board, stage: stage_after(state.matches, waiting, backlog.last, at) }
   now = Board { ..board, stage: stage_after(state.matches, waiting, backlog.last, at + 1) }
-  prove was.has_yet_to_count(played.position(waiting[at]))
-  prove not now.has_yet_to_count(played.position(waiting[at]))
-  prove every id: Text {
-    if id != waiting[at]
-        and state.matches.row(id) is some(other)
-        and other.mode == board.definition.mode {
-      now.has_yet_to_count(other.position(id)) == was.has_yet_to_count(other.position(id))
-    }
-  }
 
   prove every share: ShareKey {
     if share.0 == name {
       state.ledger().owes(now, share, state.rankings.tallies.row(share))
     }
   } by {
-    prove has_counted(before, state, name, board.definition, waiting[at], played, share)
     one_more_match(
       before.ledger(),
       was,

@@ -75,8 +75,6 @@ pub proof fn one_more_match(
 
   if now.score(board, share, added) is some(earned) {
     scores = AnyList { items: was.scores(was_board, share) }
-    prove is_tally_of(before, board.definition.scoring, scores.items)
-    prove is_tally_of(after, board.definition.scoring, scores.items + [earned])
     one_more_pick(
       was.ids(),
       id => was.score(was_board, share, id),

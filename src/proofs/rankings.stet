@@ -20,11 +20,6 @@ proof fn sum_stays(was: Rankings, now: Rankings, entrant: EntrantKey) {
     now.share_keys(),
     key => now.tally_in(entrant, key),
   )
-  standing.order_is_ignored(
-    now.standings.row(entrant),
-    was.tallies_of(entrant),
-    now.tallies_of(entrant),
-  )
 }
 
 spec fn entrant_of(key: ShareKey) -> EntrantKey { (key.0, key.1, key.2) }
@@ -85,10 +80,6 @@ proof fn sum_follows_tally(was: Rankings, now: Rankings, own: ShareKey) {
   claim now.adds_up(entrant_of(own))
 
   entrant = entrant_of(own)
-  others = AnyList { items: was.teammates(own) }
-  prove if is_sum_of(was.standings.row(entrant), with_tally(others.items, was.tallies.row(own))) {
-    is_sum_of(now.standings.row(entrant), with_tally(others.items, now.tallies.row(own)))
-  }
 
   split_off(was, was, own)
   split_off(was, now, own)
@@ -96,11 +87,6 @@ proof fn sum_follows_tally(was: Rankings, now: Rankings, own: ShareKey) {
     was.standings.row(entrant),
     with_tally(was.teammates(own), was.tallies.row(own)),
     was.tallies_of(entrant),
-  )
-  standing.order_is_ignored(
-    now.standings.row(entrant),
-    with_tally(was.teammates(own), now.tallies.row(own)),
-    now.tallies_of(entrant),
   )
 }
 

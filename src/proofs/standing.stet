@@ -18,8 +18,6 @@ pub proof fn standings_agree(a: Standing?, of_a: [Tally], b: Standing?, of_b: [T
   claim a?.all == b?.all
   claim if is_by(a, day) and is_by(b, day) { points_before(a, day) == points_before(b, day) }
 
-  prove of_a.size == of_b.size
-
   if a is some(one) and b is some(other) and day >= one.last_day and day >= other.last_day {
     sums_before(one, of_a, day)
     sums_before(other, of_b, day)
@@ -37,12 +35,4 @@ proof fn sums_before(standing: Standing, tallies: [Tally], day: Date) {
 pub proof fn order_is_ignored(standing: Standing?, a: [Tally], b: [Tally]) {
   require is_permutation(a, b)
   claim is_sum_of(standing, a) == is_sum_of(standing, b)
-
-  permutation_size(a, b)
-  found = standing else return
-  permutation_all(a, b, tally => tally.last_day <= found.last_day)
-  permutation_all(b, a, tally => tally.last_day <= found.last_day)
-  permutation_sum(a, b, tally => tally.all.points)
-  permutation_sum(a, b, tally => players_in(count_before(tally, found.last_day)))
-  permutation_sum(a, b, tally => points_in(count_before(tally, found.last_day)))
 }

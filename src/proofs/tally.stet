@@ -3,33 +3,19 @@ part of tally
 proof fn count_ignores_order(count: Count, scoring: Scoring, a: [Earned], b: [Earned]) {
   require is_permutation(a, b), count.is_right(scoring, a.map(score => score.points))
   claim count.is_right(scoring, b.map(score => score.points))
-
-  (xs, ys) = (a.map(score => score.points), b.map(score => score.points))
-  permutation_map(a, b, score => score.points)
-  permutation_size(xs, ys)
-  permutation_sum(xs, ys, points => points)
-  prove every height: Int {
-    xs.count(score => score >= height) == ys.count(score => score >= height)
-  } by {
-    permutation_filter(xs, ys, score => score >= height)
-    permutation_size(xs.filter(score => score >= height), ys.filter(score => score >= height))
-  }
 }
 
 pub proof fn order_is_ignored(tally: Tally?, scoring: Scoring, a: [Earned], b: [Earned]) {
   require is_permutation(a, b), is_tally_of(tally, scoring, a)
   claim is_tally_of(tally, scoring, b)
 
-  permutation_size(a, b)
   found = tally else return
   permutation_has_same_items(a, b)
   count_ignores_order(found.all, scoring, a, b)
 
   (xs, ys) =
     (a.filter(score => score.day < found.last_day), b.filter(score => score.day < found.last_day))
-  permutation_filter(a, b, score => score.day < found.last_day)
   permutation_size(xs, ys)
-  if found.earlier is some(earlier) { count_ignores_order(earlier, scoring, xs, ys) }
 }
 
 proof fn counts_agree(a: Count, b: Count, scoring: Scoring, scores: [Int]) {
@@ -45,7 +31,6 @@ proof fn highest_agree(a: [Points], b: [Points], n: Int, scores: [Int]) {
 
   prove every kept: Points { a.count_of(kept) == b.count_of(kept) } by {
     copies_at_height(a, kept)
-    copies_at_height(b, kept)
     agree_at(a, b, n, scores, kept)
     agree_at(a, b, n, scores, kept + 1)
   }
@@ -70,7 +55,6 @@ pub proof fn tallies_agree(a: Tally?, b: Tally?, scoring: Scoring, scores: [Earn
 
   one = a else return
   other = b else return
-  prove one.last_day == other.last_day
   counts_agree(one.all, other.all, scoring, scores.map(score => score.points))
   if one.earlier is some(first) and other.earlier is some(second) {
     counts_agree(

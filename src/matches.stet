@@ -53,6 +53,17 @@ fn PostedMatch.repeats(self, played: Match) -> Bool {
 fn PostedMatch.to_match(self, rosters: Rosters, now: Moment) -> Match {
   claim if succeeds { result.credits_teams_in(rosters) and result.is_well_formed() }
 
+  // It's recorded as it was posted, with no score lost, added or altered.
+  claim if succeeds {
+    result.mode == @mode and result.ended_at == min(@ended_at else now, now)
+  }
+
+  claim if succeeds {
+    result.scores.size == @scores.size and every posted in @scores {
+      result.scores.any(score => score.player == posted.player and score.points == posted.points)
+    }
+  }
+
   reported = @ended_at else now
   error.check(reported <= now + max_clock_lead, "That match hasn't ended yet.", code: "in_future")
   error.check(reported.ms() >= time.min_millis, "That's before the year 0.", code: "too_early")

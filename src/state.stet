@@ -63,6 +63,9 @@ pub type Stage = counting(Backlog) | ready | removing
 pub data Backlog { next: Position, last: Position }
 
 pub fn Board.has_yet_to_count(self, position: Position) -> Bool {
+  // The proofs of tallies use this function too, so it mustn't let a ready board off any match.
+  claim if @stage is :ready { not result }
+
   @stage is :counting(backlog) and backlog.next <= position <= backlog.last
 }
 
@@ -154,6 +157,7 @@ pub State is saved_state.Stored {
     // These are only proved, since testing them would take another pass over the rows.
     if not tx.skips_proof {
       proved require credits_new_matches(before, after)
+      proved require dates_new_moves(before, after, tx.now)
       proved require if before.rosters.is_numbered() { after.rosters.is_numbered() }
       proved require if before.has_right_sums() { after.has_right_sums() }
       proved require if before.has_right_tallies() and lookups.are_right(before.matches) {
@@ -167,6 +171,15 @@ spec fn credits_new_matches(before: State, after: State) -> Bool {
   every id: Text {
     if before.matches.row(id) is none and after.matches.row(id) is some(played) {
       played.credits_teams_in(before.rosters)
+    }
+  }
+}
+
+// A change of team can't be backdated, to claim a match that's still to be posted.
+spec fn dates_new_moves(before: State, after: State, now: Moment) -> Bool {
+  every key: (Text, Int) {
+    if before.rosters.moves.row(key) is none and after.rosters.moves.row(key) is some(move) {
+      move.at == now
     }
   }
 }

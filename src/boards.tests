@@ -149,3 +149,10 @@ test "there are at most 1,000 boards" {
     }
   })
 }
+
+test "boards are listed in pages" {
+  with_server(() => {
+    for name in ["b", "c", "a"] { define_board(name, daily, best) }
+    expect scene.page_through(admin(), "/boards", "boards", "name") == "a, b, c"
+  })
+}

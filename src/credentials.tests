@@ -39,3 +39,10 @@ test "a player's token lasts until it's replaced, or the key that issued it is r
     expect second.get("/boards").status() == 401 and bo.get("/boards").status() == 200
   })
 }
+
+test "keys are listed in pages" {
+  with_server(() => {
+    for role in ["moderator", "game_server"] { _ = new_key(role) }
+    expect scene.page_through(admin(), "/keys", "keys", "role") == "moderator, game_server"
+  })
+}

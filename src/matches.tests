@@ -53,12 +53,15 @@ test "a match can't be posted again with other results" {
 test "a match that can't be right is refused whole" {
   with_server(() => {
     game = game_server()
+    crowd = List.filled_by(201, n => "p{n}")
     for body in [
       results([]),
+      results(crowd.map(player => (player[..], 1))),
       results([("ann", 1), ("bo", 2), ("ann", 3)]),
       results([("ann", 1), ("not a name", 2)]),
       results([("ann", 1_000_000_001)]),
       results([("ann", -1_000_000_001)]),
+      results([("ann", 1)], "2027-03-01T09:01:02Z"),
       results([("ann", 1)], "2027-03-01T09:05:00Z"),
       results([("ann", 1)], "0000-01-01T00:00:00+01:00"),
     ] {

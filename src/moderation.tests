@@ -103,3 +103,17 @@ test "a game server can't disqualify a score, and nobody can one that wasn't pos
     expect rule_out(admin(), "m2", "ann").status() == 404
   })
 }
+
+test "a ruling marks just its own score, and the log has the newest first" {
+  with_server(() => {
+    game = game_server()
+    play(game, "m1", [("ann", 1), ("bo", 2), ("cy", 3), ("di", 4)])
+    for player in ["bo", "di", "ann"] { expect rule_out(admin(), "m1", player).status() == 201 }
+
+    shown = game.get("/matches/m1")
+    expect [0, 1, 2, 3].map(at => shown.json_at("scores.{at}.disqualified")).join(" ")
+      == "true true false true"
+    expect scene.page_through(admin(), "/disqualifications", "disqualifications", "player")
+      == "ann, di, bo"
+  })
+}

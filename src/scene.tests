@@ -92,3 +92,17 @@ pub fn listed(reply: Reply) -> Text {
 
   lines.join(", ")
 }
+
+// Reads a list one item to a page, and returns that field of each. `items` is the list's name.
+pub fn page_through(client: TestClient, path: Str, items: Str, field: Str) -> Text {
+  var found = List<Text>(), cursor = ""
+  for _ in 0..10 {
+    page = client.get("{path}?limit=1&cursor={cursor}")
+    expect page.int_at("{items}.size") == 1
+    found.push(page.text_at("{items}.0.{field}"))
+    if not page.body.contains(`"next"`) { break }
+    cursor = page.text_at("next")
+  }
+
+  found.join(", ")
+}

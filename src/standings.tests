@@ -84,6 +84,18 @@ test "a player's neighborhood has the ranks of the whole table, and stops at its
   })
 }
 
+test "a neighborhood has five on each side, unless the caller asks for up to 100" {
+  with_server(() => {
+    game = game_server()
+    define_board("b", daily, best)
+    players = List.filled_by(13, n => "p{n}")
+    play(game, "m1", List.filled_by(13, n => (players[n][..], n)))
+    expect listed(game.get("/boards/b/nearby?name=p6"))
+      == List.filled_by(11, at => "{at + 2} p{11 - at} {11 - at}").join(", ")
+    expect game.get("/boards/b/nearby?name=p6&radius=101").status() == 400
+  })
+}
+
 test "on a board of teams, a player's neighborhood is their present team's" {
   with_server(() => {
     game = game_server()

@@ -29,6 +29,7 @@ test "points stay with the team that the player was in when the match ended" {
 
     move_clock(1h)
     join_team(game, "ann", "blue")
+    expect game.get("/players/ann/team").body == `{"team":"blue"}`
     expect listed(game.get("/boards/b/leaders")) == "1 red 1"
     play(game, "m2", [("ann", 10)])
 

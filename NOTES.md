@@ -8,6 +8,10 @@
 - **What is "movement since yesterday"?** On a season's board, it's the change in rank since the
   standings that count only the matches that ended before today. On a daily board, it compares a
   day's table with the previous day's. Late scores and disqualifications correct yesterday too.
+- **Must a disqualified score leave no trace even if the clock is set back past midnight?** It leaves
+  one. A season's "today" can stay at the day of that score until the clock catches up, so movement
+  is shown from a later midnight than it would have been. Points and ranks are right. Mending it would
+  take a pass over the whole team in a disqualification. Defining the board again clears it.
 - **Can a disqualification be undone, or cover a whole player?** The spec only appends them, and
   only to scores. So each is final, and names one player's score in one match.
 - **Is a higher score always better?** It's taken to be. A game that ranks by time can post the
@@ -40,6 +44,7 @@
 - A change of team takes effect when it's received, and can't be backdated. A score from a player who
   had no team then counts on no board of teams.
 - A score that's disqualified again gets 200, and the first ruling stands.
+- A moderator can still disqualify a score when the server has no room for more matches.
 - A season includes its first and last days. A best-few board counts up to 100 scores, and a player
   who has fewer than it counts gets the sum of those.
 - Whoever has no valid score on a board isn't on it. Their neighborhood is empty and their movement is

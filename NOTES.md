@@ -10,8 +10,9 @@
   day's table with the previous day's. Late scores and disqualifications correct yesterday too.
 - **Must a disqualified score leave no trace even if the clock is set back past midnight?** It leaves
   one. A season's "today" can stay at the day of that score until the clock catches up, so movement
-  is shown from a later midnight than it would have been. Points and ranks are right. Mending it would
-  take a pass over the whole team in a disqualification. Defining the board again clears it.
+  is shown from a later midnight than it would have been. Today's points and ranks are right. Mending
+  it would take a pass over the whole team in a disqualification. Defining the board again
+  clears it.
 - **Can a disqualification be undone, or cover a whole player?** The spec only appends them, and
   only to scores. So each is final, and names one player's score in one match.
 - **Is a higher score always better?** It's taken to be. A game that ranks by time can post the

@@ -1,6 +1,5 @@
 // The proofs in counting.stet rest on these lookups, so they're tried on keys that are hard to keep
 // apart: names that begin alike, and moments that are a microsecond apart, around 1970.
-import arrays
 import server/store
 import ./ledger { Score }
 
@@ -11,6 +10,10 @@ type Limit = Int where 0 <= it <= 4
 data Posted { id: (Word, Word), mode: Word, at: Micros, players: (Word, Word) }
 
 fn moment(micros: Micros) -> Moment { Moment.epoch() + 1us * micros }
+
+fn position(end: (Micros, Word?)) -> Position {
+  Position { ended_at: moment(end.0), id: end.1?.name else "" }
+}
 
 fn table_of(posted: [Posted; 8]) -> Matches {
   var matches: Matches = store.Table()
@@ -52,8 +55,7 @@ test "a lookup by position finds what a scan does" (
   limit: Limit,
 ) {
   matches = table_of(posted)
-  [first, last] =
-    arrays.map(ends, ((at, id)) => Position { ended_at: moment(at), id: id?.name else "" })
+  (first, last) = (position(ends[0]), position(ends[1]))
   between = in_order(matches).filter(row => row.1.mode == mode.name and first <= row.0 <= last)
   expect first_in_mode(matches, mode.name, first, last, limit)
     == between.first_items(limit).map(row => row.0.id)

@@ -192,7 +192,7 @@ fn valid_scores(
 
   ids = lookups.with_player(state.matches, player, from, through)
   prove if lookups.are_right(state.matches) {
-    lookups.has_all_with_player(ids, state.matches, player, from, through)
+    lookups.has_all_with_player(ids, state.matches.entries(), player, from, through)
   }
 
   prove every id: Text {
@@ -250,7 +250,7 @@ pub fn add_board(edit state: State, name: Str, definition: Definition, now: Mome
   (from, through) = definition.period.span()
   missed = lookups.last_in_mode(state.matches, definition.mode, from, through)
   prove if lookups.are_right(state.matches) {
-    lookups.has_none_after(missed, state.matches, definition.mode, from, through)
+    lookups.has_none_after(missed, state.matches.entries(), definition.mode, from, through)
   }
 
   stage: Stage = match missed {

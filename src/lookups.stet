@@ -8,19 +8,19 @@ import ./picking { has_no_repeats }
 
 // The ids of the player's matches that ended in that span.
 pub fn with_player(matches: Matches, player: Str, from: Moment, through: Moment) -> List<Text> {
-  tested claim has_all_with_player(result, matches, player, from, through)
+  tested claim has_all_with_player(result, matches.all().to_list(), player, from, through)
 
   matches.all_by(it => it.by_player).from((player, from)).through((player, through)).keys()
 }
 
 pub spec fn has_all_with_player(
   ids: [Text],
-  matches: Matches,
+  rows: [(Text, Match)],
   player: Str,
   from: Moment,
   through: Moment,
 ) -> Bool {
-  has_no_repeats(ids) and every (id, played) in matches.entries() {
+  has_no_repeats(ids) and every (id, played) in rows {
     if from <= played.ended_at <= through and played.scores.any(score => score.player == player) {
       ids.has(id)
     }
@@ -29,7 +29,7 @@ pub spec fn has_all_with_player(
 
 // Where the mode's last match in that span is.
 pub fn last_in_mode(matches: Matches, mode: Str, from: Moment, through: Moment) -> Position? {
-  tested claim has_none_after(result, matches, mode, from, through)
+  tested claim has_none_after(result, matches.all().to_list(), mode, from, through)
 
   in_span = matches.all_by(it => it.by_mode).from((mode, from)).through((mode, through))
   in_span.reversed().first().map(row => row.value().position(row.key()))
@@ -37,12 +37,12 @@ pub fn last_in_mode(matches: Matches, mode: Str, from: Moment, through: Moment) 
 
 pub spec fn has_none_after(
   last: Position?,
-  matches: Matches,
+  rows: [(Text, Match)],
   mode: Str,
   from: Moment,
   through: Moment,
 ) -> Bool {
-  every (id, played) in matches.entries() {
+  every (id, played) in rows {
     if played.mode == mode and from <= played.ended_at <= through {
       last is some(found) and played.position(id) <= found
     }
@@ -57,7 +57,7 @@ pub fn first_in_mode(
   last: Position,
   limit: Int,
 ) -> List<Text> {
-  tested claim are_first_in_mode(result, matches, mode, first, last, limit)
+  tested claim are_first_in_mode(result, matches, matches.all().to_list(), mode, first, last, limit)
 
   matches
     .all_by(it => it.by_mode)
@@ -86,6 +86,7 @@ pub spec fn is_between(
 pub spec fn are_first_in_mode(
   ids: [Text],
   matches: Matches,
+  rows: [(Text, Match)],
   mode: Str,
   first: Position,
   last: Position,
@@ -95,7 +96,7 @@ pub spec fn are_first_in_mode(
     and (every at in 0..ids.size, earlier in 0..at {
       position_of(matches, ids[earlier]) < position_of(matches, ids[at])
     })
-    and every (id, _) in matches.entries() {
+    and every (id, _) in rows {
       if is_between(matches, id, mode, first, last) and not ids.has(id) {
         ids.size >= limit
           and every found in ids { position_of(matches, found) < position_of(matches, id) }
@@ -103,22 +104,23 @@ pub spec fn are_first_in_mode(
     }
 }
 
-// The tested claims above hold of these matches.
+// The tested claims above hold of these matches. `entries()` is `all().to_list()` to a proof, but
+// it's too slow for a test to work out at every call.
 pub spec fn are_right(matches: Matches) -> Bool {
   opaque
   (every player: Text, from: Moment, through: Moment {
     if with_player(matches, player, from, through) returns ids {
-      has_all_with_player(ids, matches, player, from, through)
+      has_all_with_player(ids, matches.entries(), player, from, through)
     }
   })
     and (every mode: Text, from: Moment, through: Moment {
       if last_in_mode(matches, mode, from, through) returns last {
-        has_none_after(last, matches, mode, from, through)
+        has_none_after(last, matches.entries(), mode, from, through)
       }
     })
     and every mode: Text, first: Position, last: Position, limit: Int {
       if first_in_mode(matches, mode, first, last, limit) returns ids {
-        are_first_in_mode(ids, matches, mode, first, last, limit)
+        are_first_in_mode(ids, matches, matches.entries(), mode, first, last, limit)
       }
     }
 }

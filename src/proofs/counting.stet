@@ -300,7 +300,13 @@ proof fn skips_to_first(
 ) {
   require limit > 0, is_up_to(state, name, board, :counting(backlog))
   require lookups.are_first_in_mode(
-    waiting, state.matches, board.definition.mode, backlog.next, backlog.last, limit,
+    waiting,
+    state.matches,
+    state.matches.entries(),
+    board.definition.mode,
+    backlog.next,
+    backlog.last,
+    limit,
   )
   claim is_up_to(state, name, board, stage_after(state.matches, waiting, backlog.last, 0))
 
@@ -330,7 +336,13 @@ proof fn counts_next(
   require 0 <= at < waiting.size, at + 1 < limit, identical(before.ledger(), state.ledger())
   require identical(state.matches.row(waiting[at]), some(played))
   require lookups.are_first_in_mode(
-    waiting, state.matches, board.definition.mode, backlog.next, backlog.last, limit,
+    waiting,
+    state.matches,
+    state.matches.entries(),
+    board.definition.mode,
+    backlog.next,
+    backlog.last,
+    limit,
   )
   require is_up_to(before, name, board, stage_after(state.matches, waiting, backlog.last, at))
   require every share: ShareKey {

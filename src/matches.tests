@@ -50,6 +50,16 @@ test "a match can't be posted again with other results" {
   })
 }
 
+test "a later match with the same id and scores isn't taken for a repeat" {
+  with_server(() => {
+    game = game_server()
+    scene.play(game, "m1", [("ann", 7)], each(none, some("2027-03-01T09:00:50Z")))
+
+    move_clock(day)
+    expect game.put("/matches/m1", results([("ann", 7)], "2027-03-02T08:00:00Z")).status() == 409
+  })
+}
+
 test "a match that can't be right is refused whole" {
   with_server(() => {
     game = game_server()

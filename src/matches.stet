@@ -44,6 +44,11 @@ fn view(state: State, id: Str, played: Match) -> MatchView {
 }
 
 fn PostedMatch.repeats(self, played: Match) -> Bool {
+  // A repeat is dropped, so a match that ended at another time mustn't be taken for one.
+  claim if result and @ended_at is some(reported) {
+    played.ended_at <= reported <= played.ended_at + max_clock_lead
+  }
+
   @mode == played.mode
     and min(@ended_at else played.ended_at, played.posted_at) == played.ended_at
     and @scores.sorted_by(score => score.player[..])

@@ -37,8 +37,8 @@
   begins with a letter or a digit. Case matters.
 - A match has 1 to 200 scores, one for each player, and each is a whole number within a billion of 0.
   It's accepted or refused whole, and no score can be added to it later.
-- A match that's posted again with the same results gets 200, and with different ones 409. Posting it
-  again doesn't bring back a disqualified score.
+- A match that's posted again with the same results gets 200, and with different ones or another
+  `ended_at` 409. Posting it again doesn't bring back a disqualified score.
 - A score counts on the day that its match ended, however late it's posted, even after its season.
 - A match with no `ended_at`, or one up to a minute ahead of the server's clock, ended when it arrived.
   One that's further ahead is refused.

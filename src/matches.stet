@@ -49,8 +49,10 @@ fn PostedMatch.repeats(self, played: Match) -> Bool {
     played.ended_at <= reported <= played.ended_at + max_clock_lead
   }
 
+  reported = @ended_at else played.ended_at
   @mode == played.mode
-    and min(@ended_at else played.ended_at, played.posted_at) == played.ended_at
+    and reported <= played.posted_at + max_clock_lead
+    and min(reported, played.posted_at) == played.ended_at
     and @scores.sorted_by(score => score.player[..])
       == played.scores.map(score => PostedScore { player: score.player, points: score.points })
 }

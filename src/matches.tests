@@ -60,6 +60,18 @@ test "a later match with the same id and scores isn't taken for a repeat" {
   })
 }
 
+test "a retry is a repeat, however far ahead or behind its clock may be" {
+  now = Moment.epoch()
+  ended_at = now + each(-24h, -1us, 0s, 1us, 1m)
+  posted = PostedMatch {
+    mode: "arena",
+    ended_at,
+    scores: [PostedScore { player: "ann", points: 7 }],
+  }
+
+  expect posted.repeats(posted.to_match(Rosters(), now))
+}
+
 test "a match that can't be right is refused whole" {
   with_server(() => {
     game = game_server()

@@ -70,6 +70,16 @@ test "a player has at most 500 friends, and isn't one of them" {
   })
 }
 
+test "a player can't use up the server's memory with idempotency keys" {
+  with_server(() => {
+    ann = signed_in(game_server(), "ann").with_header("idempotency-key", "k")
+    expect ann.delete("/friends/bo").status() == 204
+
+    // If the key had been kept, another request under it would get 409.
+    expect ann.delete("/friends/cy").status() == 204
+  })
+}
+
 test "nobody else can tell who is on a player's list" {
   set_time_limit(5m)
   two_worlds.run(with_server, worlds => {

@@ -68,6 +68,19 @@ test "each route works for just the roles that it's for" {
   })
 }
 
+// Players are the only callers who aren't the studio's, so nothing but their quota may use memory.
+test "no route keeps a player's idempotency key" {
+  with_server(() => {
+    game = game_server()
+    define_board("b", daily, best)
+    ann = signed_in(game, "ann").with_header("idempotency-key", "k")
+
+    // Once a key is kept, any other write under it gets 409. The second round catches the last one.
+    allowed = permits("unused").filter(request => request.roles.has(:player))
+    for request in allowed + allowed { expect request.send(ann) == request.status }
+  })
+}
+
 test "a write that's waiting for its turn as its key is revoked is refused" {
   with_server(() => {
     issued = scene.new_key("game_server")

@@ -61,4 +61,6 @@
   most 500 friends, and can't list themselves. A key's label has up to 100 characters, and a reason 1,000.
 - A player has one token at a time. It works until another is issued, or until the key of the game
   server that issued it is revoked.
+- A write that's repeated within a day under the same `idempotency-key` header isn't done again. A
+  player's header is ignored, since their writes are safe to repeat.
 - An administrator can't post matches or move players.

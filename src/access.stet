@@ -4,6 +4,7 @@ import error
 import server/auth
 import server/config
 import server/http { SignedIn }
+import server/rules
 import server/verbs { NoDatabase }
 import ./roles { Role }
 import ./state { database }
@@ -65,7 +66,7 @@ pub Official is verbs.Caller<Text> {
   }
 }
 
-pub check Player { pub caller: SignedIn<Text>, pub name: Text }
+pub check Player { caller: SignedIn<Text>, pub name: Text }
 
 pub Player is verbs.Caller<Text> {
   checks = ["player"]
@@ -74,6 +75,10 @@ pub Player is verbs.Caller<Text> {
     Player { caller: by, name }
   }
 }
+
+// Whom a player's writes are made for. The store would keep their idempotency keys for a day, which
+// would let a few players fill its memory. So each of those writes has to be safe to repeat.
+pub fn Player.author(self) -> rules.Actor<Text> { rules.caller(@caller).ignore_idempotency_key() }
 
 // Returns none unless the caller is a player.
 pub fn player_name(caller: SignedIn<Text>) -> Text? {

@@ -24,7 +24,7 @@ fn list(player: Player, request: Request) -> FriendList {
 
 fn add(player: Player, request: Request, name: Name) -> Response {
   error.check(name != player.name, "You can't be your own friend.", code: "own_name")
-  database.write(request, player.caller, (state, tx) => {
+  database.write(request, player.author(), (state, tx) => {
     key: (Text, Text) = (tx.user_id, name)
     if not state.friends.has(key) {
       if state.friends.count_under(tx.user_id) >= max_friends {
@@ -39,7 +39,7 @@ fn add(player: Player, request: Request, name: Name) -> Response {
 }
 
 fn remove(player: Player, request: Request, name: Name) -> Response {
-  database.write(request, player.caller, (state, tx) => {
+  database.write(request, player.author(), (state, tx) => {
     state.friends.remove((tx.user_id, name))
     http.empty(204)
   })

@@ -176,6 +176,24 @@ test "movement still reads if the clock is set back past midnight" {
   })
 }
 
+test "a disqualified score doesn't hold back movement if the clock was ahead when it was posted" {
+  with_server(() => {
+    game = game_server()
+    define_board("b", spring, total, each("players", "teams"))
+    for player in ["ann", "bo"] { join_team(game, player, player) }
+    play(game, "m1", [("ann", 1), ("bo", 2)])
+    move_clock(day)
+    play(game, "m2", [("ann", 5)])
+    expect moved(game, "?name=ann") == "2 to 1: 1"
+
+    move_clock(day * 30)
+    play(game, "cheated", [("bo", 999)])
+    move_clock(day * -30)
+    expect rule_out(scene.admin(), "cheated", "bo").status() == 201
+    expect moved(game, "?name=ann") == "2 to 1: 1"
+  })
+}
+
 test "yesterday's ranks include those who then had no points or fewer" {
   with_server(() => {
     game = game_server()

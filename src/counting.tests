@@ -25,12 +25,16 @@ fn Played.to_match(self) -> Match {
   Match { mode: "arena", ended_at, posted_at: ended_at, scores }
 }
 
-// All that the board "b" shows, for every day.
+// All that the board "b" shows, for every day, and whichever day the clock says that it is.
 fn readings(state: State) -> List<(List<Entry>, List<Entry?>)> {
   List.filled_by(4, at => {
     ranking = RankingId { board: "b", start: march(at + 1) }
     leaders = state.rankings.leaders(ranking, "", 10).items
-    (leaders, leaders.map(entry => state.rankings.find_yesterday(ranking, entry.name, march(4))))
+    yesterdays = leaders.flat_map(entry => {
+      List.filled_by(4, day => state.rankings.find_yesterday(ranking, entry.name, march(day + 1)))
+    })
+
+    (leaders, yesterdays)
   })
 }
 

@@ -6,7 +6,7 @@ import time { Date }
 import ./board { Definition, Scoring }
 import ./ledger { Disqualifications, Match, Matches, Score }
 import ./picking { AnyList, has_no_repeats, one_more_pick, same_picks }
-import ./rankings { EntrantKey, ShareKey, show_alike }
+import ./rankings { EntrantKey, ShareKey }
 import ./state { Board, State }
 import ./tally { Earned, Tally, is_tally_of, read_alike, takes_in }
 
@@ -81,8 +81,9 @@ spec fn Ledger.is_cleaned_to(self, clean: Ledger) -> Bool {
 }
 
 // Take two servers, of which only `real` was ever sent the disqualified scores. However else their
-// histories differ, a board that's ready on both has the same entrants with the same points.
-pub proof fn as_though_never_posted(real: State, clean: State, entrant: EntrantKey, today: Date) {
+// histories differ, a board that's ready on both has the very same standings, which are all that a
+// read goes by.
+pub proof fn as_though_never_posted(real: State, clean: State, entrant: EntrantKey) {
   require real.has_right_tallies(), real.has_right_sums()
   require clean.has_right_tallies(), clean.has_right_sums()
   require real.ledger().is_cleaned_to(clean.ledger())
@@ -91,7 +92,7 @@ pub proof fn as_though_never_posted(real: State, clean: State, entrant: EntrantK
     and one.stage is :ready
     and other.stage is :ready
     and one.definition == other.definition
-  claim show_alike(real.rankings, clean.rankings, entrant, today)
+  claim real.rankings.standings.row(entrant) == clean.rankings.standings.row(entrant)
 
   board = real.boards.row(entrant.0) else return
   clean_board = clean.boards.row(entrant.0) else return
@@ -116,5 +117,6 @@ pub proof fn as_though_never_posted(real: State, clean: State, entrant: EntrantK
     )
   }
 
-  rankings.sums_agree(real.rankings, clean.rankings, entrant, today)
+  own = real.rankings.standings.row(entrant)
+  rankings.sums_agree(real.rankings, clean.rankings, entrant, own?.last_day else entrant.1)
 }

@@ -8,11 +8,6 @@
 - **What is "movement since yesterday"?** On a season's board, it's the change in rank since the
   standings that count only the matches that ended before today. On a daily board, it compares a
   day's table with the previous day's. Late scores and disqualifications correct yesterday too.
-- **Must a disqualified score leave no trace even if the clock is set back past midnight?** It leaves
-  one. A season's "today" can stay at the day of that score until the clock catches up, so movement
-  is shown from a later midnight than it would have been. Today's points and ranks are right. Mending
-  it would take a pass over the whole team in a disqualification. Defining the board again
-  clears it.
 - **Can a disqualification be undone, or cover a whole player?** The spec only appends them, and
   only to scores. So each is final, and names one player's score in one match.
 - **Is a higher score always better?** It's taken to be. A game that ranks by time can post the
@@ -53,7 +48,7 @@
 - Within a tie, names are listed in byte order.
 - Standings can change between two pages of leaders, so whoever moves may be on both or on neither.
 - On a board of teams, a player's friends are shown as the teams that they and their friends are in now.
-- If the clock is set back past midnight, a season's "today" stays at the last day that had a score.
+- If the clock is set back past midnight, a season's "today" stays at the last day with a valid score.
 - A board's definition can't be edited. Remove the board and define it again.
 - A new board counts the matches that were posted before it. Until it has, its `status` is `counting`,
   and its standings get 409 `still_counting`. A removed board's name is free once its rows are cleared.

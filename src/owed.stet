@@ -117,6 +117,5 @@ pub proof fn as_though_never_posted(real: State, clean: State, entrant: EntrantK
     )
   }
 
-  own = real.rankings.standings.row(entrant)
-  rankings.sums_agree(real.rankings, clean.rankings, entrant, own?.last_day else entrant.1)
+  rankings.sums_agree(real.rankings, clean.rankings, entrant)
 }

@@ -7,7 +7,7 @@ import server/store
 import ./board { Scoring }
 import ./picking { AnyList, has_no_repeats, one_more_pick, same_picks, same_sum }
 import ./standing {
-  Standing, Sum, count_before, is_by, is_sum_of, players_in, points_in, points_before, with_tally,
+  Standing, Sum, count_before, is_sum_of, players_in, points_in, points_before, with_tally,
 }
 import ./tally { Earned, Tally, is_tally_of, read_alike, takes_in }
 
@@ -75,10 +75,21 @@ spec fn Rankings.tallies_of(self, entrant: EntrantKey) -> [Tally] {
   @share_keys().filter_map(key => @tally_in(entrant, key))
 }
 
-// The entrant's stored standing is the sum of their stored tallies.
+spec fn Rankings.has_tally_on(self, entrant: EntrantKey, day: Date) -> Bool {
+  any key: ShareKey {
+    @tally_in(entrant, key) is some(found) and found.last_day == day
+  }
+}
+
+// The entrant's stored standing is the sum of their stored tallies, and its last day is theirs.
 pub spec fn Rankings.adds_up(self, entrant: EntrantKey) -> Bool {
   opaque
-  is_sum_of(@standings.row(entrant), @tallies_of(entrant))
+  @is_summed_in(entrant, @standings.row(entrant))
+}
+
+spec fn Rankings.is_summed_in(self, entrant: EntrantKey, sum: Standing?) -> Bool {
+  is_sum_of(sum, @tallies_of(entrant))
+    and (sum is not some(found) or @has_tally_on(entrant, found.last_day))
 }
 
 // Each standing that added up in `was` still does.
@@ -113,15 +124,24 @@ fn Rankings.set_tally(edit self, share: Share, take new: Tally?) {
   spec was = self
   spec now = new
   entrant = share.ranking.key(share.entrant)
-  replaced = standing.replace_tally(@standings.get(entrant), @tallies.get(share.key()), new)
-  match replaced {
-    some(changed) => @standings.put(entrant, changed)
-    none => @standings.remove(entrant)
-  }
-
+  previous = @tallies.get(share.key())
+  var replaced = standing.replace_tally(@standings.get(entrant), previous, new)
+  has_left_last_day =
+    previous?.last_day == replaced?.last_day and new?.last_day != replaced?.last_day
   match take new {
     some(changed) => @tallies.put(share.key(), changed)
     none => @tallies.remove(share.key())
+  }
+
+  prove if was.adds_up(entrant) { is_sum_of(replaced, @tallies_of(entrant)) } by {
+    sum_follows_tally(was, self, share.key(), replaced)
+  }
+
+  if has_left_last_day and replaced is some(sum) { replaced = @with_true_last_day(entrant, sum) }
+  prove if was.adds_up(entrant) { @is_summed_in(entrant, replaced) }
+  match replaced {
+    some(changed) => @standings.put(entrant, changed)
+    none => @standings.remove(entrant)
   }
 
   prove entrant_of(share.key()) == entrant
@@ -134,12 +154,47 @@ fn Rankings.set_tally(edit self, share: Share, take new: Tally?) {
   prove every other: EntrantKey {
     if was.adds_up(other) { @adds_up(other) }
   } by {
-    if other == entrant {
-      sum_follows_tally(was, self, share.key())
-    } else {
-      sum_stays(was, self, other)
-    }
+    if other != entrant { sum_stays(was, self, other) }
   }
+}
+
+// A disqualification may take the only score of a standing's last day, and then the entrant's
+// tallies are added up afresh. In a large team, the search soon ends at someone else who played.
+fn Rankings.with_true_last_day(self, entrant: EntrantKey, sum: Standing) -> Standing? {
+  claim if is_sum_of(sum, @tallies_of(entrant)) { @is_summed_in(entrant, result) }
+
+  var afresh: Standing? = none
+  spec var done: [ShareKey] = []
+  for row in @tallies.all().under(entrant) {
+    invariant has_no_repeats(done)
+    invariant every key: ShareKey {
+      done.has(key) == (@tally_in(entrant, key) is not none and not _rest.rows_left().has(key))
+    }
+
+    invariant is_sum_of(afresh, done.filter_map(key => @tally_in(entrant, key)))
+    invariant afresh is not some(found) or @has_tally_on(entrant, found.last_day)
+
+    own = row.value()
+    prove identical(@tally_in(entrant, row.key()), some(own))
+    if own.last_day == sum.last_day { return sum }
+    spec others = AnyList { items: done.filter_map(key => @tally_in(entrant, key)) }
+    prove is_sum_of(afresh, with_tally(others.items, none))
+    spec added = own
+    afresh = standing.replace_tally(afresh, none, own)
+    prove is_sum_of(afresh, with_tally(others.items, added))
+    spec done = done + [row.key()]
+  }
+
+  proof {
+    same_picks(done, key => @tally_in(entrant, key), @share_keys(), key => @tally_in(entrant, key))
+    standing.order_is_ignored(
+      afresh,
+      done.filter_map(key => @tally_in(entrant, key)),
+      @tallies_of(entrant),
+    )
+  }
+
+  afresh
 }
 
 // Removes up to `limit` of the board's tallies, and as many standings.

@@ -9,8 +9,7 @@ import ./tally { Count, Tally }
 // `players` is how many have a score in it, which tells 0 points from not being ranked.
 pub data Sum { players: Int = 0, points: Int = 0 }
 
-// No score is from after `last_day`, and `earlier` leaves out that day's. A disqualification
-// doesn't move `last_day` back, so there may be none.
+// `last_day` is the day of its latest score, and `earlier` leaves out that day's.
 pub data Standing { last_day: Date, all: Sum, earlier: Sum }
 
 // What it had as `day` began.
@@ -56,18 +55,23 @@ pub spec fn is_sum_of(standing: Standing?, tallies: [Tally]) -> Bool {
     and found.earlier.is_before(found.last_day, tallies)
 }
 
-pub spec fn is_by(standing: Standing?, day: Date) -> Bool { (standing?.last_day else day) <= day }
-
 pub spec fn with_tally(others: [Tally], tally: Tally?) -> [Tally] {
   if tally is some(found) { others + [found] } else { others }
 }
 
-// Returns the standing after one player's tally changes, without looking at their teammates'.
+// Returns the standing after one player's tally changes, without looking at their teammates'. So it
+// can't move `last_day` back, which is left to the caller.
 pub fn replace_tally(standing: Standing?, was: Tally?, now: Tally?) -> Standing? {
   claim every others: AnyList<Tally> {
     if is_sum_of(standing, with_tally(others.items, was)) {
       is_sum_of(result, with_tally(others.items, now))
     }
+  }
+
+  claim if result is some(sum)
+      and (was is not some(removed)
+        or (standing is some(first) and removed.last_day <= first.last_day)) {
+    some(sum.last_day) == standing?.last_day or some(sum.last_day) == now?.last_day
   }
 
   var changed = standing

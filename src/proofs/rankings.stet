@@ -62,7 +62,7 @@ proof fn split_off(was: Rankings, now: Rankings, own: ShareKey) {
   }
 }
 
-proof fn sum_follows_tally(was: Rankings, now: Rankings, own: ShareKey) {
+proof fn sum_follows_tally(was: Rankings, now: Rankings, own: ShareKey, sum: Standing?) {
   require was.adds_up(entrant_of(own))
   require every key: ShareKey {
     key == own or identical(now.tallies.row(key), was.tallies.row(key))
@@ -73,11 +73,11 @@ proof fn sum_follows_tally(was: Rankings, now: Rankings, own: ShareKey) {
       was.standings.row(entrant_of(own)),
       with_tally(others.items, was.tallies.row(own)),
     ) {
-      is_sum_of(now.standings.row(entrant_of(own)), with_tally(others.items, now.tallies.row(own)))
+      is_sum_of(sum, with_tally(others.items, now.tallies.row(own)))
     }
   }
 
-  claim now.adds_up(entrant_of(own))
+  claim is_sum_of(sum, now.tallies_of(entrant_of(own)))
 
   entrant = entrant_of(own)
 
@@ -97,22 +97,27 @@ proof fn put_back(all: [Standing], day: Date, points: Int) {
       + all.count(standing => is_ahead_then(standing, day, points))
 }
 
-// The entrant has the same points in both, or is in neither, both now and as `day` began.
-pub spec fn show_alike(a: Rankings, b: Rankings, entrant: EntrantKey, day: Date) -> Bool {
-  (one, other) = (a.standings.row(entrant), b.standings.row(entrant))
-  one?.all == other?.all
-    and (not is_by(one, day)
-      or not is_by(other, day)
-      or points_before(one, day) == points_before(other, day))
+proof fn is_by_last_day(rankings: Rankings, entrant: EntrantKey) {
+  require rankings.adds_up(entrant)
+  claim every key: ShareKey {
+    if rankings.tally_in(entrant, key) is some(found) {
+      rankings.standings.row(entrant) is some(sum) and found.last_day <= sum.last_day
+    }
+  }
 }
 
-pub proof fn sums_agree(a: Rankings, b: Rankings, entrant: EntrantKey, day: Date) {
+pub proof fn sums_agree(a: Rankings, b: Rankings, entrant: EntrantKey) {
   require a.adds_up(entrant), b.adds_up(entrant)
   require every key: ShareKey {
     key.0 != entrant.0 or read_alike(a.tallies.row(key), b.tallies.row(key))
   }
 
-  claim show_alike(a, b, entrant, day)
+  claim a.standings.row(entrant) == b.standings.row(entrant)
+
+  is_by_last_day(a, entrant)
+  is_by_last_day(b, entrant)
+  prove a.standings.row(entrant)?.last_day == b.standings.row(entrant)?.last_day
+  day = a.standings.row(entrant)?.last_day else return
 
   same_sum(
     a.share_keys(),

@@ -6,19 +6,19 @@ pub proof fn has_players(standing: Standing, tallies: [Tally]) {
   }
 }
 
-// What a standing shows, now and as `day` began, is settled by these sums over its tallies.
+// A standing whose last day is `day` is settled by these sums over its tallies.
 pub proof fn standings_agree(a: Standing?, of_a: [Tally], b: Standing?, of_b: [Tally], day: Date) {
   require is_sum_of(a, of_a), is_sum_of(b, of_b)
+  require a?.last_day == some(day), b?.last_day == some(day)
   require of_a.sum(_ => 1) == of_b.sum(_ => 1)
   require of_a.sum(tally => tally.all.points) == of_b.sum(tally => tally.all.points)
   require of_a.sum(tally => players_in(count_before(tally, day)))
     == of_b.sum(tally => players_in(count_before(tally, day)))
   require of_a.sum(tally => points_in(count_before(tally, day)))
     == of_b.sum(tally => points_in(count_before(tally, day)))
-  claim a?.all == b?.all
-  claim if is_by(a, day) and is_by(b, day) { points_before(a, day) == points_before(b, day) }
+  claim a == b
 
-  if a is some(one) and b is some(other) and day >= one.last_day and day >= other.last_day {
+  if a is some(one) and b is some(other) {
     sums_before(one, of_a, day)
     sums_before(other, of_b, day)
   }

@@ -63,3 +63,32 @@ test "a disqualification takes points from the team that earned them, and no oth
     expect listed(game.get("/boards/b/leaders")) == "1 blue 20"
   })
 }
+
+test "a change of team still takes effect if the clock is then set back" {
+  with_server(() => {
+    game = game_server()
+    define_board("b", spring, total, "teams")
+    join_team(game, "ann", "red")
+    move_clock(2h)
+    join_team(game, "ann", "blue")
+
+    move_clock(-1h)
+    play(game, "m1", [("ann", 1)])
+    expect listed(game.get("/boards/b/leaders")) == "1 blue 1"
+  })
+}
+
+test "a change of team that's dated ahead of the clock can be sent again" {
+  with_server(() => {
+    game = game_server()
+    define_board("b", spring, total, "teams")
+    move_clock(2h)
+    join_team(game, "ann", "blue")
+
+    move_clock(-2h)
+    join_team(game, "ann", "blue")
+    move_clock(1h)
+    play(game, "m1", [("ann", 1)], "2027-03-01T09:30:00Z")
+    expect listed(game.get("/boards/b/leaders")) == "1 blue 1"
+  })
+}

@@ -26,9 +26,16 @@ pub spec fn Match.is_well_formed(self) -> Bool {
   has_date(@ended_at) and @scores.size > 0 and @scores.all_distinct(score => score.player)
 }
 
-// Each score has the team that its player was in when the match ended.
+// Each score has the team that its player was in when the match ended. One that ended as it was
+// posted came after every move in `rosters`, even if the clock has since been set back.
 pub spec fn Match.credits_teams_in(self, rosters: Rosters) -> Bool {
-  every score in @scores { rosters.was_in(score.player, score.team, @ended_at) }
+  every score in @scores {
+    if @ended_at == @posted_at {
+      rosters.is_in(score.player, score.team)
+    } else {
+      rosters.was_in(score.player, score.team, @ended_at)
+    }
+  }
 }
 
 pub fn Match.day(self) -> Date { time.date(@ended_at) }

@@ -32,6 +32,19 @@ pub spec fn Rosters.was_in(self, player: Text, team: Name?, moment: Moment) -> B
   }
 }
 
+spec fn Rosters.is_last(self, player: Text, number: Int) -> Bool {
+  @moves.row((player, number)) is not none and every later: Int {
+    if later > number { @moves.row((player, later)) is none }
+  }
+}
+
+// The player is now in the team of their last move, however that's dated.
+pub spec fn Rosters.is_in(self, player: Text, team: Name?) -> Bool {
+  (team is none or any number: Int { @is_last(player, number) }) and every number: Int {
+    if @is_last(player, number) and @moves.row((player, number)) is some(move) { team == move.team }
+  }
+}
+
 // A new move's number is higher than any that the player has, so it counts as their last.
 pub spec fn Rosters.is_numbered(self) -> Bool {
   every player: Text, number: Int {
@@ -39,16 +52,8 @@ pub spec fn Rosters.is_numbered(self) -> Bool {
   }
 }
 
-spec fn Rosters.has_no_move_after(self, player: Text, moment: Moment) -> Bool {
-  every number: Int {
-    if @moves.row((player, number)) is some(move) { move.at <= moment }
-  }
-}
-
 pub fn Rosters.team_now(self, player: Str) -> Name? {
-  claim every moment: Moment {
-    if @has_no_move_after(player, moment) { @was_in(player, result, moment) }
-  }
+  claim @is_in(player, result)
 
   latest = try @moves.all().under(player).reversed().first()
   spec key = latest.key()
@@ -58,10 +63,7 @@ pub fn Rosters.team_now(self, player: Str) -> Name? {
     if later > key.1 { @moves.row((player, later)) is none }
   }
 
-  prove every moment: Moment {
-    if @has_no_move_after(player, moment) { @is_last_by(player, key.1, moment) }
-  }
-
+  prove @is_last(player, key.1)
   latest.value().team
 }
 
@@ -92,8 +94,8 @@ pub fn Rosters.move_player(edit self, player: Str, team: Name?, now: Moment) {
   claim if (old self).is_numbered() { @is_numbered() }
 
   // They're in the team from now on, and it changes nothing for anyone else, or about the past.
-  claim if (old self).is_numbered() and (old self).has_no_move_after(player, now) {
-    every moment: Moment {
+  claim if (old self).is_numbered() {
+    @is_in(player, team) and every moment: Moment {
       if moment >= now { @was_in(player, team, moment) }
     }
   }

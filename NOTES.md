@@ -39,6 +39,8 @@
   One that's further ahead is refused.
 - A change of team takes effect when it's received, and can't be backdated. A score from a player who
   had no team then counts on no board of teams.
+- If the clock is set back to before a change of team, a match that ends as it arrives goes to the new
+  team. One with an earlier `ended_at` goes by the change's date, until the change is sent again.
 - A score that's disqualified again gets 200, and the first ruling stands.
 - A moderator can still disqualify a score when the server has no room for more matches.
 - A season includes its first and last days. A best-few board counts up to 100 scores, and a player

@@ -83,7 +83,11 @@ fn PostedMatch.to_match(self, rosters: Rosters, now: Moment) -> Match {
   scores = @scores.sorted_by(score => score.player[..]).map(score => Score {
     player: score.player,
     points: score.points,
-    team: rosters.team_at(score.player, ended_at),
+    team: if ended_at == now {
+      rosters.team_now(score.player)
+    } else {
+      rosters.team_at(score.player, ended_at)
+    },
   })
 
   Match { mode: @mode, ended_at, posted_at: now, scores }

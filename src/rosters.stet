@@ -52,8 +52,13 @@ pub spec fn Rosters.is_numbered(self) -> Bool {
   }
 }
 
-pub fn Rosters.team_now(self, player: Str) -> Name? {
-  claim @is_in(player, result)
+fn Rosters.last_move(self, player: Str) -> Move? {
+  claim match result {
+    some(move) => any number: Int {
+      @is_last(player, number) and @moves.row((player, number)) == some(move)
+    }
+    none => every number: Int { @moves.row((player, number)) is none }
+  }
 
   latest = try @moves.all().under(player).reversed().first()
   spec key = latest.key()
@@ -64,7 +69,13 @@ pub fn Rosters.team_now(self, player: Str) -> Name? {
   }
 
   prove @is_last(player, key.1)
-  latest.value().team
+  latest.value()
+}
+
+pub fn Rosters.team_now(self, player: Str) -> Name? {
+  claim @is_in(player, result)
+
+  (try @last_move(player)).team
 }
 
 // The team of the player's last move that was made by `moment`.
@@ -106,6 +117,8 @@ pub fn Rosters.move_player(edit self, player: Str, team: Name?, now: Moment) {
     }
   }
 
-  if @team_now(player) == team { return }
+  // If the clock has been set back, the same move is made again, so that it counts from now.
+  last = @last_move(player) else Move { team: none, at: now }
+  if last.team == team and last.at <= now { return }
   @moves.insert((player, @moves.count_under(player)), Move { team, at: now })
 }

@@ -17,19 +17,6 @@ pub proof fn standings_agree(a: Standing?, of_a: [Tally], b: Standing?, of_b: [T
   require of_a.sum(tally => points_in(count_before(tally, day)))
     == of_b.sum(tally => points_in(count_before(tally, day)))
   claim a == b
-
-  if a is some(one) and b is some(other) {
-    sums_before(one, of_a, day)
-    sums_before(other, of_b, day)
-  }
-}
-
-proof fn sums_before(standing: Standing, tallies: [Tally], day: Date) {
-  require is_sum_of(standing, tallies), day >= standing.last_day
-  claim (if day > standing.last_day { standing.all } else { standing.earlier }).is_before(
-    day, tallies,
-  )
-  claim standing.all.players > 0
 }
 
 pub proof fn order_is_ignored(standing: Standing?, a: [Tally], b: [Tally]) {

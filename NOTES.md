@@ -1,6 +1,11 @@
 # Notes
 
 ## Open questions about the spec
+- **Must a score be removable however many matches its player has?** A disqualification recounts the
+  player's scores in one change, so past a certain number it's refused, and changes nothing (README.md,
+  Size). Removing the mode's boards, disqualifying, and defining them again gets around that. The
+  alternatives are to recount in the background, with those boards unreadable meanwhile, or to keep a
+  sorted copy of every score for each board, which takes much more memory.
 - **How does a team score?** The spec only says which team is credited. Here the board's rule is
   applied to what each player scored for the team, and the team gets the sum over its players. So on
   a best-score board, a team has the sum of its players' bests, and not just its single best.
@@ -42,7 +47,8 @@
 - If the clock is set back to before a change of team, a match that ends as it arrives goes to the new
   team. One with an earlier `ended_at` goes by the change's date, until the change is sent again.
 - A score that's disqualified again gets 200, and the first ruling stands.
-- A moderator can still disqualify a score when the server has no room for more matches.
+- A moderator can still disqualify a score when the server has no room for more matches, unless that
+  player has a great many (README.md, Size).
 - A season includes its first and last days. A best-few board counts up to 100 scores, and a player
   who has fewer than it counts gets the sum of those.
 - Whoever has no valid score on a board isn't on it. Their neighborhood is empty and their movement is

@@ -1,44 +1,38 @@
 # Notes
 
 ## Open questions about the spec
-- **Must a score be removable however many matches its player has?** A disqualification recounts the
-  player's scores in one change, so past a certain number it's refused, and changes nothing (README.md,
-  Size). Removing the mode's boards, disqualifying, and defining them again gets around that. The
-  alternatives are to recount in the background, with those boards unreadable meanwhile, or to keep a
-  sorted copy of every score for each board, which takes much more memory.
-- **How does a team score?** The spec only says which team is credited. Here the board's rule is
-  applied to what each player scored for the team, and the team gets the sum over its players. So on
-  a best-score board, a team has the sum of its players' bests, and not just its single best.
-- **Whose day is it?** Days run from midnight to midnight in UTC, on every board.
-- **What is "movement since yesterday"?** On a season's board, it's the change in rank since the
-  standings that count only the matches that ended before today. On a daily board, it compares a
-  day's table with the previous day's. Late scores and disqualifications correct yesterday too.
-- **Can a disqualification be undone, or cover a whole player?** The spec only appends them, and
-  only to scores. So each is final, and names one player's score in one match.
-- **Is a higher score always better?** It's taken to be. A game that ranks by time can post the
-  negated time to a best-score board.
-- **Does a friend have to agree?** No. A friend list only picks rows out of tables that every player
-  can already read.
+None.
 
 ## What must always hold
 1. My points are exactly what the board's rule makes of my scores in its period: my best, my total,
    or my best few.
 2. Tied players share a rank, and the next rank skips by the size of the tie.
-3. Once a score is disqualified, every board reads as though it had never been posted.
+3. Every board reads as though just the scores that no standing ruling covers had been posted,
+   whatever the order of matches, rulings and overturnings. A ruling is a ban or a disqualification,
+   and it stands until it's overturned.
 4. My score counts for the team that I was in when the match ended, and changing teams never moves
    points that were already earned.
-5. A score that was accepted is never lost, altered or counted twice, and a disqualification is
-   never taken back.
-6. Only game servers post scores, only moderators and administrators disqualify them, and only
-   administrators define boards.
+5. A score that was accepted is never lost, altered or counted twice.
+6. No ruling or overturning is ever erased or rewritten.
+7. The scores listed for a board add up to my points on it.
+8. Only game servers post scores, only moderators and administrators make, list or overturn rulings,
+   and only administrators define boards.
 
 ## Other rules
+- A team's points are the sum, over its players, of what the board's rule makes of each one's scores
+  for that team. So on a best-score board, a team has the sum of its players' bests.
+- Days run from midnight to midnight in UTC, on every board.
+- On a season's board, movement is the change in rank since the standings that count only the matches
+  that ended before today. On a daily board, it compares a day's table with the previous day's. Late
+  scores, rulings and overturnings correct yesterday too.
+- A higher score is always better. A game that ranks by time can post the negated time.
+- A friend doesn't have to agree to be listed.
 - A name of a player, team, match, mode or board is 1 to 64 ASCII letters, digits or `_-.:`, and
   begins with a letter or a digit. Case matters.
 - A match has 1 to 200 scores, one for each player, and each is a whole number within a billion of 0.
   It's accepted or refused whole, and no score can be added to it later.
 - A match that's posted again with the same results gets 200, and with different ones or another
-  `ended_at` 409. Posting it again doesn't bring back a disqualified score.
+  `ended_at` 409. Posting it again doesn't bring back a score that a ruling covers.
 - A score counts on the day that its match ended, however late it's posted, even after its season.
 - A match with no `ended_at`, or one up to a minute ahead of the server's clock, ended when it arrived.
   One that's further ahead is refused.
@@ -46,9 +40,24 @@
   had no team then counts on no board of teams.
 - If the clock is set back to before a change of team, a match that ends as it arrives goes to the new
   team. One with an earlier `ended_at` goes by the change's date, until the change is sent again.
-- A score that's disqualified again gets 200, and the first ruling stands.
-- A moderator can still disqualify a score when the server has no room for more matches, unless that
-  player has a great many (README.md, Size).
+- A ban covers each score of its player, in every mode, whose match ended at or after `from` and before
+  `until`, whenever it's posted. An end that's left out is open, and `from` has to be before `until`.
+- A score under a ban shows as `disqualified`, and can be disqualified by itself too. Its match is still
+  accepted, and the player keeps their token, team and friends.
+- Bans may overlap, and a player needn't have played yet.
+- A disqualification of the same score as one that stands gets 200, and the first stands. So does a ban
+  with the same player, `from` and `until`. Once the first is overturned, either is a new ruling.
+- A reinstatement overturns the score's latest disqualification, and gets 404 if it never had one, even
+  under a ban. Repeating a reinstatement or a lift gets 200, and changes nothing.
+- A score counts again once no standing ruling covers it, on its own day and for the team on its record.
+- A ruling or an overturning shows on every board by its reply, or is refused and changes nothing. It's
+  refused if the player has too many matches to recount in one change (README.md, Size). Removing the
+  boards, ruling, and defining them again gets around that.
+- A moderator can still make or overturn a ruling when the server has no room for more matches, up to
+  a lower limit (README.md, Size).
+- A player's scores are listed by `ended_at` and then by match id, both descending. Where equal scores
+  compete for a place among their best, the one that ended earlier counts, and then the lower match id.
+- A list of scores gets 400 for a board of teams, or for a `day` without a daily `board`.
 - A season includes its first and last days. A best-few board counts up to 100 scores, and a player
   who has fewer than it counts gets the sum of those.
 - Whoever has no valid score on a board isn't on it. Their neighborhood is empty and their movement is

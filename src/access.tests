@@ -29,6 +29,7 @@ fn permits(key_id: Str) -> List<Permit> {
     permit("PUT /friends/bo", 204, [:player]),
     permit("DELETE /friends/bo", 204, [:player]),
     permit("GET /matches/m1", 200, [:game_server, :moderator, :admin]),
+    permit("GET /players/ann/scores", 200, [:game_server, :moderator, :admin]),
     permit("PUT /matches/m2", 201, [:game_server], results([("ann", 1)])),
     permit("PUT /players/bo/team", 204, [:game_server], `{"team":"red"}`),
     permit("DELETE /players/bo/team", 204, [:game_server]),

@@ -13,6 +13,7 @@ import ./credentials
 import ./friends
 import ./matches
 import ./moderation
+import ./scores
 import ./standings
 import ./state { database }
 import ./teams
@@ -23,6 +24,7 @@ fn add_routes(edit router: http.Router<Text>) {
   friends.add_routes(edit router)
   matches.add_routes(edit router)
   moderation.add_routes(edit router)
+  scores.add_routes(edit router)
   standings.add_routes(edit router)
   teams.add_routes(edit router)
   router.health("/healthz", () => true)

@@ -102,6 +102,7 @@ fn set_up_player(name: Str) -> Customer {
     staff_only: [
       "/keys/*",
       "/matches/*",
+      "/players/:player/scores",
       "/disqualifications",
       "PUT DELETE /boards/*",
       "POST PUT DELETE /players/*",

@@ -74,6 +74,7 @@ test "a long backlog is counted in the background, through a crash, and isn't sh
     set_disk_fault(:slow(1s))
     expect admin().put("/boards/b", definition(spring, total)).text_at("status") == "counting"
     expect game.get("/boards/b/leaders").text_at("error") == "still_counting"
+    expect game.get("/players/p0/scores?board=b").text_at("error") == "still_counting"
     kill()
     set_disk_fault(:ok)
     start([])

@@ -176,7 +176,7 @@ fn shares_of(state: State, played: Match, score: Score) -> List<(Board, Share)> 
   shares
 }
 
-data PastScore { position: Position, team: Name?, earned: Earned }
+pub data PastScore { position: Position, team: Name?, earned: Earned }
 
 // The player's scores in that mode and span of time, without those that are disqualified.
 fn valid_scores(
@@ -237,6 +237,23 @@ fn scores_in(history: [PastScore], board: Board, share: Share) -> List<Earned> {
         or (past.team is some(team) and team == share.entrant))
     if is_in_share and not board.has_yet_to_count(past.position) { past.earned } else { none }
   })
+}
+
+// The scores that make up the player's points in one ranking of a board of players.
+pub fn scores_behind(
+  state: State,
+  definition: Definition,
+  ranking: RankingId,
+  player: Str,
+) -> List<PastScore> {
+  (from, through) = definition.period.span_from(ranking.start)
+  var scores = valid_scores(state, player, definition.mode, from, through)
+  if definition.scoring.limit() is some(limit) {
+    scores.sort_by(past => (-past.earned.points, past.position.ended_at, past.position.id[..]))
+    scores.truncate(limit)
+  }
+
+  scores
 }
 
 // Adds a board, whose backlog is the matches that it has missed.

@@ -93,11 +93,19 @@ pub fn listed(reply: Reply) -> Text {
   lines.join(", ")
 }
 
+// That field of each item on a page, as in "m2, m1". `items` is the list's name.
+pub fn column(reply: Reply, items: Str, field: Str) -> Text {
+  expect reply.status() == 200
+  List
+    .filled_by(reply.int_at("{items}.size"), at => reply.text_at("{items}.{at}.{field}"))
+    .join(", ")
+}
+
 // Reads a list one item to a page, and returns that field of each. `items` is the list's name.
 pub fn page_through(client: TestClient, path: Str, items: Str, field: Str) -> Text {
   var found = List<Text>(), cursor = ""
   for _ in 0..10 {
-    page = client.get("{path}?limit=1&cursor={cursor}")
+    page = client.get("{path}{if path.has('?') { "&" } else { "?" }}limit=1&cursor={cursor}")
     expect page.int_at("{items}.size") == 1
     found.push(page.text_at("{items}.0.{field}"))
     if not page.body.contains(`"next"`) { break }

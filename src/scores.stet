@@ -1,11 +1,16 @@
 // The route that lists a player's scores.
+import error
 import json { Json }
+import time { Date }
 import server/http { Request }
+import server/store
 import server/verbs { Verbs }
 import ./access { Official }
+import ./counting
 import ./ledger { Match }
 import ./names { Name }
 import ./paging { Paging }
+import ./standings { OnDay, ready_board }
 import ./state { State, database }
 
 pub fn add_routes(edit router: http.Router<Text>) {
@@ -35,14 +40,54 @@ fn view(state: State, player: Str, id: Str, played: Match) -> ScoreView {
   }
 }
 
-fn list(_: Official, request: Request, player: Name, paging: Paging) -> ScorePage {
+// With a `board`, just the scores that make up the player's points on it are listed.
+data OnBoard is http.Query { board: Name? }
+
+fn list(
+  _: Official,
+  request: Request,
+  player: Name,
+  only: OnBoard,
+  on: OnDay,
+  paging: Paging,
+) -> ScorePage {
+  today = time.date(Clock.now())
+  error.check(
+    only.board is not none or on.day is none,
+    "Only a daily board takes a day.",
+    code: "not_daily",
+  )
   database.read(request, state => {
-    latest_first = state.matches.all_by(it => it.by_player).under(player).reversed()
-    page = latest_first.page(
-      paging.cursor,
-      paging.limit,
-      (id, played) => view(state, player, id, played),
-    )
+    page = match only.board {
+      some(board) => page_on_board(state, player, board, on, today, paging)
+      none => state.matches
+        .all_by(it => it.by_player)
+        .under(player)
+        .reversed()
+        .page(paging.cursor, paging.limit, (id, played) => view(state, player, id, played))
+    }
+
     ScorePage { scores: page.items, next: page.next }
+  })
+}
+
+fn page_on_board(
+  state: State,
+  player: Str,
+  board: Str,
+  on: OnDay,
+  today: Date,
+  paging: Paging,
+) -> store.Page<ScoreView> {
+  definition = ready_board(state, board)
+  error.check(definition.ranks is :players, "That's a board of teams.", code: "board_of_teams")
+  ranking = on.ranking(board, definition, today)
+  counted =
+    Set.of(counting.scores_behind(state, definition, ranking, player).map(past => past.position.id))
+
+  (from, through) = definition.period.span_from(ranking.start)
+  in_span = state.matches.all_by(it => it.by_player).from((player, from)).through((player, through))
+  in_span.reversed().page<ScoreView>(paging.cursor, paging.limit, (id, played) => {
+    if counted.has(id) { view(state, player, id, played) } else { none }
   })
 }

@@ -20,9 +20,9 @@ pub fn add_routes(edit router: http.Router<Text>) {
 }
 
 // Which of a daily board's rankings to read. It's today's unless the caller says.
-data OnDay is http.Query { day: Date? }
+pub data OnDay is http.Query { day: Date? }
 
-fn ready_board(state: State, name: Str) -> Definition {
+pub fn ready_board(state: State, name: Str) -> Definition {
   board = error.found(state.boards.get(name))
   match board.stage {
     :ready => board.definition
@@ -32,7 +32,7 @@ fn ready_board(state: State, name: Str) -> Definition {
   }
 }
 
-fn OnDay.ranking(self, board: Str, definition: Definition, today: Date) -> RankingId {
+pub fn OnDay.ranking(self, board: Str, definition: Definition, today: Date) -> RankingId {
   start = match definition.period {
     :daily => @day else today
     :season(season) => {

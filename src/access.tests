@@ -36,6 +36,7 @@ fn permits(key_id: Str) -> List<Permit> {
     permit("POST /players/bo/token", 201, [:game_server]),
     permit("GET /disqualifications", 200, [:moderator, :admin]),
     permit("POST /disqualifications", 201, [:moderator, :admin], ruling),
+    permit("POST /reinstatements", 200, [:moderator, :admin], ruling),
     permit("PUT /boards/new", 201, [:admin], definition(daily, best)),
     permit("DELETE /boards/b", 204, [:admin]),
     permit("GET /keys", 200, [:admin]),

@@ -6,7 +6,9 @@
 part proofs/counting
 
 import ./board { Definition }
-import ./ledger { Disqualification, Match, Matches, Position, Score }
+import ./ledger {
+  Disqualification, DisqualificationId, Match, Matches, Overturning, Position, Score,
+}
 import ./lookups
 import ./names { Name }
 import ./owed { Ledger, all_listed, earned_in, one_more_match, same_scores }
@@ -88,33 +90,46 @@ fn count_match(edit state: State, name: Str, board: Board, id: Str, played: Matc
 
     prove played.scores.has(score)
     share = share_of(name, board.definition, played, score) else continue
-    if state.disqualifications.has((id, score.player)) { continue }
+    if state.is_disqualified(id, score.player) { continue }
     earned = Earned { points: score.points, day: played.day() }
     state.rankings.add_score(share, board.definition.scoring, earned)
   }
 }
 
+// Returns the new ruling's id.
 pub fn disqualify(
   edit state: State,
   id: Str,
-  played: Match,
-  score: Score,
+  player: Str,
   ruling: Disqualification,
-) {
-  proved require identical(state.matches.row(id), some(played)) and played.scores.has(score)
+) -> DisqualificationId {
   claim if (old state).has_right_sums() { state.has_right_sums() }
   claim if (old state).has_right_tallies() and lookups.are_right(state.matches) {
     state.has_right_tallies()
   }
 
-  spec was = state
-  state.disqualifications.insert((id, score.player), ruling)
+  key: DisqualificationId = (id, player, state.disqualifications.count_under((id, player)))
+  state.disqualifications.insert(key, ruling)
+  recount_score(edit state, id, player)
+  key
+}
 
-  affected = shares_of(state, played, score)
-  proof {
-    if was.has_right_tallies() { others_stay(was, state, affected, id, played, score) }
+pub fn reinstate(edit state: State, key: DisqualificationId, overturning: Overturning) {
+  claim if (old state).has_right_sums() { state.has_right_sums() }
+  claim if (old state).has_right_tallies() and lookups.are_right(state.matches) {
+    state.has_right_tallies()
   }
 
+  state.reinstatements.insert(key, overturning)
+  recount_score(edit state, key.0, key.1)
+}
+
+// Counts afresh each tally that the player's score in that match goes toward.
+fn recount_score(edit state: State, id: Str, player: Str) {
+  spec was = state
+  played = state.matches.get(id) else panic("a ruling is about a match that was posted")
+  score = played.score_of(player) else panic("a ruling is about one of its players")
+  affected = shares_of(state, played, score)
   spans = affected.map(((board, share)) => board.definition.period.span_from(share.ranking.start))
   from = spans.map(span => span.0).min() else return
   through = spans.map(span => span.1).max() else return
@@ -217,7 +232,7 @@ fn valid_scores(
     }
 
     played = state.matches.get(id) else panic("the index has just found it")
-    if played.mode != mode or state.disqualifications.has((id, player)) { continue }
+    if played.mode != mode or state.is_disqualified(id, player) { continue }
     score = played.score_of(player) else panic("the index has the match under this player")
     earned = Earned { points: score.points, day: played.day() }
     scores.push(PastScore { position: played.position(id), team: score.team, earned })

@@ -11,7 +11,9 @@ type Pick = Int where 0 <= it <= 30
 data Played { day: DayOfMarch, scores: [(Value, Team?)?; 3] }
 
 // `batch` has the board count one match of its backlog.
-type Step = play(Played) | rule_out(Pick) | batch
+type Step = play(Played) | rule_out(Pick) | reinstate(Pick) | batch
+
+const overturning = Overturning { reason: "appeal", by: "mia", at: Moment.epoch() }
 
 fn march(day: Int) -> Date { Date.of(2027, 3, day) else panic("that's a day in March") }
 
@@ -48,9 +50,16 @@ fn take_step(edit state: State, step: Step) {
       if matches.is_empty() { return }
       (id, played) = matches[pick % matches.size]
       score = played.scores[pick % played.scores.size]
-      if state.disqualifications.has((id, score.player)) { return }
+      if state.is_disqualified(id, score.player) { return }
       ruling = Disqualification { reason: "aimbot", by: "mia", at: Moment.epoch() }
-      disqualify(edit state, id, played, score, ruling)
+      _ = disqualify(edit state, id, score.player, ruling)
+    }
+    :reinstate(pick) => {
+      standing =
+        state.disqualifications.all().keys().filter(key => not state.reinstatements.has(key))
+      if not standing.is_empty() {
+        reinstate(edit state, standing[pick % standing.size], overturning)
+      }
     }
     :batch => do_upkeep(edit state, "b", budget: 1)
   }
@@ -86,7 +95,7 @@ test "whatever happens while a board catches up, it ends as if it had always bee
   var clean = State {}
   add_board(edit clean, "b", definition, Moment.epoch())
   for (id, played) in state.matches.all().to_list() {
-    scores = played.scores.filter(score => not state.disqualifications.has((id, score.player)))
+    scores = played.scores.filter(score => not state.is_disqualified(id, score.player))
     record_match(edit clean, id, Match { ..played, scores })
   }
 

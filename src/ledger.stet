@@ -67,13 +67,21 @@ pub type Matches = store.Table<Text, Match, store.InMemory, MatchIndexes>
 // A match's id and a player's name.
 pub type ScoreId = (Text, Text)
 
+// A score's id, and how many times it had been disqualified before.
+pub type DisqualificationId = (Text, Text, Int)
+
 pub data Disqualification { reason: Text, by: Text, at: Moment }
 
 pub data DisqualificationIndexes { at: store.Index<Moment> }
 
-pub DisqualificationIndexes is store.Indexes<ScoreId, Disqualification> {
-  fn add_keys(edit self, _score: ScoreId, ruling: Disqualification) { @at.add(ruling.at) }
+pub DisqualificationIndexes is store.Indexes<DisqualificationId, Disqualification> {
+  fn add_keys(edit self, _id: DisqualificationId, ruling: Disqualification) { @at.add(ruling.at) }
 }
 
 pub type Disqualifications =
-  store.Table<ScoreId, Disqualification, store.InMemory, DisqualificationIndexes>
+  store.Table<DisqualificationId, Disqualification, store.InMemory, DisqualificationIndexes>
+
+// It has its ruling's key, in a table of its own, so that the ruling is never rewritten.
+pub data Overturning { reason: Text, by: Text, at: Moment }
+
+pub type Reinstatements = store.Table<DisqualificationId, Overturning>

@@ -94,6 +94,8 @@ fn set_up_player(name: Str) -> Customer {
   play(game, "late-{name}", [(name, 1)], "2027-02-28T12:00:00Z")
   play(game, "match-{name}", [(name, 2), ("cheat", 9)])
   expect rule_out(mia, "match-{name}", "cheat").status() == 201
+  expect rule_out(mia, "late-{name}", name).status() == 201
+  expect scene.reinstate(mia, "late-{name}", name).status() == 200
   expect player.put("/friends/friend-of-{name}", "").status() == 204
 
   Customer {
@@ -104,6 +106,7 @@ fn set_up_player(name: Str) -> Customer {
       "/matches/*",
       "/players/:player/scores",
       "/disqualifications",
+      "/reinstatements",
       "PUT DELETE /boards/*",
       "POST PUT DELETE /players/*",
     ],

@@ -37,7 +37,7 @@ fn view(state: State, id: Str, played: Match) -> MatchView {
     player: score.player,
     points: score.points,
     team: score.team,
-    disqualified: state.disqualifications.has((id, score.player)),
+    disqualified: state.is_disqualified(id, score.player),
   })
 
   MatchView { id, mode: played.mode, ended_at: played.ended_at, scores }

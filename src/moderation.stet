@@ -1,22 +1,30 @@
-// The routes that disqualify scores, and list what has been disqualified.
+// The routes that disqualify and reinstate scores, and list those rulings.
 import error
 import json { Json }
 import server/http { Request, Response }
 import server/verbs { Verbs }
 import ./access { Moderator }
 import ./counting
-import ./ledger { Disqualification, ScoreId }
+import ./ledger { Disqualification, DisqualificationId, Overturning }
 import ./names { Name }
 import ./paging { Paging }
-import ./state { database }
+import ./state { State, database }
 
 pub fn add_routes(edit router: http.Router<Text>) {
   router.write("POST /disqualifications", disqualify)
   router.read("GET /disqualifications", list)
+  router.write("POST /reinstatements", overturn)
 }
 
 type Reason = Text where 1 <= it.char_count() <= 1000
-data NewDisqualification is Json { match_id: Name, player: Name, reason: Reason }
+data AboutScore is Json { match_id: Name, player: Name, reason: Reason }
+
+data OverturningView { reason: Text, by: Text, at: Moment }
+
+fn view_overturning(overturning: Overturning?) -> OverturningView? {
+  Overturning { reason, by, at } = try overturning
+  OverturningView { reason, by, at }
+}
 
 data DisqualificationView is Json {
   match_id: Text,
@@ -24,36 +32,65 @@ data DisqualificationView is Json {
   reason: Text,
   by: Text,
   at: Moment,
+  overturned: OverturningView?,
 }
 
 data DisqualificationPage is Json { disqualifications: List<DisqualificationView>, next: Text? }
 
-fn view(key: ScoreId, ruling: Disqualification) -> DisqualificationView {
-  (match_id, player) = key
-  DisqualificationView { match_id, player, reason: ruling.reason, by: ruling.by, at: ruling.at }
+fn view(state: State, key: DisqualificationId) -> DisqualificationView {
+  (match_id, player, _) = key
+  Disqualification { reason, by, at } =
+    state.disqualifications.get(key) else panic("rulings are never removed")
+  DisqualificationView {
+    match_id,
+    player,
+    reason,
+    by,
+    at,
+    overturned: view_overturning(state.reinstatements.get(key)),
+  }
 }
 
-// If the score is already disqualified, the first ruling stands.
-fn disqualify(moderator: Moderator, request: Request, new: NewDisqualification) -> Response {
+fn AboutScore.latest_ruling(self, state: State) -> DisqualificationId? {
+  state.disqualifications.all().under((@match_id, @player)).reversed().first().map(row => row.key())
+}
+
+// If a disqualification of the score stands already, there's no second one.
+fn disqualify(moderator: Moderator, request: Request, about: AboutScore) -> Response {
   database.write(request, moderator.caller, (state, tx) => {
-    key: ScoreId = (new.match_id, new.player)
-    if state.disqualifications.get(key) is some(first) {
-      return http.json_of(200, view(key, first))
+    if about.latest_ruling(state) is some(key) and not state.reinstatements.has(key) {
+      return http.json_of(200, view(state, key))
     }
 
-    played = error.found(state.matches.get(new.match_id))
-    score = error.found(played.score_of(new.player))
-    ruling = Disqualification { reason: new.reason, by: tx.user_id, at: tx.now }
+    played = error.found(state.matches.get(about.match_id))
+    _ = error.found(played.score_of(about.player))
+    ruling = Disqualification { reason: about.reason, by: tx.user_id, at: tx.now }
     tx.allow_when_full()
-    counting.disqualify(edit state, new.match_id, played, score, ruling)
-    http.json_of(201, view(key, ruling))
+    key = counting.disqualify(edit state, about.match_id, about.player, ruling)
+    http.json_of(201, view(state, key))
+  })
+}
+
+fn overturn(moderator: Moderator, request: Request, about: AboutScore) -> Response {
+  database.write(request, moderator.caller, (state, tx) => {
+    key = error.found(about.latest_ruling(state))
+    if not state.reinstatements.has(key) {
+      tx.allow_when_full()
+      counting.reinstate(edit state, key, Overturning {
+        reason: about.reason,
+        by: tx.user_id,
+        at: tx.now,
+      })
+    }
+
+    http.json_of(200, view(state, key))
   })
 }
 
 fn list(_: Moderator, request: Request, paging: Paging) -> DisqualificationPage {
   database.read(request, state => {
     newest_first = state.disqualifications.all_by(it => it.at).reversed()
-    page = newest_first.page(paging.cursor, paging.limit, (key, ruling) => view(key, ruling))
+    page = newest_first.page(paging.cursor, paging.limit, (key, _) => view(state, key))
     DisqualificationPage { disqualifications: page.items, next: page.next }
   })
 }

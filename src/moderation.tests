@@ -1,7 +1,7 @@
-import server/scenarios { power_loss, start }
+import server/scenarios { move_clock, power_loss, start }
 import ./scene {
-  admin, best, best_two, daily, define_board, game_server, listed, play, rule_out, spring, total,
-  with_server,
+  admin, best, best_two, daily, define_board, game_server, listed, play, reinstate, rule_out,
+  spring, total, with_server,
 }
 
 with scenarios
@@ -115,5 +115,75 @@ test "a ruling marks just its own score, and the log has the newest first" {
       == "true true false true"
     expect scene.page_through(admin(), "/disqualifications", "disqualifications", "player")
       == "ann, di, bo"
+  })
+}
+
+test "a reinstated score counts on its own day, and for the team that it was earned in" {
+  with_server(() => {
+    game = game_server()
+    define_board("day", daily, best)
+    define_board("teams", spring, total, "teams")
+    scene.join_team(game, "ann", "red")
+    play(game, "m1", [("ann", 10)])
+    expect rule_out(admin(), "m1", "ann").status() == 201
+    move_clock(24h)
+    scene.join_team(game, "ann", "blue")
+
+    expect reinstate(admin(), "m1", "ann").status() == 200
+    expect listed(game.get("/boards/day/leaders")) == ""
+    expect listed(game.get("/boards/day/leaders?day=2027-03-01")) == "1 ann 10"
+    expect listed(game.get("/boards/teams/leaders")) == "1 red 10"
+    expect game.get("/matches/m1").json_at("scores.0.disqualified") == "false"
+  })
+}
+
+test "a reinstatement overturns the latest disqualification, once, and the log keeps them all" {
+  with_server(() => {
+    (game, mia) = (game_server(), scene.moderator())
+    define_board("b", daily, total)
+    play(game, "m1", [("ann", 1), ("bo", 2)])
+    expect reinstate(mia, "m1", "ann").status() == 404
+      and reinstate(mia, "m2", "ann").status() == 404
+
+    var log = List<Text>()
+    for reason in ["first appeal", "second appeal"] {
+      ruling = rule_out(mia, "m1", "ann")
+      expect ruling.status() == 201 and not ruling.contains("overturned")
+      expect rule_out(admin(), "m1", "ann").body == ruling.body
+      expect listed(game.get("/boards/b/leaders")) == "1 bo 2"
+      expect reinstate(mia, "m1", "bo").status() == 404
+
+      overturned = reinstate(admin(), "m1", "ann", reason)
+      expect overturned.text_at("overturned.reason") == reason
+        and overturned.text_at("overturned.by") == "root"
+      expect ["reason", "by", "at"].all(field => overturned.text_at(field) == ruling.text_at(field))
+      again = reinstate(mia, "m1", "ann", "another reason")
+      expect again.status() == 200 and again.body == overturned.body
+      expect listed(game.get("/boards/b/leaders")) == "1 bo 2, 2 ann 1"
+      log.insert(0, overturned.body)
+    }
+
+    expect mia.get("/disqualifications").json_at("disqualifications") == "[{log.join(",")}]"
+  })
+}
+
+// This was saved by the last build that had no reinstatements. It has the best-score board "b", and
+// the match "m1", with ann's 70 and eve's 999, which is disqualified.
+const old_data = embed "../test/old-data/"
+
+test "a disqualification that an older build saved still stands, and can be overturned" {
+  paths = old_data.map(file => "data/{file.0}")
+  scene.with_saved_files(List.filled_by(paths.size, at => (paths[at][..], old_data[at].1)), () => {
+    expect listed(admin().get("/boards/b/leaders")) == "1 ann 70"
+    expect admin().get("/disqualifications").json_at("disqualifications")
+      == `[{"match_id":"m1","player":"eve","reason":"aimbot","by":"root","at":"2027-01-06T14:35:22.081Z"}]`
+    expect rule_out(admin(), "m1", "eve").status() == 200
+
+    expect reinstate(admin(), "m1", "eve").status() == 200
+    power_loss()
+    start([])
+    expect listed(admin().get("/boards/b/leaders")) == "1 eve 999, 2 ann 70"
+    expect rule_out(admin(), "m1", "eve").status() == 201
+    expect listed(admin().get("/boards/b/leaders")) == "1 ann 70"
   })
 }

@@ -4,13 +4,24 @@ part proofs/owed
 
 import time { Date }
 import ./board { Definition, Scoring }
-import ./ledger { Disqualifications, Match, Matches, Score }
+import ./ledger { Disqualifications, Match, Matches, Reinstatements, Score }
 import ./picking { AnyList, has_no_repeats, one_more_pick, same_picks }
 import ./rankings { EntrantKey, ShareKey }
 import ./state { Board, State }
 import ./tally { Earned, Tally, is_tally_of, read_alike, takes_in }
 
-pub spec data Ledger { matches: Matches, disqualifications: Disqualifications }
+pub spec data Ledger {
+  matches: Matches,
+  disqualifications: Disqualifications,
+  reinstatements: Reinstatements,
+}
+
+pub spec fn Ledger.is_disqualified(self, id: Text, player: Text) -> Bool {
+  any number: Int {
+    @disqualifications.row((id, player, number)) is not none
+      and @reinstatements.row((id, player, number)) is none
+  }
+}
 
 pub spec fn Ledger.is_well_formed(self) -> Bool {
   every id: Text {
@@ -41,7 +52,7 @@ pub spec fn earned_in(played: Match, definition: Definition, share: ShareKey) ->
 // a new board has yet to count.
 pub spec fn Ledger.score(self, board: Board, share: ShareKey, id: Text) -> Earned? {
   played = try @matches.row(id)
-  if @disqualifications.row((id, share.3)) is not none { return none }
+  if @is_disqualified(id, share.3) { return none }
   if board.has_yet_to_count(played.position(id)) { return none }
   earned_in(played, board.definition, share)
 }
@@ -74,9 +85,9 @@ spec fn Ledger.posted(self, id: Text, player: Text) -> (Text, Moment, Score)? {
 // `clean` was never sent the scores that are disqualified here, and got all of the others.
 spec fn Ledger.is_cleaned_to(self, clean: Ledger) -> Bool {
   every id: Text, player: Text {
-    clean.disqualifications.row((id, player)) is none
+    not clean.is_disqualified(id, player)
       and clean.posted(id, player)
-        == if @disqualifications.row((id, player)) is none { @posted(id, player) } else { none }
+        == if @is_disqualified(id, player) { none } else { @posted(id, player) }
   }
 }
 

@@ -6,8 +6,10 @@ import ./main
 
 const admin_token = "the-administrators-long-token"
 
-pub fn with_server(scene: fn()) {
-  scenarios.run(main.main, settings: ["ADMIN_TOKENS=root:{admin_token}"], scene)
+pub fn with_server(scene: fn()) { with_saved_files([], scene) }
+
+pub fn with_saved_files(files: [(Str, [u8])], scene: fn()) {
+  scenarios.run(main.main, settings: ["ADMIN_TOKENS=root:{admin_token}"], files: files, scene)
 }
 
 pub fn admin() -> TestClient {
@@ -80,6 +82,11 @@ pub fn join_team(game: TestClient, player: Str, team: Str) {
 pub fn rule_out(client: TestClient, match_id: Str, player: Str) -> Reply {
   body = json.object().put("match_id", match_id).put("player", player).put("reason", "aimbot")
   client.post("/disqualifications", body.finish())
+}
+
+pub fn reinstate(client: TestClient, match_id: Str, player: Str, reason: Str = "appeal") -> Reply {
+  body = json.object().put("match_id", match_id).put("player", player).put("reason", reason)
+  client.post("/reinstatements", body.finish())
 }
 
 // A reply's entries, as in "1 ann 90, 2 bo 50".

@@ -5,7 +5,8 @@ import server/saved_state { Tx }
 import server/store
 import ./board { Definition }
 import ./ledger {
-  Disqualification, DisqualificationIndexes, Match, MatchIndexes, Position, ScoreId,
+  Disqualification, DisqualificationId, DisqualificationIndexes, Match, MatchIndexes, Overturning,
+  Position, ScoreId,
 }
 import ./lookups
 import ./owed { Ledger }
@@ -16,8 +17,9 @@ import ./rosters { Rosters }
 pub type State {
   pub boards: store.Table<Text, Board, store.InMemory, BoardIndexes> = store.Table(),
   pub matches: store.Table<Text, Match, store.InMemory, MatchIndexes> = store.Table(),
-  pub disqualifications: store.Table<ScoreId, Disqualification, store.InMemory, DisqualificationIndexes> =
+  pub disqualifications: store.Table<DisqualificationId, Disqualification, store.InMemory, DisqualificationIndexes> =
     store.Table(),
+  pub reinstatements: store.Table<DisqualificationId, Overturning> = store.Table(),
   pub rosters: Rosters = Rosters(),
   pub rankings: Rankings = Rankings(),
   pub friends: store.Table<(Text, Text), Friend> = store.Table(),
@@ -26,10 +28,26 @@ pub type State {
     store.Table(),
 }
 
-pub State is store.Tables
+pub State is store.Tables {
+  disqualifications as store.key_version(2, by: first_disqualification)
+}
+
+// Under the first version of the keys, a score could be disqualified only once.
+fn first_disqualification(score: ScoreId) -> DisqualificationId? { (score.0, score.1, 0) }
 
 pub spec fn State.ledger(self) -> Ledger {
-  Ledger { matches: @matches, disqualifications: @disqualifications }
+  Ledger {
+    matches: @matches,
+    disqualifications: @disqualifications,
+    reinstatements: @reinstatements,
+  }
+}
+
+// Whether a disqualification of the player's score in that match stands.
+pub fn State.is_disqualified(self, id: Str, player: Str) -> Bool {
+  claim result == @ledger().is_disqualified(id, player)
+
+  @disqualifications.all().under((id, player)).keys().any(key => not @reinstatements.has(key))
 }
 
 // Each stored tally is the one that the ledger owes, and a board that's gone has left none behind.
@@ -142,6 +160,11 @@ pub State is saved_state.Stored {
     kept_rulings = tx.keeps_rule("a disqualification is never edited or removed", rulings_stay)
     proved require kept_rulings
 
+    overturnings_stay = after.reinstatements.all_old_rows(before.reinstatements, _ => false)
+    kept_overturnings =
+      tx.keeps_rule("an overturning is never edited or removed", overturnings_stay)
+    proved require kept_overturnings
+
     moves_stay = after.rosters.moves.all_old_rows(before.rosters.moves, _ => false)
     kept_moves = tx.keeps_rule("a player's past teams are never edited or removed", moves_stay)
     proved require kept_moves
@@ -186,8 +209,17 @@ spec fn dates_new_moves(before: State, after: State, now: Moment) -> Bool {
 
 fn guard_roles(before: State, after: State, edit tx: Tx) {
   // A new table won't compile until it's listed here. The rankings follow from the others.
-  State { boards, matches, disqualifications, rosters, rankings: _, friends, keys, player_tokens } =
-    after
+  State {
+    boards,
+    matches,
+    disqualifications,
+    reinstatements,
+    rosters,
+    rankings: _,
+    friends,
+    keys,
+    player_tokens,
+  } = after
 
   is_admin = tx.role == Role.admin.code
   is_game_server = tx.role == Role.game_server.code
@@ -205,6 +237,10 @@ fn guard_roles(before: State, after: State, edit tx: Tx) {
   ruled_by_moderator =
     disqualifications.all_changes(before.disqualifications, (_, _, _) => may_moderate)
   tx.guard_rule("only a moderator or an administrator disqualifies a score", ruled_by_moderator)
+
+  overturned_by_moderator =
+    reinstatements.all_changes(before.reinstatements, (_, _, _) => may_moderate)
+  tx.guard_rule("only a moderator or an administrator overturns a ruling", overturned_by_moderator)
 
   moved_by_game = rosters.moves.all_changes(before.rosters.moves, (_, _, _) => is_game_server)
   tx.guard_rule("only a game server moves a player", moved_by_game)

@@ -5,6 +5,7 @@ import ./ledger { Score }
 
 const epoch = Moment.epoch()
 const ruling = Disqualification { reason: "aimbot", by: "mia", at: epoch }
+const overturning = Overturning { reason: "appeal", by: "mia", at: epoch }
 const daily_best = Definition { mode: "arena", period: :daily, scoring: :best }
 
 fn match_of(player: Str) -> Match {
@@ -16,13 +17,15 @@ fn match_of(player: Str) -> Match {
   }
 }
 
-// The roles that the rules let make this edit, starting from one board and one disqualified match.
+// The roles that the rules let make this edit, starting from one board, one match and some rulings.
 // The caller's name is always "ann".
 fn allowed(make_edit: fn(edit State)) -> List<Role> {
   var before = State {}
   counting.add_board(edit before, "b", daily_best, epoch)
   before.matches.insert("m1", match_of("ann"))
-  before.disqualifications.insert(("m1", "ann"), ruling)
+  before.disqualifications.insert(("m1", "ann", 0), ruling)
+  before.reinstatements.insert(("m1", "ann", 0), overturning)
+  before.disqualifications.insert(("m1", "ann", 1), ruling)
   before.rosters.move_player("ann", "red", epoch)
 
   Role.all.filter(role => {
@@ -36,7 +39,13 @@ fn allowed(make_edit: fn(edit State)) -> List<Role> {
 test "nobody can rewrite the ledger" {
   expect allowed(state => state.matches.remove("m1")) == []
   expect allowed(state => state.matches.put("m1", match_of("bo"))) == []
-  expect allowed(state => state.disqualifications.remove(("m1", "ann"))) == []
+  expect allowed(state => state.disqualifications.remove(("m1", "ann", 1))) == []
+  expect allowed(state => state.reinstatements.remove(("m1", "ann", 0))) == []
+  expect allowed(state => state.reinstatements.put(("m1", "ann", 0), Overturning {
+    ..overturning,
+    by: "bo",
+  })) == []
+
   expect allowed(state => { state.rosters = Rosters() }) == []
 }
 
@@ -51,7 +60,9 @@ test "nobody can change a standing as they move a player" {
 test "each table is changed only by those whose job it is" {
   expect allowed(state => counting.record_match(edit state, "m2", match_of("ann")))
     == [:game_server]
-  expect allowed(state => state.disqualifications.insert(("m1", "bo"), ruling))
+  expect allowed(state => state.disqualifications.insert(("m1", "bo", 0), ruling))
+    == [:moderator, :admin]
+  expect allowed(state => state.reinstatements.insert(("m1", "ann", 1), overturning))
     == [:moderator, :admin]
   expect allowed(state => counting.add_board(edit state, "new", daily_best, epoch)) == [:admin]
   expect allowed(state => state.boards.remove("b")) == [:admin]

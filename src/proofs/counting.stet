@@ -38,7 +38,7 @@ spec fn has_counted(
   played: Match,
   share: ShareKey,
 ) -> Bool {
-  is_due = share.0 == name and was.disqualifications.row((id, share.3)) is none
+  is_due = share.0 == name and not was.ledger().is_disqualified(id, share.3)
   takes_in(
     was.rankings.tallies.row(share),
     now.rankings.tallies.row(share),
@@ -84,7 +84,7 @@ spec fn has_reached(done: [(Text, Board)], was: State, now: State, id: Str) -> B
 
 proof fn posted(was: State, now: State, boards: [(Text, Board)], id: Text, played: Match) {
   require was.has_right_tallies(), played.is_well_formed()
-  require identical(now.boards, was.boards), identical(now.disqualifications, was.disqualifications)
+  require identical(now, State { ..was, matches: now.matches, rankings: now.rankings })
   require was.matches.row(id) is none, identical(now.matches.row(id), some(played))
   require now.matches.differs_only_at(was.matches, id)
   require lists_boards(boards, now, played.mode), has_reached(boards, was, now, id)
@@ -131,37 +131,10 @@ spec fn has_share(shares: [(Board, Share)], key: ShareKey) -> Bool {
   shares.any(row => row.1.key() == key)
 }
 
-// A ruling changes nothing for the shares that its score doesn't reach.
-proof fn others_stay(
-  was: State,
-  now: State,
-  affected: [(Board, Share)],
-  id: Text,
-  played: Match,
-  score: Score,
-) {
-  require was.has_right_tallies(), identical(was.matches.row(id), some(played))
-  require identical(now, State { ..was, disqualifications: now.disqualifications })
-  require now.disqualifications.differs_only_at(was.disqualifications, (id, score.player))
-  require every key: ShareKey {
-    if reaches(now, played, score, key) { has_share(affected, key) }
-  }
-
-  claim every share: ShareKey { now.has_right_tally(share) or has_share(affected, share) }
-
-  prove every share: ShareKey {
-    if not has_share(affected, share) { now.has_right_tally(share) }
-  } by {
-    if now.boards.row(share.0) is some(board) and board.stage is not :removing {
-      same_scores(was.ledger(), board, now.ledger(), board, share, now.rankings.tallies.row(share))
-    }
-  }
-}
-
 spec fn past_score(ledger: Ledger, player: Str, mode: Str, id: Text) -> PastScore? {
   played = try ledger.matches.row(id)
   score = try played.scores.first_where(score => score.player == player)
-  if played.mode != mode or ledger.disqualifications.row((id, player)) is not none { return none }
+  if played.mode != mode or ledger.is_disqualified(id, player) { return none }
   PastScore {
     position: played.position(id),
     team: score.team,

@@ -1,0 +1,2 @@
+
+2647025735 3679 9 2 2922

@@ -1,0 +1,2 @@
+<kó÷î×+Í=Je.ñi}‘Tð_
+%o4T˜ÿ»]~ü*s

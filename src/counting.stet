@@ -1,10 +1,11 @@
 // How the ledger's scores reach the boards.
 //
 // A board counts each match once: as it's posted, or else when the board works through its backlog.
-// A disqualification doesn't subtract anything. It counts the player's other scores afresh, so that
-// no trace of the score can be left.
+// A ruling or an overturning doesn't subtract or add anything. It counts the player's valid scores
+// afresh, so that it can leave no trace.
 part proofs/counting
 
+import time { Date }
 import ./board { Definition }
 import ./ledger {
   Disqualification, DisqualificationId, Match, Matches, Overturning, Position, Score,
@@ -124,134 +125,116 @@ pub fn reinstate(edit state: State, key: DisqualificationId, overturning: Overtu
   recount_score(edit state, key.0, key.1)
 }
 
-// Counts afresh each tally that the player's score in that match goes toward.
 fn recount_score(edit state: State, id: Str, player: Str) {
-  spec was = state
-  played = state.matches.get(id) else panic("a ruling is about a match that was posted")
-  score = played.score_of(player) else panic("a ruling is about one of its players")
-  affected = shares_of(state, played, score)
-  spans = affected.map(((board, share)) => board.definition.period.span_from(share.ranking.start))
-  from = spans.map(span => span.0).min() else return
-  through = spans.map(span => span.1).max() else return
+  ended_at = state.matches.get(id)?.ended_at else panic("a ruling is about a match that was posted")
+  recount(edit state, player, ended_at, ended_at)
+}
 
-  // A cheat may have a great many scores, so they're read once for all of the boards.
-  history = valid_scores(state, score.player, played.mode, from, through)
-  for at, (board, share) in affected {
-    invariant if was.has_right_tallies() and lookups.are_right(state.matches) {
-      every key: ShareKey { state.has_right_tally(key) or has_share(affected[at..], key) }
-    }
+// Counts afresh each tally that the player's scores from `first` through `last` go toward.
+fn recount(edit state: State, player: Str, first: Moment, last: Moment) {
+  stale = stale_boards(state, player, first, last)
+  from = stale.map(it => it.from).min() else return
+  through = stale.map(it => it.through).max() else return
 
-    remaining = scores_in(history, board, share)
-    state.rankings.recount(share, board.definition.scoring, remaining)
-    prove if was.has_right_tallies() and lookups.are_right(state.matches) {
-      state.has_right_tally(share.key())
-    } by {
-      prove is_share_of(state, played, score, board, share)
-      prove spans[at] == board.definition.period.span_from(share.ranking.start)
-      prove from <= spans[at].0 and spans[at].1 <= through
-      recounted(
-        state.ledger(),
-        board,
-        share,
-        history,
-        from,
-        through,
-        state.rankings.tallies.row(share.key()),
-      )
+  // A cheat may have a great many scores, so they're read once for all of the boards, and gone
+  // through once for all of a board's days and teams.
+  histories = valid_scores(state, player, stale.map(it => it.board.definition.mode), from, through)
+  for it in stale {
+    for place, scores in it.scores_by_place(histories[it.board.definition.mode], player) {
+      share = Share {
+        ranking: RankingId { board: it.name, start: place.start },
+        entrant: place.entrant,
+        player,
+      }
+
+      state.rankings.recount(share, it.board.definition.scoring, scores)
     }
   }
 }
 
-// Each board that the score reaches, and where it goes on that board.
-fn shares_of(state: State, played: Match, score: Score) -> List<(Board, Share)> {
-  claim every (board, share) in result { is_share_of(state, played, score, board, share) }
-  claim if played.is_well_formed() and played.scores.has(score) {
-    every key: ShareKey {
-      if reaches(state, played, score, key) { has_share(result, key) }
-    }
-  }
+// Which of a player's shares on one board a score goes toward.
+data Place { start: Date, entrant: Text }
 
-  boards = state.boards.all_with_key(it => it.mode, played.mode).to_list()
-  prove lists_boards(boards, state, played.mode)
-  var shares = List<(Board, Share)>()
-  for at, (name, board) in boards {
-    invariant if played.is_well_formed() and played.scores.has(score) {
-      every key: ShareKey {
-        if boards[..at].any(row => row.0 == key.0) and reaches(state, played, score, key) {
-          has_share(shares, key)
-        }
+// A board, the places on it that have to be counted afresh, and the span that their scores are in.
+data Stale { name: Text, board: Board, places: Set<Place>, from: Moment, through: Moment }
+
+fn stale_boards(state: State, player: Str, first: Moment, last: Moment) -> List<Stale> {
+  changed =
+    lookups.with_player(state.matches, player, first, last).map(id => read_score(state, player, id))
+  state.boards.all().to_list().filter_map(((name, board)) => {
+    if board.stage is :removing { return none }
+    var places = Set<Place>()
+    for (mode, past) in changed {
+      if mode == board.definition.mode and past.place_on(board.definition, player) is some(place) {
+        places.add(place)
       }
     }
 
-    if share_of(name, board.definition, played, score) is some(share) {
-      shares.push((board, share))
+    spans = places.map(place => board.definition.period.span_from(place.start))
+    Stale {
+      name,
+      board,
+      places,
+      from: try spans.map(span => span.0).min(),
+      through: try spans.map(span => span.1).max(),
     }
-  }
-
-  shares
+  })
 }
 
 pub data PastScore { position: Position, team: Name?, earned: Earned }
 
-// The player's scores in that mode and span of time, without those that are disqualified.
+// Returns the match's mode too.
+fn read_score(state: State, player: Str, id: Str) -> (Name, PastScore) {
+  found = state.matches.read(id, played => {
+    score = played.score_of(player) else panic("the index has the match under this player")
+    earned = Earned { points: score.points, day: played.day() }
+    (played.mode, PastScore { position: played.position(id), team: score.team, earned })
+  })
+
+  found else panic("the index has just found it")
+}
+
+fn PastScore.place_on(self, definition: Definition, player: Str) -> Place? {
+  start = try definition.period.start_for(@earned.day)
+  match definition.ranks {
+    :players => Place { start, entrant: player }
+    :teams => Place { start, entrant: try @team }
+  }
+}
+
+// For each of those modes, the player's scores in that span of time that aren't disqualified.
 fn valid_scores(
   state: State,
   player: Str,
-  mode: Str,
+  modes: [Name],
   from: Moment,
   through: Moment,
-) -> List<PastScore> {
-  claim if lookups.are_right(state.matches) {
-    is_history(result, state.ledger(), player, mode, from, through)
+) -> Map<Name, List<PastScore>> {
+  var found = Map.of(modes, mode => (mode, List<PastScore>()))
+  for id in lookups.with_player(state.matches, player, from, through) {
+    (mode, past) = read_score(state, player, id)
+    edit scores = found.get(mode) else continue
+    if not state.is_disqualified(id, player) { scores.push(past) }
   }
 
-  ids = lookups.with_player(state.matches, player, from, through)
-  prove if lookups.are_right(state.matches) {
-    lookups.has_all_with_player(ids, state.matches.entries(), player, from, through)
-  }
-
-  prove every id: Text {
-    if lookups.are_right(state.matches)
-        and past_score(state.ledger(), player, mode, id) is some(past)
-        and from <= past.position.ended_at <= through {
-      ids.has(id)
-    }
-  }
-
-  var scores = List<PastScore>()
-  for at, id in ids {
-    invariant every past in scores {
-      ids[..at].has(past.position.id)
-        and past_score(state.ledger(), player, mode, past.position.id) == some(past)
-    }
-
-    invariant if has_no_repeats(ids) { scores.all_distinct(past => past.position.id) }
-    invariant every done in ids[..at] {
-      past_score(state.ledger(), player, mode, done) is none
-        or scores.any(past => past.position.id == done)
-    }
-
-    played = state.matches.get(id) else panic("the index has just found it")
-    if played.mode != mode or state.is_disqualified(id, player) { continue }
-    score = played.score_of(player) else panic("the index has the match under this player")
-    earned = Earned { points: score.points, day: played.day() }
-    scores.push(PastScore { position: played.position(id), team: score.team, earned })
-  }
-
-  scores
+  found
 }
 
-// Those of a player's past scores that count toward this share.
-fn scores_in(history: [PastScore], board: Board, share: Share) -> List<Earned> {
-  claim result == history.filter_map(past => past.in_share(board, share))
+// What each place gets from the player's scores in the board's mode, which may be nothing.
+fn Stale.scores_by_place(self, history: [PastScore], player: Str) -> Map<Place, List<Earned>> {
+  var found = Map<Place, List<Earned>>()
+  for place in @places { found[place] = [] }
+  for past in history {
+    if not (@from <= past.position.ended_at <= @through) or @board.has_yet_to_count(past.position) {
+      continue
+    }
 
-  (from, through) = board.definition.period.span_from(share.ranking.start)
-  history.filter_map(past => {
-    is_in_share = from <= past.position.ended_at <= through
-      and (board.definition.ranks is :players
-        or (past.team is some(team) and team == share.entrant))
-    if is_in_share and not board.has_yet_to_count(past.position) { past.earned } else { none }
-  })
+    place = past.place_on(@board.definition, player) else continue
+    edit scores = found.get(place) else continue
+    scores.push(past.earned)
+  }
+
+  found
 }
 
 // The scores that make up the player's points in one ranking of a board of players.
@@ -262,7 +245,7 @@ pub fn scores_behind(
   player: Str,
 ) -> List<PastScore> {
   (from, through) = definition.period.span_from(ranking.start)
-  var scores = valid_scores(state, player, definition.mode, from, through)
+  var scores = valid_scores(state, player, [definition.mode], from, through)[definition.mode]
   if definition.scoring.limit() is some(limit) {
     scores.sort_by(past => (-past.earned.points, past.position.ended_at, past.position.id[..]))
     scores.truncate(limit)

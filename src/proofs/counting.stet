@@ -113,100 +113,6 @@ spec fn is_place_on(definition: Definition, share: Share) -> Bool {
     and (definition.ranks is :teams or share.entrant == share.player)
 }
 
-spec fn is_share_of(state: State, played: Match, score: Score, board: Board, share: Share) -> Bool {
-  identical(state.boards.row(share.ranking.board), some(board))
-    and board.definition.mode == played.mode
-    and share.player == score.player
-    and is_place_on(board.definition, share)
-}
-
-spec fn reaches(state: State, played: Match, score: Score, key: ShareKey) -> Bool {
-  state.boards.row(key.0) is some(board)
-    and board.stage is not :removing
-    and key.3 == score.player
-    and earned_in(played, board.definition, key) is not none
-}
-
-spec fn has_share(shares: [(Board, Share)], key: ShareKey) -> Bool {
-  shares.any(row => row.1.key() == key)
-}
-
-spec fn past_score(ledger: Ledger, player: Str, mode: Str, id: Text) -> PastScore? {
-  played = try ledger.matches.row(id)
-  score = try played.scores.first_where(score => score.player == player)
-  if played.mode != mode or ledger.is_disqualified(id, player) { return none }
-  PastScore {
-    position: played.position(id),
-    team: score.team,
-    earned: Earned { points: score.points, day: played.day() },
-  }
-}
-
-spec fn is_history(
-  history: [PastScore],
-  ledger: Ledger,
-  player: Str,
-  mode: Str,
-  from: Moment,
-  through: Moment,
-) -> Bool {
-  history.all_distinct(past => past.position.id)
-    and (every past in history {
-      past_score(ledger, player, mode, past.position.id) == some(past)
-    })
-    and every id: Text {
-      if past_score(ledger, player, mode, id) is some(past)
-          and from <= past.position.ended_at <= through {
-        history.any(found => found.position.id == id)
-      }
-    }
-}
-
-spec fn PastScore.in_share(self, board: Board, share: Share) -> Earned? {
-  (from, through) = board.definition.period.span_from(share.ranking.start)
-  is_credited =
-    board.definition.ranks is :players or (@team is some(team) and team == share.entrant)
-  if from <= @position.ended_at <= through
-      and is_credited
-      and not board.has_yet_to_count(@position) {
-    @earned
-  } else {
-    none
-  }
-}
-
-proof fn recounted(
-  ledger: Ledger,
-  board: Board,
-  share: Share,
-  history: [PastScore],
-  from: Moment,
-  through: Moment,
-  made: Tally?,
-) {
-  require ledger.is_well_formed()
-  require is_place_on(board.definition, share)
-  require from <= board.definition.period.span_from(share.ranking.start).0
-  require board.definition.period.span_from(share.ranking.start).1 <= through
-  require is_history(history, ledger, share.player, board.definition.mode, from, through)
-  require is_tally_of(
-    made,
-    board.definition.scoring,
-    history.filter_map(past => past.in_share(board, share)),
-  )
-  claim ledger.owes(board, share.key(), made)
-
-  ids = history.map(past => past.position.id)
-
-  picks_by_key(
-    history,
-    past => past.position.id,
-    id => ledger.score(board, share.key(), id),
-    past => past.in_share(board, share),
-  )
-  all_listed(ledger, board, share.key(), ids, made)
-}
-
 // Adding a board, and working through its backlog.
 
 // A new board is owed nothing yet.

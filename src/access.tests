@@ -37,6 +37,8 @@ fn permits(key_id: Str) -> List<Permit> {
     permit("GET /disqualifications", 200, [:moderator, :admin]),
     permit("POST /disqualifications", 201, [:moderator, :admin], ruling),
     permit("POST /reinstatements", 200, [:moderator, :admin], ruling),
+    permit("GET /bans", 200, [:moderator, :admin]),
+    permit("POST /bans", 201, [:moderator, :admin], `{"player":"ann","reason":"cheating"}`),
     permit("PUT /boards/new", 201, [:admin], definition(daily, best)),
     permit("DELETE /boards/b", 204, [:admin]),
     permit("GET /keys", 200, [:admin]),

@@ -45,6 +45,11 @@ pub fn has_date(moment: Moment) -> Bool {
   Moment.from_ms(time.min_millis) <= moment <= Moment.from_ms(time.max_millis)
 }
 
+// The first and last moments that have a date.
+pub fn all_time() -> (Moment, Moment) {
+  (Moment.from_ms(time.min_millis), Moment.from_ms(time.max_millis))
+}
+
 // Returns the first day of the ranking that `day` counts toward, or none if it's out of season.
 pub fn Period.start_for(self, day: Date) -> Date? {
   claim every start: Date { (result == some(start)) == @counts_toward(start, day) }
@@ -68,7 +73,7 @@ pub fn Period.span(self) -> (Moment, Moment) {
   }
 
   match self {
-    :daily => (Moment.from_ms(time.min_millis), Moment.from_ms(time.max_millis))
+    :daily => all_time()
     :season(season) => (season.first_day.start_of_day(), end_of_day(season.last_day))
   }
 }

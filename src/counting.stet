@@ -6,9 +6,9 @@
 part proofs/counting
 
 import time { Date }
-import ./board { Definition }
+import ./board { Definition, all_time }
 import ./ledger {
-  Disqualification, DisqualificationId, Match, Matches, Overturning, Position, Score,
+  Ban, Disqualification, DisqualificationId, Match, Matches, Overturning, Position, Score,
 }
 import ./lookups
 import ./names { Name }
@@ -91,7 +91,7 @@ fn count_match(edit state: State, name: Str, board: Board, id: Str, played: Matc
 
     prove played.scores.has(score)
     share = share_of(name, board.definition, played, score) else continue
-    if state.is_disqualified(id, score.player) { continue }
+    if state.is_ruled_out(id, score.player, played.ended_at) { continue }
     earned = Earned { points: score.points, day: played.day() }
     state.rankings.add_score(share, board.definition.scoring, earned)
   }
@@ -128,6 +128,21 @@ pub fn reinstate(edit state: State, key: DisqualificationId, overturning: Overtu
 fn recount_score(edit state: State, id: Str, player: Str) {
   ended_at = state.matches.get(id)?.ended_at else panic("a ruling is about a match that was posted")
   recount(edit state, player, ended_at, ended_at)
+}
+
+pub fn add_ban(edit state: State, id: Str, ban: Ban) {
+  claim if (old state).has_right_sums() { state.has_right_sums() }
+  claim if (old state).has_right_tallies() and lookups.are_right(state.matches) {
+    state.has_right_tallies()
+  }
+
+  state.bans.insert(id, ban)
+  recount_ban(edit state, ban)
+}
+
+fn recount_ban(edit state: State, ban: Ban) {
+  (earliest, latest) = all_time()
+  recount(edit state, ban.player, ban.from else earliest, ban.until else latest)
 }
 
 // Counts afresh each tally that the player's scores from `first` through `last` go toward.
@@ -202,7 +217,7 @@ fn PastScore.place_on(self, definition: Definition, player: Str) -> Place? {
   }
 }
 
-// For each of those modes, the player's scores in that span of time that aren't disqualified.
+// For each of those modes, the player's scores in that span of time that aren't ruled out.
 fn valid_scores(
   state: State,
   player: Str,
@@ -214,7 +229,7 @@ fn valid_scores(
   for id in lookups.with_player(state.matches, player, from, through) {
     (mode, past) = read_score(state, player, id)
     edit scores = found.get(mode) else continue
-    if not state.is_disqualified(id, player) { scores.push(past) }
+    if not state.is_ruled_out(id, player, past.position.ended_at) { scores.push(past) }
   }
 
   found

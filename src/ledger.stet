@@ -81,6 +81,23 @@ pub DisqualificationIndexes is store.Indexes<DisqualificationId, Disqualificatio
 pub type Disqualifications =
   store.Table<DisqualificationId, Disqualification, store.InMemory, DisqualificationIndexes>
 
+// An end that's none is open.
+pub data Ban { player: Name, from: Moment?, until: Moment?, reason: Text, by: Text, at: Moment }
+
+// Whether it covers its player's score in a match that ended then.
+pub fn Ban.covers(self, ended_at: Moment) -> Bool {
+  (@from is not some(from) or from <= ended_at) and (@until is not some(until) or ended_at < until)
+}
+
+pub data BanIndexes { player: store.Index<Text> }
+
+pub BanIndexes is store.Indexes<Text, Ban> {
+  fn add_keys(edit self, _id: Text, ban: Ban) { @player.add(ban.player) }
+}
+
+// A ban's id comes from `tx.new_id()`, so they're in the order that they were made.
+pub type Bans = store.Table<Text, Ban, store.InMemory, BanIndexes>
+
 // It has its ruling's key, in a table of its own, so that the ruling is never rewritten.
 pub data Overturning { reason: Text, by: Text, at: Moment }
 

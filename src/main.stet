@@ -8,6 +8,7 @@ import server/config
 import server/http
 import server/saved_state
 import ./access
+import ./bans
 import ./boards
 import ./credentials
 import ./friends
@@ -19,6 +20,7 @@ import ./state { database }
 import ./teams
 
 fn add_routes(edit router: http.Router<Text>) {
+  bans.add_routes(edit router)
   boards.add_routes(edit router)
   credentials.add_routes(edit router)
   friends.add_routes(edit router)

@@ -96,6 +96,7 @@ fn set_up_player(name: Str) -> Customer {
   expect rule_out(mia, "match-{name}", "cheat").status() == 201
   expect rule_out(mia, "late-{name}", name).status() == 201
   expect scene.reinstate(mia, "late-{name}", name).status() == 200
+  expect scene.ban(mia, "cheat-{name}").status() == 201
   expect player.put("/friends/friend-of-{name}", "").status() == 204
 
   Customer {
@@ -107,6 +108,7 @@ fn set_up_player(name: Str) -> Customer {
       "/players/:player/scores",
       "/disqualifications",
       "/reinstatements",
+      "/bans/*",
       "PUT DELETE /boards/*",
       "POST PUT DELETE /players/*",
     ],

@@ -37,7 +37,7 @@ fn view(state: State, id: Str, played: Match) -> MatchView {
     player: score.player,
     points: score.points,
     team: score.team,
-    disqualified: state.is_disqualified(id, score.player),
+    disqualified: state.is_ruled_out(id, score.player, played.ended_at),
   })
 
   MatchView { id, mode: played.mode, ended_at: played.ended_at, scores }

@@ -16,7 +16,7 @@ pub fn add_routes(edit router: http.Router<Text>) {
   router.write("POST /reinstatements", overturn)
 }
 
-type Reason = Text where 1 <= it.char_count() <= 1000
+pub type Reason = Text where 1 <= it.char_count() <= 1000
 data AboutScore is Json { match_id: Name, player: Name, reason: Reason }
 
 data OverturningView { reason: Text, by: Text, at: Moment }

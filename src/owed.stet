@@ -4,7 +4,9 @@ part proofs/owed
 
 import time { Date }
 import ./board { Definition, Scoring }
-import ./ledger { Disqualifications, Match, Matches, Reinstatements, Score }
+import ./ledger {
+  Bans, DisqualificationId, Disqualifications, Match, Matches, Reinstatements, Score,
+}
 import ./picking { AnyList, has_no_repeats, one_more_pick, same_picks }
 import ./rankings { EntrantKey, ShareKey }
 import ./state { Board, State }
@@ -14,6 +16,7 @@ pub spec data Ledger {
   matches: Matches,
   disqualifications: Disqualifications,
   reinstatements: Reinstatements,
+  bans: Bans,
 }
 
 pub spec fn Ledger.is_disqualified(self, id: Text, player: Text) -> Bool {
@@ -21,6 +24,20 @@ pub spec fn Ledger.is_disqualified(self, id: Text, player: Text) -> Bool {
     @disqualifications.row((id, player, number)) is not none
       and @reinstatements.row((id, player, number)) is none
   }
+}
+
+pub spec fn Ledger.is_banned(self, player: Text, ended_at: Moment) -> Bool {
+  any id: Text {
+    @bans.row(id) is some(ban)
+      and ban.player == player
+      and not (ban.from is some(from) and ended_at < from)
+      and not (ban.until is some(until) and ended_at >= until)
+  }
+}
+
+// A standing ruling covers the player's score in that match, which ended at `ended_at`.
+pub spec fn Ledger.rules_out(self, id: Text, player: Text, ended_at: Moment) -> Bool {
+  @is_disqualified(id, player) or @is_banned(player, ended_at)
 }
 
 pub spec fn Ledger.is_well_formed(self) -> Bool {
@@ -48,11 +65,11 @@ pub spec fn earned_in(played: Match, definition: Definition, share: ShareKey) ->
   }
 }
 
-// A disqualified score gives nothing, just like a match that was never posted. So does a match that
-// a new board has yet to count.
+// A score that's ruled out gives nothing, just like a match that was never posted. So does a match
+// that a new board has yet to count.
 pub spec fn Ledger.score(self, board: Board, share: ShareKey, id: Text) -> Earned? {
   played = try @matches.row(id)
-  if @is_disqualified(id, share.3) { return none }
+  if @rules_out(id, share.3, played.ended_at) { return none }
   if board.has_yet_to_count(played.position(id)) { return none }
   earned_in(played, board.definition, share)
 }
@@ -82,18 +99,23 @@ spec fn Ledger.posted(self, id: Text, player: Text) -> (Text, Moment, Score)? {
   (played.mode, played.ended_at, try played.scores.first_where(score => score.player == player))
 }
 
-// `clean` was never sent the scores that are disqualified here, and got all of the others.
+// `clean` has no rulings. It was never sent the scores that are ruled out here, and got all others.
 spec fn Ledger.is_cleaned_to(self, clean: Ledger) -> Bool {
-  every id: Text, player: Text {
-    not clean.is_disqualified(id, player)
-      and clean.posted(id, player)
-        == if @is_disqualified(id, player) { none } else { @posted(id, player) }
-  }
+  (every id: Text { clean.bans.row(id) is none })
+    and (every key: DisqualificationId { clean.disqualifications.row(key) is none })
+    and every id: Text, player: Text {
+      clean.posted(id, player)
+        == if @posted(id, player) is some(found) and not @rules_out(id, player, found.1) {
+          some(found)
+        } else {
+          none
+        }
+    }
 }
 
-// Take two servers, of which only `real` was ever sent the disqualified scores. However else their
-// histories differ, a board that's ready on both has the very same standings, which are all that a
-// read goes by.
+// Take two servers, of which only `real` was ever sent the scores that are ruled out. However else
+// their histories differ, a board that's ready on both has the very same standings, which are all
+// that a read goes by.
 pub proof fn as_though_never_posted(real: State, clean: State, entrant: EntrantKey) {
   require real.has_right_tallies(), real.has_right_sums()
   require clean.has_right_tallies(), clean.has_right_sums()

@@ -89,6 +89,13 @@ pub fn reinstate(client: TestClient, match_id: Str, player: Str, reason: Str = "
   client.post("/reinstatements", body.finish())
 }
 
+pub fn ban(client: TestClient, player: Str, from: Str? = none, until: Str? = none) -> Reply {
+  var body = json.object().put("player", player).put("reason", "cheating")
+  if from is some(moment) { body = body.put("from", moment) }
+  if until is some(moment) { body = body.put("until", moment) }
+  client.post("/bans", body.finish())
+}
+
 // A reply's entries, as in "1 ann 90, 2 bo 50".
 pub fn listed(reply: Reply) -> Text {
   expect reply.status() == 200

@@ -36,7 +36,7 @@ fn view(state: State, player: Str, id: Str, played: Match) -> ScoreView {
     ended_at: played.ended_at,
     points: score.points,
     team: score.team,
-    disqualified: state.is_disqualified(id, player),
+    disqualified: state.is_ruled_out(id, player, played.ended_at),
   }
 }
 

@@ -5,8 +5,8 @@ import server/saved_state { Tx }
 import server/store
 import ./board { Definition }
 import ./ledger {
-  Disqualification, DisqualificationId, DisqualificationIndexes, Match, MatchIndexes, Overturning,
-  Position, ScoreId,
+  Ban, BanIndexes, Disqualification, DisqualificationId, DisqualificationIndexes, Match,
+  MatchIndexes, Overturning, Position, ScoreId,
 }
 import ./lookups
 import ./owed { Ledger }
@@ -20,6 +20,7 @@ pub type State {
   pub disqualifications: store.Table<DisqualificationId, Disqualification, store.InMemory, DisqualificationIndexes> =
     store.Table(),
   pub reinstatements: store.Table<DisqualificationId, Overturning> = store.Table(),
+  pub bans: store.Table<Text, Ban, store.InMemory, BanIndexes> = store.Table(),
   pub rosters: Rosters = Rosters(),
   pub rankings: Rankings = Rankings(),
   pub friends: store.Table<(Text, Text), Friend> = store.Table(),
@@ -40,6 +41,7 @@ pub spec fn State.ledger(self) -> Ledger {
     matches: @matches,
     disqualifications: @disqualifications,
     reinstatements: @reinstatements,
+    bans: @bans,
   }
 }
 
@@ -48,6 +50,18 @@ pub fn State.is_disqualified(self, id: Str, player: Str) -> Bool {
   claim result == @ledger().is_disqualified(id, player)
 
   @disqualifications.all().under((id, player)).keys().any(key => not @reinstatements.has(key))
+}
+
+// The player's bans that stand, each with its id.
+pub fn State.standing_bans(self, player: Str) -> List<(Text, Ban)> {
+  @bans.all_with_key(it => it.player, player).to_list()
+}
+
+// Whether any standing ruling covers the player's score in a match, which ended at `ended_at`.
+pub fn State.is_ruled_out(self, id: Str, player: Str, ended_at: Moment) -> Bool {
+  claim result == @ledger().rules_out(id, player, ended_at)
+
+  @is_disqualified(id, player) or @standing_bans(player).any(((_, ban)) => ban.covers(ended_at))
 }
 
 // Each stored tally is the one that the ledger owes, and a board that's gone has left none behind.
@@ -160,6 +174,10 @@ pub State is saved_state.Stored {
     kept_rulings = tx.keeps_rule("a disqualification is never edited or removed", rulings_stay)
     proved require kept_rulings
 
+    bans_stay = after.bans.all_old_rows(before.bans, _ => false)
+    kept_bans = tx.keeps_rule("a ban is never edited or removed", bans_stay)
+    proved require kept_bans
+
     overturnings_stay = after.reinstatements.all_old_rows(before.reinstatements, _ => false)
     kept_overturnings =
       tx.keeps_rule("an overturning is never edited or removed", overturnings_stay)
@@ -214,6 +232,7 @@ fn guard_roles(before: State, after: State, edit tx: Tx) {
     matches,
     disqualifications,
     reinstatements,
+    bans,
     rosters,
     rankings: _,
     friends,
@@ -237,6 +256,9 @@ fn guard_roles(before: State, after: State, edit tx: Tx) {
   ruled_by_moderator =
     disqualifications.all_changes(before.disqualifications, (_, _, _) => may_moderate)
   tx.guard_rule("only a moderator or an administrator disqualifies a score", ruled_by_moderator)
+
+  banned_by_moderator = bans.all_changes(before.bans, (_, _, _) => may_moderate)
+  tx.guard_rule("only a moderator or an administrator bans a player", banned_by_moderator)
 
   overturned_by_moderator =
     reinstatements.all_changes(before.reinstatements, (_, _, _) => may_moderate)

@@ -6,6 +6,7 @@ import ./ledger { Score }
 const epoch = Moment.epoch()
 const ruling = Disqualification { reason: "aimbot", by: "mia", at: epoch }
 const overturning = Overturning { reason: "appeal", by: "mia", at: epoch }
+const ban = Ban { player: "eve", from: none, until: none, reason: "aimbot", by: "mia", at: epoch }
 const daily_best = Definition { mode: "arena", period: :daily, scoring: :best }
 
 fn match_of(player: Str) -> Match {
@@ -26,6 +27,7 @@ fn allowed(make_edit: fn(edit State)) -> List<Role> {
   before.disqualifications.insert(("m1", "ann", 0), ruling)
   before.reinstatements.insert(("m1", "ann", 0), overturning)
   before.disqualifications.insert(("m1", "ann", 1), ruling)
+  before.bans.insert("standing", ban)
   before.rosters.move_player("ann", "red", epoch)
 
   Role.all.filter(role => {
@@ -46,6 +48,8 @@ test "nobody can rewrite the ledger" {
     by: "bo",
   })) == []
 
+  expect allowed(state => state.bans.remove("standing")) == []
+  expect allowed(state => state.bans.put("standing", Ban { ..ban, until: epoch })) == []
   expect allowed(state => { state.rosters = Rosters() }) == []
 }
 
@@ -64,6 +68,7 @@ test "each table is changed only by those whose job it is" {
     == [:moderator, :admin]
   expect allowed(state => state.reinstatements.insert(("m1", "ann", 1), overturning))
     == [:moderator, :admin]
+  expect allowed(state => state.bans.insert("new", ban)) == [:moderator, :admin]
   expect allowed(state => counting.add_board(edit state, "new", daily_best, epoch)) == [:admin]
   expect allowed(state => state.boards.remove("b")) == [:admin]
   expect allowed(state => state.friends.insert(("player:ann", "bo"), Friend {})) == [:player]

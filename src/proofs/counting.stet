@@ -38,7 +38,7 @@ spec fn has_counted(
   played: Match,
   share: ShareKey,
 ) -> Bool {
-  is_due = share.0 == name and not was.ledger().is_disqualified(id, share.3)
+  is_due = share.0 == name and not was.ledger().rules_out(id, share.3, played.ended_at)
   takes_in(
     was.rankings.tallies.row(share),
     now.rankings.tallies.row(share),

@@ -1,0 +1,83 @@
+// The routes that ban players, and list those rulings.
+import error
+import json { Json }
+import server/http { Request, Response }
+import server/verbs { Verbs }
+import ./access { Moderator }
+import ./counting
+import ./ledger { Ban }
+import ./moderation { Reason }
+import ./names { Name }
+import ./paging { Paging }
+import ./state { State, database }
+
+pub fn add_routes(edit router: http.Router<Text>) {
+  router.write("POST /bans", add)
+  router.read("GET /bans", list)
+}
+
+data NewBan is Json { player: Name, reason: Reason, from: Moment?, until: Moment? }
+
+data BanView is Json {
+  id: Text,
+  player: Text,
+  from: Moment?,
+  until: Moment?,
+  reason: Text,
+  by: Text,
+  at: Moment,
+}
+
+data BanPage is Json { bans: List<BanView>, next: Text? }
+
+fn view(state: State, id: Str) -> BanView {
+  Ban { player, from, until, reason, by, at } =
+    state.bans.get(id) else panic("rulings are never removed")
+  BanView { id, player, from, until, reason, by, at }
+}
+
+// If the same ban stands already, there's no second one.
+fn add(moderator: Moderator, request: Request, new: NewBan) -> Response {
+  if new.from is some(from) and new.until is some(until) {
+    error.check(from < until, "A ban has to begin before it ends.", code: "empty_ban")
+  }
+
+  database.write(request, moderator.caller, (state, tx) => {
+    for (id, ban) in state.standing_bans(new.player) {
+      if ban.from == new.from and ban.until == new.until {
+        return http.json_of(200, view(state, id))
+      }
+    }
+
+    NewBan { player, reason, from, until } = new
+    id = tx.new_id()
+    tx.allow_when_full()
+    counting.add_ban(edit state, id, Ban {
+      player,
+      from,
+      until,
+      reason,
+      by: tx.user_id,
+      at: tx.now,
+    })
+
+    http.json_of(201, view(state, id))
+  })
+}
+
+data Whose is http.Query { player: Name? }
+
+fn list(_: Moderator, request: Request, whose: Whose, paging: Paging) -> BanPage {
+  database.read(request, state => {
+    page = match whose.player {
+      some(player) => state.bans
+        .all_with_key(it => it.player, player)
+        .reversed()
+        .page(paging.cursor, paging.limit, (id, _) => view(state, id))
+      none =>
+        state.bans.all().reversed().page(paging.cursor, paging.limit, (id, _) => view(state, id))
+    }
+
+    BanPage { bans: page.items, next: page.next }
+  })
+}

@@ -1,0 +1,102 @@
+import server/scenarios { move_clock }
+import ./scene {
+  admin, ban, best, column, daily, define_board, game_server, join_team, listed, page_through, play,
+  rule_out, spring, total, with_server,
+}
+
+with scenarios
+
+test "a ban covers from its `from` to just before its `until`, whenever the match is posted" {
+  is_posted_first = each(true, false)
+  with_server(() => {
+    game = game_server()
+    define_board("spring", spring, total)
+    define_board("day", daily, total)
+    (from, until) = ("2027-02-26T12:00:00Z", "2027-02-28T13:00:00+01:00")
+    if not is_posted_first { expect ban(admin(), "eve", from, until).status() == 201 }
+    play(game, "m1", [("eve", 1)], "2027-02-26T11:59:59.999999Z")
+    play(game, "m2", [("eve", 10), ("ann", 5)], "2027-02-26T12:00:00Z")
+    play(game, "m3", [("eve", 100)], "2027-02-27T12:00:00Z")
+    play(game, "m4", [("eve", 1000)], "2027-02-28T11:59:59.999999Z")
+    play(game, "m5", [("eve", 10_000)], "2027-02-28T12:00:00Z")
+    if is_posted_first { expect ban(admin(), "eve", from, until).status() == 201 }
+    define_board("later", spring, total)
+
+    for board in ["spring", "later"] {
+      expect listed(game.get("/boards/{board}/leaders")) == "1 eve 10001, 2 ann 5"
+    }
+
+    expect [26, 27, 28]
+        .map(day => listed(game.get("/boards/day/leaders?day=2027-02-{day}")))
+        .join("; ")
+      == "1 ann 5, 2 eve 1; ; 1 eve 10000"
+    scores = game.get("/players/eve/scores")
+    expect [0, 1, 2, 3, 4].map(at => scores.json_at("scores.{at}.disqualified")).join(" ")
+      == "false true true true false"
+  })
+}
+
+test "an open ban covers every mode, team and year, and the player can still sign in" {
+  with_server(() => {
+    game = game_server()
+    eve = scene.signed_in(game, "eve")
+    define_board("day", daily, best)
+    define_board("race", spring, total, "teams", mode: "race")
+    play(game, "ancient", [("eve", 1)], "0000-01-01T00:00:00Z")
+    for team in ["red", "blue"] {
+      join_team(game, "eve", team)
+      play(game, team, [("eve", 1)], mode: "race")
+    }
+
+    expect ban(admin(), "eve").status() == 201
+    posted = game.put("/matches/next", scene.results([("ann", 5), ("eve", 9)]))
+    expect posted.status() == 201 and posted.json_at("scores.1.disqualified") == "true"
+    expect listed(eve.get("/boards/day/leaders")) == "1 ann 5"
+    expect listed(eve.get("/boards/day/leaders?day=0000-01-01")) == ""
+    expect listed(eve.get("/boards/race/leaders")) == ""
+    expect eve.put("/friends/ann", "").status() == 204
+    expect eve.get("/players/eve/team").text_at("team") == "blue"
+    expect rule_out(admin(), "next", "eve").status() == 201
+  })
+}
+
+test "the same ban is made once, and the list has the newest first, whatever the clock does" {
+  with_server(() => {
+    mia = scene.moderator()
+    noon = "2027-03-01T12:00:00.000Z"
+    first = ban(admin(), "eve", from: noon)
+    expect first.status() == 201 and first.text_at("by") == "root" and first.text_at("from") == noon
+    again = ban(mia, "eve", from: "2027-03-01T13:00:00+01:00")
+    expect again.status() == 200 and again.body == first.body
+
+    move_clock(-1h)
+    others = [ban(mia, "eve", until: noon), ban(mia, "eve2", from: noon), ban(mia, "eve")]
+    expect others.all(reply => reply.status() == 201)
+    expect page_through(mia, "/bans", "bans", "player") == "eve, eve2, eve, eve"
+    expect page_through(mia, "/bans?player=eve", "bans", "id")
+      == [others[2], others[0], first].map(reply => reply.text_at("id")).join(", ")
+    expect mia.get("/bans").json_at("bans.3") == first.body
+  })
+}
+
+test "a ban has to begin before it ends" {
+  until = each("2027-03-01T12:00:00Z", "2027-03-01T11:00:00Z", "noon")
+  with_server(() => {
+    expect ban(admin(), "eve", "2027-03-01T12:00:00Z", until).status() == 400
+    expect column(admin().get("/bans"), "bans", "id") == ""
+  })
+}
+
+test "a ban's ends may be outside the years that a match can end in" {
+  with_server(() => {
+    game = game_server()
+    define_board("b", daily, total)
+    play(game, "m1", [("eve", 1)])
+    (early, late) = ("0000-01-01T00:00:00+01:00", "9999-12-31T23:59:59-01:00")
+    expect ban(admin(), "eve", until: early).status() == 201
+      and ban(admin(), "eve", from: late).status() == 201
+    expect listed(game.get("/boards/b/leaders")) == "1 eve 1"
+    expect ban(admin(), "eve", early, late).status() == 201
+    expect listed(game.get("/boards/b/leaders")) == ""
+  })
+}

@@ -15,7 +15,7 @@ fn permit(route: Str, status: Int, roles: [Role], body: Str = "") -> Permit {
 }
 
 // This is README.md's table of routes.
-fn permits(key_id: Str) -> List<Permit> {
+fn permits(key_id: Str, ban_id: Str) -> List<Permit> {
   ruling = `{"match_id":"m1","player":"ann","reason":"aimbot"}`
   [
     permit("GET /boards", 200, Role.all),
@@ -39,6 +39,7 @@ fn permits(key_id: Str) -> List<Permit> {
     permit("POST /reinstatements", 200, [:moderator, :admin], ruling),
     permit("GET /bans", 200, [:moderator, :admin]),
     permit("POST /bans", 201, [:moderator, :admin], `{"player":"ann","reason":"cheating"}`),
+    permit("POST /bans/{ban_id}/lift", 200, [:moderator, :admin], `{"reason":"appeal"}`),
     permit("PUT /boards/new", 201, [:admin], definition(daily, best)),
     permit("DELETE /boards/b", 204, [:admin]),
     permit("GET /keys", 200, [:admin]),
@@ -65,7 +66,8 @@ test "each route works for just the roles that it's for" {
       :admin => admin()
     }
 
-    for request in permits(scene.new_key("moderator").text_at("id")) {
+    ban_id = scene.ban(admin(), "eve").text_at("id")
+    for request in permits(scene.new_key("moderator").text_at("id"), ban_id) {
       expect request.send(anonymous()) == 401
       expect request.send(client) == if request.roles.has(role) { request.status } else { 403 }
     }
@@ -80,7 +82,7 @@ test "no route keeps a player's idempotency key" {
     ann = signed_in(game, "ann").with_header("idempotency-key", "k")
 
     // Once a key is kept, any other write under it gets 409. The second round catches the last one.
-    allowed = permits("unused").filter(request => request.roles.has(:player))
+    allowed = permits("unused", "unused").filter(request => request.roles.has(:player))
     for request in allowed + allowed { expect request.send(ann) == request.status }
   })
 }

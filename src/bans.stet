@@ -1,12 +1,12 @@
-// The routes that ban players, and list those rulings.
+// The routes that ban players, lift bans, and list those rulings.
 import error
 import json { Json }
 import server/http { Request, Response }
 import server/verbs { Verbs }
 import ./access { Moderator }
 import ./counting
-import ./ledger { Ban }
-import ./moderation { Reason }
+import ./ledger { Ban, Overturning }
+import ./moderation { OverturningView, Reason, view_overturning }
 import ./names { Name }
 import ./paging { Paging }
 import ./state { State, database }
@@ -14,6 +14,7 @@ import ./state { State, database }
 pub fn add_routes(edit router: http.Router<Text>) {
   router.write("POST /bans", add)
   router.read("GET /bans", list)
+  router.write("POST /bans/:id/lift", lift)
 }
 
 data NewBan is Json { player: Name, reason: Reason, from: Moment?, until: Moment? }
@@ -26,6 +27,7 @@ data BanView is Json {
   reason: Text,
   by: Text,
   at: Moment,
+  overturned: OverturningView?,
 }
 
 data BanPage is Json { bans: List<BanView>, next: Text? }
@@ -33,7 +35,16 @@ data BanPage is Json { bans: List<BanView>, next: Text? }
 fn view(state: State, id: Str) -> BanView {
   Ban { player, from, until, reason, by, at } =
     state.bans.get(id) else panic("rulings are never removed")
-  BanView { id, player, from, until, reason, by, at }
+  BanView {
+    id,
+    player,
+    from,
+    until,
+    reason,
+    by,
+    at,
+    overturned: view_overturning(state.lifts.get(id)),
+  }
 }
 
 // If the same ban stands already, there's no second one.
@@ -62,6 +73,24 @@ fn add(moderator: Moderator, request: Request, new: NewBan) -> Response {
     })
 
     http.json_of(201, view(state, id))
+  })
+}
+
+data NewLift is Json { reason: Reason }
+
+fn lift(moderator: Moderator, request: Request, id: Name, new: NewLift) -> Response {
+  database.write(request, moderator.caller, (state, tx) => {
+    if not state.bans.has(id) { fail error.not_found() }
+    if not state.lifts.has(id) {
+      tx.allow_when_full()
+      counting.lift_ban(edit state, id, Overturning {
+        reason: new.reason,
+        by: tx.user_id,
+        at: tx.now,
+      })
+    }
+
+    http.json_of(200, view(state, id))
   })
 }
 

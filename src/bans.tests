@@ -1,7 +1,7 @@
 import server/scenarios { move_clock }
 import ./scene {
-  admin, ban, best, column, daily, define_board, game_server, join_team, listed, page_through, play,
-  rule_out, spring, total, with_server,
+  admin, ban, best, column, daily, define_board, game_server, join_team, lift_ban, listed,
+  page_through, play, rule_out, spring, total, with_server,
 }
 
 with scenarios
@@ -98,5 +98,55 @@ test "a ban's ends may be outside the years that a match can end in" {
     expect listed(game.get("/boards/b/leaders")) == "1 eve 1"
     expect ban(admin(), "eve", early, late).status() == 201
     expect listed(game.get("/boards/b/leaders")) == ""
+  })
+}
+
+test "a ban is lifted once, stays in the list, and can then be made again" {
+  with_server(() => {
+    (game, mia) = (game_server(), scene.moderator())
+    define_board("b", daily, total)
+    first = ban(mia, "eve")
+    play(game, "m1", [("eve", 1)])
+    expect admin().post("/bans/unknown/lift", `{"reason":"appeal"}`).status() == 404
+
+    lifted = lift_ban(admin(), first, "wrong player")
+    expect lifted.text_at("overturned.reason") == "wrong player"
+      and lifted.text_at("overturned.by") == "root"
+    expect ["id", "reason", "by", "at"].all(field => lifted.text_at(field) == first.text_at(field))
+    play(game, "m2", [("eve", 10)])
+    expect listed(game.get("/boards/b/leaders")) == "1 eve 11"
+
+    second = ban(mia, "eve")
+    expect second.status() == 201 and not second.contains("overturned")
+    again = lift_ban(mia, first, "another reason")
+    expect again.status() == 200 and again.body == lifted.body
+    expect listed(game.get("/boards/b/leaders")) == ""
+    expect mia.get("/bans").json_at("bans") == "[{second.body},{lifted.body}]"
+  })
+}
+
+test "a score counts again only once the last ruling on it is overturned" {
+  first = each(0..3)
+  with_server(() => {
+    game = game_server()
+    define_board("b", daily, total)
+    play(game, "m1", [("eve", 1)])
+    bans = [ban(admin(), "eve"), ban(admin(), "eve", from: "2027-03-01T00:00:00Z")]
+    expect scene.reinstate(admin(), "m1", "eve").status() == 404
+    expect rule_out(admin(), "m1", "eve").status() == 201
+
+    for step in 0..3 {
+      expect listed(game.get("/boards/b/leaders")) == ""
+      expect game.get("/matches/m1").json_at("scores.0.disqualified") == "true"
+      overturned = match bans.get((first + step) % 3) {
+        some(made) => lift_ban(admin(), made)
+        none => scene.reinstate(admin(), "m1", "eve")
+      }
+
+      expect overturned.status() == 200
+    }
+
+    expect listed(game.get("/boards/b/leaders")) == "1 eve 1"
+    expect game.get("/matches/m1").json_at("scores.0.disqualified") == "false"
   })
 }

@@ -140,6 +140,17 @@ pub fn add_ban(edit state: State, id: Str, ban: Ban) {
   recount_ban(edit state, ban)
 }
 
+pub fn lift_ban(edit state: State, id: Str, overturning: Overturning) {
+  claim if (old state).has_right_sums() { state.has_right_sums() }
+  claim if (old state).has_right_tallies() and lookups.are_right(state.matches) {
+    state.has_right_tallies()
+  }
+
+  ban = state.bans.get(id) else panic("only a ban that was made is lifted")
+  state.lifts.insert(id, overturning)
+  recount_ban(edit state, ban)
+}
+
 fn recount_ban(edit state: State, ban: Ban) {
   (earliest, latest) = all_time()
   recount(edit state, ban.player, ban.from else earliest, ban.until else latest)

@@ -102,3 +102,4 @@ pub type Bans = store.Table<Text, Ban, store.InMemory, BanIndexes>
 pub data Overturning { reason: Text, by: Text, at: Moment }
 
 pub type Reinstatements = store.Table<DisqualificationId, Overturning>
+pub type Lifts = store.Table<Text, Overturning>

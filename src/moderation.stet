@@ -19,9 +19,9 @@ pub fn add_routes(edit router: http.Router<Text>) {
 pub type Reason = Text where 1 <= it.char_count() <= 1000
 data AboutScore is Json { match_id: Name, player: Name, reason: Reason }
 
-data OverturningView { reason: Text, by: Text, at: Moment }
+pub data OverturningView { reason: Text, by: Text, at: Moment }
 
-fn view_overturning(overturning: Overturning?) -> OverturningView? {
+pub fn view_overturning(overturning: Overturning?) -> OverturningView? {
   Overturning { reason, by, at } = try overturning
   OverturningView { reason, by, at }
 }

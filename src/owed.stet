@@ -5,7 +5,7 @@ part proofs/owed
 import time { Date }
 import ./board { Definition, Scoring }
 import ./ledger {
-  Bans, DisqualificationId, Disqualifications, Match, Matches, Reinstatements, Score,
+  Bans, DisqualificationId, Disqualifications, Lifts, Match, Matches, Reinstatements, Score,
 }
 import ./picking { AnyList, has_no_repeats, one_more_pick, same_picks }
 import ./rankings { EntrantKey, ShareKey }
@@ -17,6 +17,7 @@ pub spec data Ledger {
   disqualifications: Disqualifications,
   reinstatements: Reinstatements,
   bans: Bans,
+  lifts: Lifts,
 }
 
 pub spec fn Ledger.is_disqualified(self, id: Text, player: Text) -> Bool {
@@ -29,6 +30,7 @@ pub spec fn Ledger.is_disqualified(self, id: Text, player: Text) -> Bool {
 pub spec fn Ledger.is_banned(self, player: Text, ended_at: Moment) -> Bool {
   any id: Text {
     @bans.row(id) is some(ban)
+      and @lifts.row(id) is none
       and ban.player == player
       and not (ban.from is some(from) and ended_at < from)
       and not (ban.until is some(until) and ended_at >= until)

@@ -96,6 +96,11 @@ pub fn ban(client: TestClient, player: Str, from: Str? = none, until: Str? = non
   client.post("/bans", body.finish())
 }
 
+// `made` is the reply that made the ban.
+pub fn lift_ban(client: TestClient, made: Reply, reason: Str = "appeal") -> Reply {
+  client.post("/bans/{made.text_at("id")}/lift", json.object().put("reason", reason).finish())
+}
+
 // A reply's entries, as in "1 ann 90, 2 bo 50".
 pub fn listed(reply: Reply) -> Text {
   expect reply.status() == 200

@@ -21,6 +21,7 @@ pub type State {
     store.Table(),
   pub reinstatements: store.Table<DisqualificationId, Overturning> = store.Table(),
   pub bans: store.Table<Text, Ban, store.InMemory, BanIndexes> = store.Table(),
+  pub lifts: store.Table<Text, Overturning> = store.Table(),
   pub rosters: Rosters = Rosters(),
   pub rankings: Rankings = Rankings(),
   pub friends: store.Table<(Text, Text), Friend> = store.Table(),
@@ -42,6 +43,7 @@ pub spec fn State.ledger(self) -> Ledger {
     disqualifications: @disqualifications,
     reinstatements: @reinstatements,
     bans: @bans,
+    lifts: @lifts,
   }
 }
 
@@ -54,7 +56,7 @@ pub fn State.is_disqualified(self, id: Str, player: Str) -> Bool {
 
 // The player's bans that stand, each with its id.
 pub fn State.standing_bans(self, player: Str) -> List<(Text, Ban)> {
-  @bans.all_with_key(it => it.player, player).to_list()
+  @bans.all_with_key(it => it.player, player).to_list().filter(((id, _)) => not @lifts.has(id))
 }
 
 // Whether any standing ruling covers the player's score in a match, which ended at `ended_at`.
@@ -179,6 +181,7 @@ pub State is saved_state.Stored {
     proved require kept_bans
 
     overturnings_stay = after.reinstatements.all_old_rows(before.reinstatements, _ => false)
+      and after.lifts.all_old_rows(before.lifts, _ => false)
     kept_overturnings =
       tx.keeps_rule("an overturning is never edited or removed", overturnings_stay)
     proved require kept_overturnings
@@ -233,6 +236,7 @@ fn guard_roles(before: State, after: State, edit tx: Tx) {
     disqualifications,
     reinstatements,
     bans,
+    lifts,
     rosters,
     rankings: _,
     friends,
@@ -260,8 +264,10 @@ fn guard_roles(before: State, after: State, edit tx: Tx) {
   banned_by_moderator = bans.all_changes(before.bans, (_, _, _) => may_moderate)
   tx.guard_rule("only a moderator or an administrator bans a player", banned_by_moderator)
 
-  overturned_by_moderator =
-    reinstatements.all_changes(before.reinstatements, (_, _, _) => may_moderate)
+  overturned_by_moderator = reinstatements.all_changes(
+    before.reinstatements,
+    (_, _, _) => may_moderate,
+  ) and lifts.all_changes(before.lifts, (_, _, _) => may_moderate)
   tx.guard_rule("only a moderator or an administrator overturns a ruling", overturned_by_moderator)
 
   moved_by_game = rosters.moves.all_changes(before.rosters.moves, (_, _, _) => is_game_server)

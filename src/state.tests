@@ -28,6 +28,8 @@ fn allowed(make_edit: fn(edit State)) -> List<Role> {
   before.reinstatements.insert(("m1", "ann", 0), overturning)
   before.disqualifications.insert(("m1", "ann", 1), ruling)
   before.bans.insert("standing", ban)
+  before.bans.insert("lifted", ban)
+  before.lifts.insert("lifted", overturning)
   before.rosters.move_player("ann", "red", epoch)
 
   Role.all.filter(role => {
@@ -50,6 +52,8 @@ test "nobody can rewrite the ledger" {
 
   expect allowed(state => state.bans.remove("standing")) == []
   expect allowed(state => state.bans.put("standing", Ban { ..ban, until: epoch })) == []
+  expect allowed(state => state.lifts.remove("lifted")) == []
+  expect allowed(state => state.lifts.put("lifted", Overturning { ..overturning, by: "bo" })) == []
   expect allowed(state => { state.rosters = Rosters() }) == []
 }
 
@@ -69,6 +73,7 @@ test "each table is changed only by those whose job it is" {
   expect allowed(state => state.reinstatements.insert(("m1", "ann", 1), overturning))
     == [:moderator, :admin]
   expect allowed(state => state.bans.insert("new", ban)) == [:moderator, :admin]
+  expect allowed(state => state.lifts.insert("standing", overturning)) == [:moderator, :admin]
   expect allowed(state => counting.add_board(edit state, "new", daily_best, epoch)) == [:admin]
   expect allowed(state => state.boards.remove("b")) == [:admin]
   expect allowed(state => state.friends.insert(("player:ann", "bo"), Friend {})) == [:player]

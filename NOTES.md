@@ -1,7 +1,10 @@
 # Notes
 
 ## Open questions about the spec
-None.
+- **May matches stop a little sooner, to leave room for rulings?** An overturning has to work when
+  there's no room for more matches, and it brings rows back, but a full store lets a moderator add only
+  about a kilobyte. So new matches get 507 a little before the store's 75% of the memory limit: 1% and
+  16 MiB sooner, but not before 55%. A server that's already that full needs a higher limit before it can overturn much.
 
 ## What must always hold
 1. My points are exactly what the board's rule makes of my scores in its period: my best, my total,
@@ -54,7 +57,7 @@ None.
   refused if the player has too many matches to recount in one change (README.md, Size). Removing the
   boards, ruling, and defining them again gets around that.
 - A moderator can still make or overturn a ruling when the server has no room for more matches, up to
-  a lower limit (README.md, Size).
+  a lower limit (README.md, Size). New matches get 507 while there's still some room for that.
 - A player's scores are listed by `ended_at` and then by match id, both descending. Where equal scores
   compete for a place among their best, the one that ended earlier counts, and then the lower match id.
 - A list of scores gets 400 for a board of teams, or for a `day` without a daily `board`.

@@ -44,6 +44,59 @@ test "when a player moves as their match is posted, just the team on its record 
   })
 }
 
+test "when moderators ban, lift and reinstate at once, each is done once, and no score slips by" {
+  with_server(() => {
+    (game, mia) = (game_server(), scene.moderator())
+    define_board("b", spring, total)
+    play(game, "m1", [("ann", 1), ("bo", 1), ("eve", 1)])
+    mistake = scene.ban(mia, "ann")
+    expect rule_out(mia, "m1", "bo").status() == 201
+
+    replies = simulate(only: [], () => tasks.map_index(7, task => {
+      who = if task % 2 == 0 { mia } else { admin() }
+      match task {
+        0 | 1 => scene.ban(who, "eve")
+        2 | 3 => scene.lift_ban(who, mistake)
+        4 | 5 => scene.reinstate(who, "m1", "bo")
+        else => game.put("/matches/m2", results([("ann", 10), ("bo", 100), ("eve", 1000)]))
+      }
+    }))
+
+    expect replies[..2].map(reply => reply.status()).sorted() == [200, 201]
+    expect [0, 2, 4].all(at => replies[at].body == replies[at + 1].body)
+    expect listed(game.get("/boards/b/leaders")) == "1 bo 101, 2 ann 11"
+  })
+}
+
+test "whatever fails, a ruling or an overturning is on every board or on none" {
+  with_server(() => {
+    game = game_server()
+    define_board("season", spring, total)
+    define_board("day", daily, total)
+    play(game, "m1", [("ann", 3), ("bo", 2), ("eve", 1)])
+    mistake = scene.ban(admin(), "ann")
+    expect rule_out(admin(), "m1", "bo").status() == 201
+    replies = simulate(() => tasks.map_index(3, task => match task {
+      0 => scene.lift_ban(admin(), mistake)
+      1 => scene.reinstate(admin(), "m1", "bo")
+      else => scene.ban(admin(), "eve")
+    }))
+
+    is_lifted = admin().get("/bans?player=ann").contains("overturned")
+    is_reinstated = admin().get("/disqualifications").contains("overturned")
+    is_banned = admin().get("/bans?player=eve").int_at("bans.size") == 1
+    for at, is_saved in [is_lifted, is_reinstated, is_banned] {
+      expect is_saved or replies[at].end is not :status(200 | 201)
+    }
+
+    counted = [("ann", is_lifted), ("bo", is_reinstated), ("eve", not is_banned)].filter(it => it.1)
+    for board in ["season", "day"] {
+      expect scene.column(game.get("/boards/{board}/leaders"), "entries", "name")
+        == counted.map(it => it.0).join(", ")
+    }
+  })
+}
+
 fn write_number(game: TestClient, number: Int) -> Reply {
   match number {
     0 => game.put("/matches/m1", results([("ann", 10), ("bo", 10)]))

@@ -19,6 +19,9 @@ data Score { player: Text, points: Int }
 data Match is Json { mode: Text, scores: List<Score> }
 data Entry { rank: Int, name: Text, points: Int }
 data Standings is Json { entries: List<Entry> }
+data Ban is Json { id: Text }
+data Listed { points: Int }
+data Scores is Json { scores: List<Listed> }
 data Movement is Json { today: Entry }
 
 // Starts the server, and waits until it says that it's ready.
@@ -91,6 +94,12 @@ fn main() {
     .put("reason", "é".repeat(1000))
   _ = admin.post("/disqualifications", :json(ruling.finish()))
 
+  _ = admin.post("/reinstatements", :json(ruling.finish()))
+  reason = json.object().put("reason", "é".repeat(1000))
+  ban = admin.post_json<Ban>("/bans", reason.put("player", long_name(1)).finish())
+  _ = admin.post("/bans/{ban.id}/lift", :json(reason.finish()))
+  _ = admin.post("/disqualifications", :json(ruling.finish()))
+
   _ = exec.stop(server, :kill, 0s)
   server = start()
   while admin.get_json<BoardStatus>("/boards/{long_name(0)}").status != "ready" {
@@ -113,6 +122,11 @@ fn main() {
     if player.get_json<Movement>("/boards/{board}/movement").today != expected[0] {
       panic("a movement is wrong")
     }
+  }
+
+  behind = admin.get_json<Scores>("/players/{long_name(0)}/scores?board={long_name(0)}&limit=200")
+  if behind.scores.sum(score => score.points) != expected[0].points {
+    panic("the scores don't add up")
   }
 
   _ = admin.request("/boards/{long_name(0)}", web.Request { method: "DELETE" })

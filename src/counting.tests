@@ -11,7 +11,13 @@ type Pick = Int where 0 <= it <= 30
 data Played { day: DayOfMarch, scores: [(Value, Team?)?; 3] }
 
 // `batch` has the board count one match of its backlog.
-type Step = play(Played) | rule_out(Pick) | reinstate(Pick) | batch
+type Step =
+  | play(Played)
+  | rule_out(Pick)
+  | reinstate(Pick)
+  | ban(Person, DayOfMarch?, DayOfMarch?)
+  | lift(Pick)
+  | batch
 
 const overturning = Overturning { reason: "appeal", by: "mia", at: Moment.epoch() }
 
@@ -61,11 +67,31 @@ fn take_step(edit state: State, step: Step) {
         reinstate(edit state, standing[pick % standing.size], overturning)
       }
     }
+    :ban(person, first, end) => {
+      (from, until) =
+        (first.map(day => march(day).start_of_day()), end.map(day => march(day).start_of_day()))
+      ban = Ban {
+        player: person.name,
+        from,
+        until,
+        reason: "aimbot",
+        by: "mia",
+        at: Moment.epoch(),
+      }
+
+      add_ban(edit state, "ban{state.bans.size()}", ban)
+    }
+    :lift(pick) => {
+      standing = state.bans.all().keys().filter(id => not state.lifts.has(id))
+      if not standing.is_empty() {
+        lift_ban(edit state, standing[pick % standing.size], overturning)
+      }
+    }
     :batch => do_upkeep(edit state, "b", budget: 1)
   }
 }
 
-test "whatever happens while a board catches up, it ends as if it had always been there and no disqualified score had been posted" (
+test "whatever happens while a board catches up, it ends as if it had always been there and no score that's ruled out had been posted" (
   is_daily: Bool,
   rule: DayOfMarch,
   ranks: Entrants,
@@ -95,7 +121,8 @@ test "whatever happens while a board catches up, it ends as if it had always bee
   var clean = State {}
   add_board(edit clean, "b", definition, Moment.epoch())
   for (id, played) in state.matches.all().to_list() {
-    scores = played.scores.filter(score => not state.is_disqualified(id, score.player))
+    scores =
+      played.scores.filter(score => not state.is_ruled_out(id, score.player, played.ended_at))
     record_match(edit clean, id, Match { ..played, scores })
   }
 

@@ -20,7 +20,33 @@ data Rules { mode: Mode, period: Period, is_for_teams: Bool, rule: Rule }
 data Posted { id: Text, mode: Mode, player: Text, points: Int, hour: Int, team: Text? }
 data Moved { player: Text, team: Text?, hour: Int }
 
-data Model { hour: Int = 9, scores: List<Posted> = [], moves: List<Moved> = [] }
+// It covers the matches that ended from half past the hour `from`, until half past the hour
+// `until`.
+data Banned { id: Text, player: Text, from: Int?, until: Int? }
+
+// `disqualified` and `bans` have just the rulings that stand.
+data Model {
+  hour: Int = 9,
+  scores: List<Posted> = [],
+  moves: List<Moved> = [],
+  disqualified: List<Posted> = [],
+  bans: List<Banned> = [],
+}
+
+fn Model.is_covered(self, score: Posted) -> Bool {
+  @disqualified.has(score) or @bans.any(ban => {
+    ban.player == score.player and (ban.from else -1000) <= score.hour < (ban.until else 1000)
+  })
+}
+
+// The scores that a table goes by, as it stands at the end of that day.
+fn Model.counted_on(self, rules: Rules, today: Int) -> List<Posted> {
+  @scores.filter(score => {
+    score.mode == rules.mode
+      and rules.period.counts(score.hour.floor_div(24), today)
+      and not @is_covered(score)
+  })
+}
 
 // Whether a score from `day` is in the table as it stands at the end of `today`.
 fn Period.counts(self, day: Int, today: Int) -> Bool {
@@ -47,10 +73,7 @@ data Row { rank: Int, name: Text, points: Int }
 
 // The table as it stands at the end of that day.
 fn Model.table_on(self, rules: Rules, today: Int) -> List<Row> {
-  counted = @scores.filter(score => {
-    score.mode == rules.mode and rules.period.counts(score.hour.floor_div(24), today)
-  })
-
+  counted = @counted_on(rules, today)
   var points = Map<Text, Int>()
   for player in Person.all.map(person => person.name) {
     for name in if rules.is_for_teams { Team.all.map(team => team.name) } else { [player] } {
@@ -115,6 +138,14 @@ fn Model.compare(self, ann: TestClient, board: Str, rules: Rules, days_ago: Int)
     expect among_friends.int_at("entries.{at}.circle_rank") == first_of_tie + 1
   }
 
+  if not rules.is_for_teams {
+    behind = scene.admin().get("/players/ann/scores?board={board}&{on}")
+    expect_scores(behind, self, @scores_behind(rules, day, "ann"))
+    total =
+      List.filled_by(behind.int_at("scores.size"), at => behind.int_at("scores.{at}.points")).sum()
+    expect total == (today.first_where(row => row.name == "ann")?.points else 0)
+  }
+
   names = if rules.is_for_teams {
     Team.all.map(team => team.name)
   } else {
@@ -134,6 +165,30 @@ fn Model.compare(self, ann: TestClient, board: Str, rules: Rules, days_ago: Int)
   }
 }
 
+// A score is among a player's best few if fewer than that many of theirs come before it.
+fn Model.scores_behind(self, rules: Rules, day: Int, player: Str) -> List<Posted> {
+  own = @counted_on(rules, day).filter(score => score.player == player)
+  own.filter(score => {
+    ahead = own.count(
+      other => (-other.points, other.hour, other.id[..]) < (-score.points, score.hour, score.id[..])
+    )
+    match rules.rule {
+      :best => ahead < 1
+      :total => true
+      :best_two => ahead < 2
+    }
+  })
+}
+
+fn expect_scores(reply: Reply, model: Model, scores: [Posted]) {
+  expect reply.int_at("scores.size") == scores.size
+  for at, score in scores.sorted_by(score => (score.hour, score.id[..])).reversed() {
+    expect reply.text_at("scores.{at}.match_id") == score.id
+      and reply.int_at("scores.{at}.points") == score.points
+    expect reply.json_at("scores.{at}.disqualified") == "{model.is_covered(score)}"
+  }
+}
+
 fn expect_rows(reply: Reply, rows: [Row], ranked: Int) {
   expect listed(reply) == shown(rows) and reply.int_at("ranked") == ranked
 }
@@ -148,6 +203,9 @@ data Round {
   points: [Value?; 4],
   lateness: Lateness,
   disqualified: Pick?,
+  reinstated: Pick?,
+  banned: (Person, Pick?, Pick?)?,
+  lifted: Pick?,
   has_pause: Bool,
 }
 
@@ -183,10 +241,48 @@ fn Model.play_round(edit self, game: TestClient, id: Str, round: Round) {
   move_clock(1h)
   if not scores.is_empty() { play(game, id, scores, "{ended_at}", round.mode.name) }
 
-  // The model forgets a disqualified score altogether.
   if round.disqualified is some(pick) and not @scores.is_empty() {
-    score = @scores.remove(pick % @scores.size)
-    expect rule_out(scene.admin(), score.id, score.player).status() == 201
+    score = @scores[pick % @scores.size]
+    is_new = not @disqualified.has(score)
+    expect rule_out(scene.admin(), score.id, score.player).status()
+      == if is_new { 201 } else { 200 }
+    if is_new { @disqualified.push(score) }
+  }
+
+  if round.banned is some((person, from, until)) {
+    @ban(person.name, @hour_of(from), @hour_of(until))
+  }
+
+  // The model forgets an overturned ruling altogether.
+  if round.reinstated is some(pick) and not @disqualified.is_empty() {
+    score = @disqualified.remove(pick % @disqualified.size)
+    expect scene.reinstate(scene.admin(), score.id, score.player).status() == 200
+  }
+
+  if round.lifted is some(pick) and not @bans.is_empty() {
+    lifted = @bans.remove(pick % @bans.size)
+    expect scene.admin().post("/bans/{lifted.id}/lift", `{"reason":"appeal"}`).status() == 200
+  }
+}
+
+// A ban's end is just when some match ended, or else when one soon may.
+fn Model.hour_of(self, end: Pick?) -> Int? {
+  pick = try end
+  @scores.get(pick)?.hour else @hour + pick % 4
+}
+
+fn Model.ban(edit self, player: Str, from: Int?, until: Int?) {
+  ends = [from, until].map(end => end.map(hour => "{moment_at(hour) + 30m}"))
+  reply = scene.ban(scene.admin(), player, ends[0], ends[1])
+  if from is some(first) and until is some(last) and first >= last {
+    expect reply.status() == 400
+  } else if @bans.first_where(
+    ban => ban.player == player and ban.from == from and ban.until == until
+  ) is some(same) {
+    expect reply.status() == 200 and reply.text_at("id") == same.id
+  } else {
+    expect reply.status() == 201
+    @bans.push(Banned { id: reply.text_at("id"), player, from, until })
   }
 }
 
@@ -201,7 +297,7 @@ fn Rules.define(self, name: Str) {
   define_board(name, @period.as_json(), scoring, ranks, @mode.name)
 }
 
-// All of the boards run side by side, so that one match or disqualification reaches several.
+// All of the boards run side by side, so that one match or ruling reaches several.
 fn expect_agreement(boards: [Rules], before_boards: [Round], rounds: [Round]) {
   scene.with_server(() => {
     game = game_server()
@@ -219,6 +315,11 @@ fn expect_agreement(boards: [Rules], before_boards: [Round], rounds: [Round]) {
     for at, round in rounds {
       model.play_round(game, "m{at}", round)
       for number, rules in boards { model.compare(ann, "b{number}", rules, days_ago: 0) }
+      expect_scores(
+        game.get("/players/ann/scores"),
+        model,
+        model.scores.filter(score => score.player == "ann"),
+      )
       if round.has_pause {
         model.hour += 13
         move_clock(13h)
@@ -253,6 +354,10 @@ fn busy_round(edit rng: random.Rng) -> Round {
     points,
     lateness: Lateness(rng.below(4)),
     disqualified: Pick.of(rng.below(60)),
+    reinstated: Pick.of(rng.below(150)),
+    banned: Person.all.get(rng.below(10))
+      .map(person => (person, Pick.of(rng.below(45)), Pick.of(rng.below(45)))),
+    lifted: Pick.of(rng.below(120)),
     has_pause: rng.below(5) == 0,
   }
 }

@@ -88,17 +88,19 @@ fn main() {
 
   // The last board has them all to catch up on.
   define_board(admin, 0)
+  reason = "é".repeat(1000)
   ruling = json.object()
     .put("match_id", long_name(0))
     .put("player", long_name(0))
-    .put("reason", "é".repeat(1000))
-  _ = admin.post("/disqualifications", :json(ruling.finish()))
+    .put("reason", reason)
+    .finish()
+  _ = admin.post("/disqualifications", :json(ruling))
 
-  _ = admin.post("/reinstatements", :json(ruling.finish()))
-  reason = json.object().put("reason", "é".repeat(1000))
-  ban = admin.post_json<Ban>("/bans", reason.put("player", long_name(1)).finish())
-  _ = admin.post("/bans/{ban.id}/lift", :json(reason.finish()))
-  _ = admin.post("/disqualifications", :json(ruling.finish()))
+  _ = admin.post("/reinstatements", :json(ruling))
+  new_ban = json.object().put("player", long_name(1)).put("reason", reason).finish()
+  ban = admin.post_json<Ban>("/bans", new_ban)
+  _ = admin.post("/bans/{ban.id}/lift", :json(json.object().put("reason", reason).finish()))
+  _ = admin.post("/disqualifications", :json(ruling))
 
   _ = exec.stop(server, :kill, 0s)
   server = start()

@@ -9,11 +9,12 @@ import time { Date }
 import ./board { Definition, all_time }
 import ./ledger {
   Ban, Disqualification, DisqualificationId, Match, Matches, Overturning, Position, Score,
+  any_covers,
 }
 import ./lookups
 import ./names { Name }
 import ./owed { Ledger, all_listed, earned_in, one_more_match, same_scores }
-import ./picking { has_no_repeats, picks_by_key }
+import ./picking { has_no_repeats, picks_are_distinct, picks_by_key }
 import ./rankings { RankingId, Share, ShareKey }
 import ./state { Backlog, Board, Stage, State }
 import ./tally { Earned, Tally, is_tally_of, takes_in }
@@ -50,7 +51,6 @@ pub fn record_match(edit state: State, id: Str, played: Match) {
 // for teams and the player had none.
 fn share_of(name: Str, definition: Definition, played: Match, score: Score) -> Share? {
   claim if result is some(share) { share.ranking.board == name and share.player == score.player }
-  claim if result is some(share) { is_place_on(definition, share) }
   claim if played.is_well_formed() and played.mode == definition.mode and played.scores.has(score) {
     every key: ShareKey {
       if key.0 == name and key.3 == score.player {
@@ -111,6 +111,7 @@ pub fn disqualify(
 
   key: DisqualificationId = (id, player, state.disqualifications.count_under((id, player)))
   state.disqualifications.insert(key, ruling)
+  proof score_was_ruled(old state, state, key)
   recount_score(edit state, id, player)
   key
 }
@@ -122,10 +123,16 @@ pub fn reinstate(edit state: State, key: DisqualificationId, overturning: Overtu
   }
 
   state.reinstatements.insert(key, overturning)
+  proof score_was_ruled(old state, state, key)
   recount_score(edit state, key.0, key.1)
 }
 
 fn recount_score(edit state: State, id: Str, player: Str) {
+  claim if (old state).has_right_sums() { state.has_right_sums() }
+  claim if awaits_score_recount(old state, id, player) and lookups.are_right(state.matches) {
+    state.has_right_tallies()
+  }
+
   ended_at = state.matches.get(id)?.ended_at else panic("a ruling is about a match that was posted")
   recount(edit state, player, ended_at, ended_at)
 }
@@ -137,6 +144,7 @@ pub fn add_ban(edit state: State, id: Str, ban: Ban) {
   }
 
   state.bans.insert(id, ban)
+  proof ban_was_ruled(old state, state, id, ban)
   recount_ban(edit state, ban)
 }
 
@@ -148,32 +156,94 @@ pub fn lift_ban(edit state: State, id: Str, overturning: Overturning) {
 
   ban = state.bans.get(id) else panic("only a ban that was made is lifted")
   state.lifts.insert(id, overturning)
+  proof ban_was_ruled(old state, state, id, ban)
   recount_ban(edit state, ban)
 }
 
 fn recount_ban(edit state: State, ban: Ban) {
-  (earliest, latest) = all_time()
-  recount(edit state, ban.player, ban.from else earliest, ban.until else latest)
+  claim if (old state).has_right_sums() { state.has_right_sums() }
+  claim if awaits_ban_recount(old state, ban) and lookups.are_right(state.matches) {
+    state.has_right_tallies()
+  }
+
+  recount(edit state, ban.player, ban.from else all_time().0, ban.until else all_time().1)
 }
 
 // Counts afresh each tally that the player's scores from `first` through `last` go toward.
 fn recount(edit state: State, player: Str, first: Moment, last: Moment) {
+  claim if (old state).has_right_sums() { state.has_right_sums() }
+  claim if awaits_recount(old state, player, first, last) and lookups.are_right(state.matches) {
+    state.has_right_tallies()
+  }
+
+  spec was_right = awaits_recount(state, player, first, last) and lookups.are_right(state.matches)
   stale = stale_boards(state, player, first, last)
+  prove if was_right { is_right_but_for(state, stale, player) } by {
+    unfold awaits_recount(state, player, first, last)
+  }
+
   from = stale.map(it => it.from).min() else return
   through = stale.map(it => it.through).max() else return
 
   // A cheat may have a great many scores, so they're read once for all of the boards, and gone
   // through once for all of a board's days and teams.
-  histories = valid_scores(state, player, stale.map(it => it.board.definition.mode), from, through)
-  for it in stale {
-    for place, scores in it.scores_by_place(histories[it.board.definition.mode], player) {
-      share = Share {
-        ranking: RankingId { board: it.name, start: place.start },
-        entrant: place.entrant,
-        player,
-      }
+  modes = stale.map(it => it.board.definition.mode)
+  histories = valid_scores(state, player, modes, from, through)
+  for at, it in stale {
+    invariant state.rankings.keeps_sums(old state.rankings)
+    invariant if was_right { is_right_but_for(state, stale[at..], player) }
 
-      state.rankings.recount(share, it.board.definition.scoring, scores)
+    history = histories[it.board.definition.mode]
+    prove from <= it.from and it.through <= through and modes[at] == it.board.definition.mode
+    prove if was_right {
+      is_history(history, state.ledger(), player, it.board.definition.mode, from, through)
+    }
+
+    prove if was_right { it.is_ready_in(state, history, player) }
+    recount_board(edit state, it, history, player)
+  }
+}
+
+fn recount_board(edit state: State, stale: Stale, history: [PastScore], player: Str) {
+  claim state.rankings.keeps_sums(old state.rankings)
+  claim if stale.is_ready_in(old state, history, player) {
+    every key: ShareKey {
+      if (old state).has_right_tally(key) or stale.has_share(key, player) {
+        state.has_right_tally(key)
+      }
+    }
+  }
+
+  spec was_ready = stale.is_ready_in(state, history, player)
+  by_place = stale.scores_by_place(history, player)
+  for place, scores in by_place {
+    invariant state.rankings.keeps_sums(old state.rankings)
+    invariant if was_ready {
+      every key: ShareKey {
+        if (old state).has_right_tally(key)
+            or (stale.has_share(key, player) and not _rest.has(place_of(key))) {
+          state.has_right_tally(key)
+        }
+      }
+    }
+
+    share = Share {
+      ranking: RankingId { board: stale.name, start: place.start },
+      entrant: place.entrant,
+      player,
+    }
+
+    state.rankings.recount(share, stale.board.definition.scoring, scores)
+    prove if was_ready { state.has_right_tally(share.key()) } by {
+      recounted(
+        state.ledger(),
+        stale,
+        place,
+        player,
+        share.key(),
+        history,
+        state.rankings.tallies.row(share.key()),
+      )
     }
   }
 }
@@ -185,32 +255,136 @@ data Place { start: Date, entrant: Text }
 data Stale { name: Text, board: Board, places: Set<Place>, from: Moment, through: Moment }
 
 fn stale_boards(state: State, player: Str, first: Moment, last: Moment) -> List<Stale> {
-  changed =
-    lookups.with_player(state.matches, player, first, last).map(id => read_score(state, player, id))
-  state.boards.all().to_list().filter_map(((name, board)) => {
-    if board.stage is :removing { return none }
-    var places = Set<Place>()
-    for (mode, past) in changed {
-      if mode == board.definition.mode and past.place_on(board.definition, player) is some(place) {
-        places.add(place)
+  claim every it in result {
+    identical(state.boards.row(it.name), some(it.board)) and it.spans_its_places(player)
+  }
+
+  claim if lookups.are_right(state.matches) {
+    every key: ShareKey {
+      if reaches(state, player, first, last, key) { result.any(it => it.has_share(key, player)) }
+    }
+  }
+
+  changed = all_scores(state, player, first, last)
+  boards = state.boards.all().to_list()
+  var stale = List<Stale>()
+  for at, (name, board) in boards {
+    invariant every it in stale {
+      identical(state.boards.row(it.name), some(it.board)) and it.spans_its_places(player)
+    }
+
+    invariant if lookups.are_right(state.matches) {
+      every key: ShareKey {
+        if boards[..at].any(row => row.0 == key.0) and reaches(state, player, first, last, key) {
+          stale.any(it => it.has_share(key, player))
+        }
       }
     }
 
-    spans = places.map(place => board.definition.period.span_from(place.start))
-    Stale {
-      name,
-      board,
-      places,
-      from: try spans.map(span => span.0).min(),
-      through: try spans.map(span => span.1).max(),
+    if board.stage is :removing { continue }
+    places = places_reached(changed, board.definition, player)
+    prove every key: ShareKey {
+      if lookups.are_right(state.matches)
+          and key.0 == name
+          and reaches(state, player, first, last, key) {
+        places.has(place_of(key))
+      }
     }
-  })
+
+    if Stale.of(name, board, places) is some(it) { stale.push(it) }
+  }
+
+  stale
+}
+
+fn places_reached(scores: [(Name, PastScore)], definition: Definition, player: Str) -> Set<Place> {
+  claim every place in result { is_place_on(definition, place, player) }
+  claim every (mode, past) in scores, place: Place {
+    if mode == definition.mode and past.goes_to(place, definition, player) { result.has(place) }
+  }
+
+  var places = Set<Place>()
+  for at, (mode, past) in scores {
+    invariant every place in places { is_place_on(definition, place, player) }
+    invariant every done in scores[..at], place: Place {
+      if done.0 == definition.mode and done.1.goes_to(place, definition, player) {
+        places.has(place)
+      }
+    }
+
+    if mode == definition.mode and past.place_on(definition, player) is some(place) {
+      places.add(place)
+    }
+  }
+
+  places
+}
+
+// Returns none if there are no places.
+fn Stale.of(name: Str, board: Board, places: Set<Place>) -> Stale? {
+  claim match result {
+    some(it) => it.name == name
+      and identical(it.board, board)
+      and identical(it.places, places)
+      and every place in places { it.spans(place) }
+    none => every place: Place { not places.has(place) }
+  }
+
+  spans = places.keys().map(place => board.definition.period.span_from(place.start))
+  Stale {
+    name,
+    board,
+    places,
+    from: try spans.map(span => span.0).min(),
+    through: try spans.map(span => span.1).max(),
+  }
+}
+
+// What each place gets from the player's scores in the board's mode, which may be nothing.
+fn Stale.scores_by_place(self, history: [PastScore], player: Str) -> Map<Place, List<Earned>> {
+  claim every place: Place { result.has(place) == @places.has(place) }
+  claim every place, scores in result {
+    scores == history.filter_map(past => @earned_at(place, past, player))
+  }
+
+  var found = Map<Place, List<Earned>>()
+  for place in @places { found[place] = [] }
+  for at, past in history {
+    invariant every place: Place { found.has(place) == @places.has(place) }
+    invariant every place, scores in found {
+      scores == history[..at].filter_map(done => @earned_at(place, done, player))
+    }
+
+    if not (@from <= past.position.ended_at <= @through) or @board.has_yet_to_count(past.position) {
+      continue
+    }
+
+    place = past.place_on(@board.definition, player) else continue
+    edit scores = found.get(place) else continue
+    scores.push(past.earned)
+  }
+
+  found
 }
 
 pub data PastScore { position: Position, team: Name?, earned: Earned }
 
+fn PastScore.place_on(self, definition: Definition, player: Str) -> Place? {
+  claim every place: Place {
+    (result == some(place)) == @goes_to(place, definition, player)
+  }
+
+  start = try definition.period.start_for(@earned.day)
+  match definition.ranks {
+    :players => Place { start, entrant: player }
+    :teams => Place { start, entrant: try @team }
+  }
+}
+
 // Returns the match's mode too.
 fn read_score(state: State, player: Str, id: Str) -> (Name, PastScore) {
+  claim past_score(state.matches, player, id) == some(result)
+
   found = state.matches.read(id, played => {
     score = played.score_of(player) else panic("the index has the match under this player")
     earned = Earned { points: score.points, day: played.day() }
@@ -220,12 +394,35 @@ fn read_score(state: State, player: Str, id: Str) -> (Name, PastScore) {
   found else panic("the index has just found it")
 }
 
-fn PastScore.place_on(self, definition: Definition, player: Str) -> Place? {
-  start = try definition.period.start_for(@earned.day)
-  match definition.ranks {
-    :players => Place { start, entrant: player }
-    :teams => Place { start, entrant: try @team }
+// The player's scores in that span of time, each with its mode, whether they count or not.
+fn all_scores(state: State, player: Str, from: Moment, through: Moment) -> List<(Name, PastScore)> {
+  claim every id: Text {
+    if lookups.are_right(state.matches)
+        and past_score(state.matches, player, id) is some(found)
+        and from <= found.1.position.ended_at <= through {
+      result.has(found)
+    }
   }
+
+  matches_of(state, player, from, through).map(id => read_score(state, player, id))
+}
+
+fn matches_of(state: State, player: Str, from: Moment, through: Moment) -> List<Text> {
+  claim if lookups.are_right(state.matches) { has_no_repeats(result) }
+  claim every id: Text {
+    if lookups.are_right(state.matches)
+        and past_score(state.matches, player, id) is some(found)
+        and from <= found.1.position.ended_at <= through {
+      result.has(id)
+    }
+  }
+
+  ids = lookups.with_player(state.matches, player, from, through)
+  prove if lookups.are_right(state.matches) {
+    lookups.has_all_with_player(ids, state.matches.entries(), player, from, through)
+  }
+
+  ids
 }
 
 // For each of those modes, the player's scores in that span of time that aren't ruled out.
@@ -236,28 +433,35 @@ fn valid_scores(
   from: Moment,
   through: Moment,
 ) -> Map<Name, List<PastScore>> {
-  var found = Map.of(modes, mode => (mode, List<PastScore>()))
-  for id in lookups.with_player(state.matches, player, from, through) {
-    (mode, past) = read_score(state, player, id)
-    edit scores = found.get(mode) else continue
-    if not state.is_ruled_out(id, player, past.position.ended_at) { scores.push(past) }
+  claim if lookups.are_right(state.matches) {
+    every mode, scores in result {
+      is_history(scores, state.ledger(), player, mode, from, through)
+    }
   }
 
-  found
-}
-
-// What each place gets from the player's scores in the board's mode, which may be nothing.
-fn Stale.scores_by_place(self, history: [PastScore], player: Str) -> Map<Place, List<Earned>> {
-  var found = Map<Place, List<Earned>>()
-  for place in @places { found[place] = [] }
-  for past in history {
-    if not (@from <= past.position.ended_at <= @through) or @board.has_yet_to_count(past.position) {
-      continue
+  ids = matches_of(state, player, from, through)
+  bans = state.standing_bans(player)
+  var found = Map<Name, List<PastScore>>()
+  for mode in modes { found[mode] = [] }
+  for at, id in ids {
+    invariant every mode, scores in found {
+      scores == ids[..at].filter_map(done => valid_score(state.ledger(), player, mode, done))
     }
 
-    place = past.place_on(@board.definition, player) else continue
-    edit scores = found.get(place) else continue
-    scores.push(past.earned)
+    (mode, past) = read_score(state, player, id)
+    ended_at = past.position.ended_at
+    edit scores = found.get(mode) else continue
+    if not state.is_disqualified(id, player) and not any_covers(bans, ended_at) {
+      scores.push(past)
+    }
+  }
+
+  prove every mode, scores in found {
+    if lookups.are_right(state.matches) {
+      is_history(scores, state.ledger(), player, mode, from, through)
+    }
+  } by {
+    makes_history(ids, scores, state.ledger(), player, mode, from, through)
   }
 
   found

@@ -89,6 +89,10 @@ pub fn Ban.covers(self, ended_at: Moment) -> Bool {
   (@from is not some(from) or from <= ended_at) and (@until is not some(until) or ended_at < until)
 }
 
+pub fn any_covers(bans: [(Text, Ban)], ended_at: Moment) -> Bool {
+  bans.any(row => row.1.covers(ended_at))
+}
+
 pub data BanIndexes { player: store.Index<Text> }
 
 pub BanIndexes is store.Indexes<Text, Ban> {

@@ -21,6 +21,7 @@ pub spec data Ledger {
 }
 
 pub spec fn Ledger.is_disqualified(self, id: Text, player: Text) -> Bool {
+  opaque
   any number: Int {
     @disqualifications.row((id, player, number)) is not none
       and @reinstatements.row((id, player, number)) is none
@@ -28,6 +29,7 @@ pub spec fn Ledger.is_disqualified(self, id: Text, player: Text) -> Bool {
 }
 
 pub spec fn Ledger.is_banned(self, player: Text, ended_at: Moment) -> Bool {
+  opaque
   any id: Text {
     @bans.row(id) is some(ban)
       and @lifts.row(id) is none

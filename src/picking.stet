@@ -78,6 +78,29 @@ pub proof fn picks_by_key<T: Exact, K: Key, V: Exact>(
   claim identical(rows.map(key).filter_map(by_key), rows.filter_map(by_row))
 }
 
+// Values that each carry the key they were picked for are as distinct as those keys.
+pub proof fn picks_are_distinct<K: Key, V: Exact>(
+  keys: [K],
+  pick: fn(K) -> V?,
+  key_of: fn(V) -> K,
+) {
+  require has_no_repeats(keys)
+  require every key in keys { pick(key) is not some(value) or key_of(value) == key }
+  claim keys.filter_map(pick).all_distinct(key_of)
+  decreases keys.size
+
+  last = keys.last() else return
+  rest = keys[..keys.size - 1]
+  picks_are_distinct(rest, pick, key_of)
+  prove every key in rest { key != last }
+  if pick(last) is some(value) {
+    prove identical(keys.filter_map(pick), rest.filter_map(pick) + [value])
+    distinct_push(rest.filter_map(pick), value, key_of)
+  } else {
+    prove identical(keys.filter_map(pick), rest.filter_map(pick))
+  }
+}
+
 proof fn copies_picked<K: Key, V: Exact>(keys: [K], pick: fn(K) -> V?, value: V) {
   claim keys.filter_map(pick).count_of(value)
     == keys.count(key => identical(pick(key), some(value)))

@@ -6,7 +6,7 @@ import server/store
 import ./board { Definition }
 import ./ledger {
   Ban, BanIndexes, Disqualification, DisqualificationId, DisqualificationIndexes, Match,
-  MatchIndexes, Overturning, Position, ScoreId,
+  MatchIndexes, Overturning, Position, ScoreId, any_covers,
 }
 import ./lookups
 import ./owed { Ledger }
@@ -56,6 +56,10 @@ pub fn State.is_disqualified(self, id: Str, player: Str) -> Bool {
 
 // The player's bans that stand, each with its id.
 pub fn State.standing_bans(self, player: Str) -> List<(Text, Ban)> {
+  claim every ended_at: Moment {
+    any_covers(result, ended_at) == @ledger().is_banned(player, ended_at)
+  }
+
   @bans.all_with_key(it => it.player, player).to_list().filter(((id, _)) => not @lifts.has(id))
 }
 
@@ -63,7 +67,7 @@ pub fn State.standing_bans(self, player: Str) -> List<(Text, Ban)> {
 pub fn State.is_ruled_out(self, id: Str, player: Str, ended_at: Moment) -> Bool {
   claim result == @ledger().rules_out(id, player, ended_at)
 
-  @is_disqualified(id, player) or @standing_bans(player).any(((_, ban)) => ban.covers(ended_at))
+  @is_disqualified(id, player) or any_covers(@standing_bans(player), ended_at)
 }
 
 // Each stored tally is the one that the ledger owes, and a board that's gone has left none behind.

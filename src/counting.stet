@@ -178,6 +178,8 @@ fn recount(edit state: State, player: Str, first: Moment, last: Moment) {
 
   spec was_right = awaits_recount(state, player, first, last) and lookups.are_right(state.matches)
   stale = stale_boards(state, player, first, last)
+
+  // Any tally that may be wrong is at one of these boards' places.
   prove if was_right { is_right_but_for(state, stale, player) } by {
     unfold awaits_recount(state, player, first, last)
   }
@@ -190,16 +192,9 @@ fn recount(edit state: State, player: Str, first: Moment, last: Moment) {
   modes = stale.map(it => it.board.definition.mode)
   histories = valid_scores(state, player, modes, from, through)
   for at, it in stale {
-    invariant state.rankings.keeps_sums(old state.rankings)
     invariant if was_right { is_right_but_for(state, stale[at..], player) }
 
     history = histories[it.board.definition.mode]
-    prove from <= it.from and it.through <= through and modes[at] == it.board.definition.mode
-    prove if was_right {
-      is_history(history, state.ledger(), player, it.board.definition.mode, from, through)
-    }
-
-    prove if was_right { it.is_ready_in(state, history, player) }
     recount_board(edit state, it, history, player)
   }
 }
@@ -304,14 +299,7 @@ fn places_reached(scores: [(Name, PastScore)], definition: Definition, player: S
   }
 
   var places = Set<Place>()
-  for at, (mode, past) in scores {
-    invariant every place in places { is_place_on(definition, place, player) }
-    invariant every done in scores[..at], place: Place {
-      if done.0 == definition.mode and done.1.goes_to(place, definition, player) {
-        places.has(place)
-      }
-    }
-
+  for (mode, past) in scores {
     if mode == definition.mode and past.place_on(definition, player) is some(place) {
       places.add(place)
     }
@@ -350,7 +338,6 @@ fn Stale.scores_by_place(self, history: [PastScore], player: Str) -> Map<Place, 
   var found = Map<Place, List<Earned>>()
   for place in @places { found[place] = [] }
   for at, past in history {
-    invariant every place: Place { found.has(place) == @places.has(place) }
     invariant every place, scores in found {
       scores == history[..at].filter_map(done => @earned_at(place, done, player))
     }

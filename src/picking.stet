@@ -92,13 +92,7 @@ pub proof fn picks_are_distinct<K: Key, V: Exact>(
   last = keys.last() else return
   rest = keys[..keys.size - 1]
   picks_are_distinct(rest, pick, key_of)
-  prove every key in rest { key != last }
-  if pick(last) is some(value) {
-    prove identical(keys.filter_map(pick), rest.filter_map(pick) + [value])
-    distinct_push(rest.filter_map(pick), value, key_of)
-  } else {
-    prove identical(keys.filter_map(pick), rest.filter_map(pick))
-  }
+  if pick(last) is some(value) { distinct_push(rest.filter_map(pick), value, key_of) }
 }
 
 proof fn copies_picked<K: Key, V: Exact>(keys: [K], pick: fn(K) -> V?, value: V) {

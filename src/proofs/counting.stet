@@ -177,10 +177,6 @@ proof fn score_was_ruled(was: State, now: State, key: DisqualificationId) {
     }
   }
 
-  prove every player: Text, ended_at: Moment {
-    now.ledger().is_banned(player, ended_at) == was.ledger().is_banned(player, ended_at)
-  }
-
   if was.has_right_tallies() and now.matches.row(key.0) is some(played) {
     others_stay(was, now, key.1, played.ended_at, played.ended_at)
   }
@@ -191,10 +187,6 @@ proof fn ban_was_ruled(was: State, now: State, id: Text, ban: Ban) {
   require now.bans.differs_only_at(was.bans, id), now.lifts.differs_only_at(was.lifts, id)
   require now.bans.row(id) == some(ban), was.bans.row(id) is none or was.bans.row(id) == some(ban)
   claim if was.has_right_tallies() { awaits_ban_recount(now, ban) }
-
-  prove every match_id: Text, player: Text {
-    now.ledger().is_disqualified(match_id, player) == was.ledger().is_disqualified(match_id, player)
-  }
 
   prove every player: Text, ended_at: Moment {
     if player != ban.player or not ban.covers(ended_at) {

@@ -4,7 +4,8 @@
 - **May matches stop a little sooner, to leave room for rulings?** An overturning has to work when
   there's no room for more matches, and it brings rows back, but a full store lets a moderator add only
   about a kilobyte. So new matches get 507 a little before the store's 75% of the memory limit: 1% and
-  16 MiB sooner, but not before 55%. A server that's already that full needs a higher limit before it can overturn much.
+  16 MiB sooner, but not before 55%. A server that's at 75% already, or gets there by other writes,
+  needs a higher limit before it can overturn much.
 
 ## What must always hold
 1. My points are exactly what the board's rule makes of my scores in its period: my best, my total,

@@ -1,11 +1,11 @@
 # Notes
 
 ## Open questions about the spec
-- **May matches stop a little sooner, to leave room for rulings?** An overturning has to work when
-  there's no room for more matches, and it brings rows back, but a full store lets a moderator add only
-  about a kilobyte. So new matches get 507 a little before the store's 75% of the memory limit: 1% and
-  16 MiB sooner, but not before 55%. A server that's at 75% already, or gets there by other writes,
-  needs a higher limit before it can overturn much.
+- **May a change of team be dated back past a match that's already posted?** The ticket on `since`
+  would accept it, but rule 4 can't then hold: either the score counts for a team that its player wasn't
+  in, or earned points move. So that change gets 409 `already_played`, and the message says when the
+  latest such match ended. A `since` after that works. A game server that's catching up, or loading a
+  past season, has to send each change before the matches that follow it.
 
 ## What must always hold
 1. My points are exactly what the board's rule makes of my scores in its period: my best, my total,
@@ -21,6 +21,9 @@
 7. The scores listed for a board add up to my points on it.
 8. Only game servers post scores, only moderators and administrators make, list or overturn rulings,
    and only administrators define boards.
+9. A change of team that's refused changes nothing, and sending an accepted one again straight away
+   changes nothing more.
+10. No change of team is ever erased or rewritten.
 
 ## Other rules
 - A team's points are the sum, over its players, of what the board's rule makes of each one's scores
@@ -40,10 +43,20 @@
 - A score counts on the day that its match ended, however late it's posted, even after its season.
 - A match with no `ended_at`, or one up to a minute ahead of the server's clock, ended when it arrived.
   One that's further ahead is refused.
-- A change of team takes effect when it's received, and can't be backdated. A score from a player who
-  had no team then counts on no board of teams.
+- A change of team is dated `since`, and counts from that very moment. With no `since`, or one up to a
+  minute ahead of the server's clock, it's dated when it's received. A `since` that's further ahead,
+  malformed, empty or before the year 0 gets 400.
+- A `since` before the date of the player's latest change gets 409 `out_of_order`, whichever team it
+  names. The latest is the one that was received last, and it wins over another with the same date.
+- Otherwise, a `since` with the team that the player is in, or for leaving when they're in none, gets 204
+  and isn't a change.
+- Any other `since` in the past gets 409 `already_played` if a posted match that ended then or later
+  records the player in another team, or in none. That goes for every mode, and for a score that a ruling
+  covers, since it may count again.
+- A score from a player who had no team when the match ended counts on no board of teams.
 - If the clock is set back to before a change of team, a match that ends as it arrives goes to the new
-  team. One with an earlier `ended_at` goes by the change's date, until the change is sent again.
+  team. One with an earlier `ended_at` goes by the change's date, until the change is sent again with no
+  `since`. Until then, or until the clock catches up, any `since` for that player is refused.
 - A ban covers each score of its player, in every mode, whose match ended at or after `from` and before
   `until`, whenever it's posted. An end that's left out is open, and `from` has to be before `until`.
 - A score under a ban shows as `disqualified`, and can be disqualified by itself too. Its match is still
@@ -58,7 +71,9 @@
   refused if the player has too many matches to recount in one change (README.md, Size). Removing the
   boards, ruling, and defining them again gets around that.
 - A moderator can still make or overturn a ruling when the server has no room for more matches, up to
-  a lower limit (README.md, Size). New matches get 507 while there's still some room for that.
+  a lower limit (README.md, Size). To leave room for that, new matches get 507 a little before the
+  store's 75% of the memory limit: 1% and 16 MiB sooner, but not before 55%. A server that gets to 75% by
+  other writes needs a higher limit before it can overturn much.
 - A player's scores are listed by `ended_at` and then by match id, both descending. Where equal scores
   compete for a place among their best, the one that ended earlier counts, and then the lower match id.
 - A list of scores gets 400 for a board of teams, or for a `day` without a daily `board`.

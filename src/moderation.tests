@@ -172,8 +172,7 @@ test "a reinstatement overturns the latest disqualification, once, and the log k
 const old_data = embed "../test/old-data/"
 
 test "a disqualification that an older build saved still stands, and can be overturned" {
-  paths = old_data.map(file => "data/{file.0}")
-  scene.with_saved_files(List.filled_by(paths.size, at => (paths[at][..], old_data[at].1)), () => {
+  scene.with_saved_data(old_data, () => {
     expect listed(admin().get("/boards/b/leaders")) == "1 ann 70"
     expect admin().get("/disqualifications").json_at("disqualifications")
       == `[{"match_id":"m1","player":"eve","reason":"aimbot","by":"root","at":"2027-01-06T14:35:22.081Z"}]`

@@ -52,7 +52,7 @@ pub spec fn Rosters.is_numbered(self) -> Bool {
   }
 }
 
-fn Rosters.last_move(self, player: Str) -> Move? {
+pub fn Rosters.last_move(self, player: Str) -> Move? {
   claim match result {
     some(move) => any number: Int {
       @is_last(player, number) and @moves.row((player, number)) == some(move)

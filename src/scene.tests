@@ -6,9 +6,12 @@ import ./main
 
 const admin_token = "the-administrators-long-token"
 
-pub fn with_server(scene: fn()) { with_saved_files([], scene) }
+pub fn with_server(scene: fn()) { with_saved_data([], scene) }
 
-pub fn with_saved_files(files: [(Str, [u8])], scene: fn()) {
+// `saved` has the name and contents of each file in the server's data folder.
+pub fn with_saved_data(saved: [(Str, [u8])], scene: fn()) {
+  paths = saved.map(file => "data/{file.0}")
+  files = List.filled_by(paths.size, at => (paths[at][..], saved[at].1))
   scenarios.run(main.main, settings: ["ADMIN_TOKENS=root:{admin_token}"], files: files, scene)
 }
 

@@ -14,11 +14,13 @@ pub fn add_routes(edit router: http.Router<Text>) {
 
 data NewTeam is Json { team: Name }
 
-data TeamView { team: Text? }
+// `since` is the date of the player's latest change of team.
+data TeamView { team: Text?, since: Moment? }
 TeamView is Json { writes_null = true }
 
 fn show(_: SignedIn<Text>, player: Name) -> TeamView {
-  TeamView { team: database.state().rosters.team_now(player) }
+  last = database.state().rosters.last_move(player) else return TeamView { team: none, since: none }
+  TeamView { team: last.team, since: last.at }
 }
 
 fn join(game: GameServer, request: Request, player: Name, new: NewTeam) -> Response {

@@ -29,13 +29,13 @@ test "points stay with the team that the player was in when the match ended" {
 
     move_clock(1h)
     join_team(game, "ann", "blue")
-    expect game.get("/players/ann/team").body == `{"team":"blue"}`
+    expect game.get("/players/ann/team").json_at("team") == `"blue"`
     expect listed(game.get("/boards/b/leaders")) == "1 red 1"
     play(game, "m2", [("ann", 10)])
 
     move_clock(1h)
     expect game.delete("/players/ann/team").status() == 204
-    expect game.get("/players/ann/team").body == `{"team":null}`
+    expect game.get("/players/ann/team").json_at("team") == "null"
     play(game, "m3", [("ann", 100)])
     play(game, "late", [("ann", 1000)], "2027-03-01T09:30:00Z")
     play(game, "before-joining", [("ann", 10_000)], "2027-03-01T08:00:00Z")
@@ -90,5 +90,31 @@ test "a change of team that's dated ahead of the clock can be sent again" {
     move_clock(1h)
     play(game, "m1", [("ann", 1)], "2027-03-01T09:30:00Z")
     expect listed(game.get("/boards/b/leaders")) == "1 blue 1"
+  })
+}
+
+test "a player's team shows since when they've been in it, or out of one" {
+  with_server(() => {
+    game = game_server()
+    expect game.delete("/players/ann/team").status() == 204
+    expect game.get("/players/ann/team").body == `{"team":null,"since":null}`
+
+    join_team(game, "ann", "red")
+    move_clock(1h)
+    join_team(game, "ann", "red")
+    expect game.get("/players/ann/team").is_time_near("since", -1h)
+
+    expect game.delete("/players/ann/team").status() == 204
+    expect game.get("/players/ann/team").is_time_near("since", 0s)
+  })
+}
+
+// This was saved by the last build that had no `since`. It has just eve's move to red.
+const old_data = embed "../test/old-teams/"
+
+test "a move that an older build saved is dated when it was received" {
+  scene.with_saved_data(old_data, () => {
+    expect admin().get("/players/eve/team").body
+      == `{"team":"red","since":"2027-01-07T03:30:30.920Z"}`
   })
 }

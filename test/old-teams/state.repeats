@@ -1,0 +1,1 @@
+ЫQA!·&ПkтQ®ля\ЄЎ¬ъ^Wo;ЃJV'wХgЉХ;

@@ -21,7 +21,7 @@ pub fn add_routes(edit router: http.Router<Text>) {
 
 // A game server's clock may be this far ahead of ours. A match that it says ends within that time
 // has ended now, so that nothing counts toward a day that hasn't begun.
-const max_clock_lead = 1m
+pub const max_clock_lead = 1m
 
 data PostedScore { player: Name, points: Points }
 

@@ -101,24 +101,25 @@ pub fn Rosters.team_at(self, player: Str, moment: Moment) -> Name? {
   none
 }
 
-pub fn Rosters.move_player(edit self, player: Str, team: Name?, now: Moment) {
+pub fn Rosters.move_player(edit self, player: Str, team: Name?, at: Moment) {
   claim if (old self).is_numbered() { @is_numbered() }
 
-  // They're in the team from now on, and it changes nothing for anyone else, or about the past.
+  // They're in the team from then on, and it changes nothing for anyone else, or about earlier
+  // times.
   claim if (old self).is_numbered() {
     @is_in(player, team) and every moment: Moment {
-      if moment >= now { @was_in(player, team, moment) }
+      if moment >= at { @was_in(player, team, moment) }
     }
   }
 
   claim every anyone: Text, any_team: Name?, moment: Moment {
-    if (anyone != player or moment < now) and (old self).was_in(anyone, any_team, moment) {
+    if (anyone != player or moment < at) and (old self).was_in(anyone, any_team, moment) {
       @was_in(anyone, any_team, moment)
     }
   }
 
   // If the clock has been set back, the same move is made again, so that it counts from now.
-  last = @last_move(player) else Move { team: none, at: now }
-  if last.team == team and last.at <= now { return }
-  @moves.insert((player, @moves.count_under(player)), Move { team, at: now })
+  last = @last_move(player) else Move { team: none, at }
+  if last.team == team and last.at <= at { return }
+  @moves.insert((player, @moves.count_under(player)), Move { team, at })
 }

@@ -82,6 +82,13 @@ pub fn join_team(game: TestClient, player: Str, team: Str) {
   expect game.put("/players/{player}/team", body).status() == 204
 }
 
+// Moves the player to `team`, or out of theirs.
+pub fn move_since(client: TestClient, player: Str, team: Str?, since: Str) -> Reply {
+  path = "/players/{player}/team"
+  joined = team else return client.delete("{path}?since={since.percent_encode()}")
+  client.put(path, json.object().put("team", joined).put("since", since).finish())
+}
+
 pub fn rule_out(client: TestClient, match_id: Str, player: Str) -> Reply {
   body = json.object().put("match_id", match_id).put("player", player).put("reason", "aimbot")
   client.post("/disqualifications", body.finish())

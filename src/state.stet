@@ -223,11 +223,11 @@ spec fn credits_new_matches(before: State, after: State) -> Bool {
   }
 }
 
-// A change of team can't be backdated, to claim a match that's still to be posted.
+// No change of team is dated ahead of the clock.
 spec fn dates_new_moves(before: State, after: State, now: Moment) -> Bool {
   every key: (Text, Int) {
     if before.rosters.moves.row(key) is none and after.rosters.moves.row(key) is some(move) {
-      move.at == now
+      move.at <= now
     }
   }
 }

@@ -1,4 +1,7 @@
-import server/scenarios { move_clock }
+import server/scenarios { Reply, move_clock, power_loss, start }
+import server/store
+import ./ledger { Match, Score }
+import ./rosters { Move }
 import ./scene {
   admin, best, daily, define_board, game_server, join_team, listed, play, rule_out, spring, total,
   with_server,
@@ -116,5 +119,133 @@ test "a move that an older build saved is dated when it was received" {
   scene.with_saved_data(old_data, () => {
     expect admin().get("/players/eve/team").body
       == `{"team":"red","since":"2027-01-07T03:30:30.920Z"}`
+  })
+}
+
+fn team_of(player: Str) -> Text { admin().get("/players/{player}/team").body }
+
+fn refusal(reply: Reply) -> Text { "{reply.status()} {reply.text_at("error")}" }
+
+test "a change counts from the very moment of its `since`, and a restart keeps that moment" {
+  team: Str? = each(some("blue"), none)
+  with_server(() => {
+    game = game_server()
+    define_board("b", spring, total, "teams")
+    expect scene.move_since(game, "ann", "red", "0000-01-01T00:00:00Z").status() == 204
+    since = "2027-03-01T10:00:00.123456+02:00"
+    expect scene.move_since(game, "ann", team, since).status() == 204
+    shown = game.get("/players/ann/team")
+    expect shown.text_at("since") == "2027-03-01T08:00:00.123456Z"
+
+    power_loss()
+    start([])
+    expect scene.move_since(game, "ann", team, since).status() == 204
+    expect team_of("ann") == shown.body
+    play(game, "before", [("ann", 1)], "2027-03-01T08:00:00.123455Z")
+    play(game, "then", [("ann", 10)], since)
+    expect listed(game.get("/boards/b/leaders"))
+      == if team is none { "1 red 1" } else { "1 blue 10, 2 red 1" }
+  })
+}
+
+test "a `since` that can't be right gets 400, whatever the player's team and changes" {
+  with_server(() => {
+    game = game_server()
+    join_team(game, "ann", "red")
+    was = team_of("ann")
+    for since in [
+      "",
+      "yesterday",
+      "2027-03-01",
+      "2027-03-01T09:00:00",
+      "2027-03-01T09:01:02Z",
+      "9999-12-31T23:59:59-23:59",
+      "0000-01-01T00:00:59.999999+00:01",
+    ] {
+      for team in [some("red"), some("blue"), none] {
+        expect scene.move_since(game, "ann", team, since).status() == 400
+      }
+    }
+
+    expect team_of("ann") == was
+  })
+}
+
+test "a `since` up to a minute ahead means now, which is after a match that has just ended" {
+  now = Moment.epoch()
+  var rosters = Rosters(), matches: Matches = store.Table()
+  scores = [Score { player: "ann", points: 1, team: none }]
+  matches.insert("m1", Match { mode: "arena", ended_at: now, posted_at: now, scores })
+  expect move_since(edit rosters, matches, "ann", "red", now + 1m + 1us, now) fails error.Error {
+    status: 400,
+    ..,
+  }
+
+  expect move_since(edit rosters, matches, "ann", "red", now - 1us, now) fails error.Error {
+    status: 409,
+    ..,
+  }
+
+  move_since(edit rosters, matches, "ann", "red", now + each(0s, 1us, 1m), now)
+  expect rosters.moves.all().values() == [Move { team: "red", at: now }]
+}
+
+test "a `since` from a fast clock can be sent again, before or after its time has come" {
+  with_server(() => {
+    game = game_server()
+    expect scene.move_since(game, "ann", "red", "2027-03-01T09:00:50Z").status() == 204
+    was = team_of("ann")
+    for _ in 0..2 {
+      move_clock(40s)
+      expect scene.move_since(game, "ann", "red", "2027-03-01T09:00:50Z").status() == 204
+      expect team_of("ann") == was
+    }
+  })
+}
+
+test "a change can't be dated back past a posted match, even one that doesn't count today" {
+  (first, next): (Str?, Str?) =
+    each((some("red"), some("blue")), (some("red"), none), (none, some("blue")))
+  with_server(() => {
+    game = game_server()
+    expect scene.move_since(game, "ann", first, "2027-03-01T05:00:00Z").status() == 204
+    play(game, "m1", [("ann", 1)], "2027-03-01T06:00:00Z")
+    play(game, "m2", [("ann", 1)], "2027-03-01T07:00:00Z", "race")
+    play(game, "without-ann", [("bo", 1)], "2027-03-01T08:00:00Z")
+    expect rule_out(admin(), "m2", "ann").status() == 201
+    (was, recorded) = (team_of("ann"), game.get("/players/ann/scores").body)
+
+    for since in ["2027-03-01T05:00:00Z", "2027-03-01T06:30:00Z", "2027-03-01T07:00:00Z"] {
+      refused = scene.move_since(game, "ann", next, since)
+      expect refusal(refused) == "409 already_played" and refused.contains("2027-03-01T07:00:00")
+      expect scene.move_since(game, "ann", first, since).status() == 204
+      expect team_of("ann") == was
+    }
+
+    expect scene.move_since(game, "ann", next, "2027-03-01T07:00:00.000001Z").status() == 204
+    expect team_of("ann") != was and game.get("/players/ann/scores").body == recorded
+  })
+}
+
+test "after the clock is set back, a `since` goes by the change that was received last" {
+  with_server(() => {
+    game = game_server()
+    move_clock(2h)
+    join_team(game, "ann", "red")
+    play(game, "m1", [("ann", 1)])
+
+    move_clock(-2h)
+    for team in ["red", "blue"] {
+      expect refusal(scene.move_since(game, "ann", team, "2027-03-01T09:00:30Z"))
+        == "409 out_of_order"
+    }
+
+    // The match is dated ahead of the clock, and is in the way of any team but its own.
+    join_team(game, "ann", "blue")
+    move_clock(1h)
+    expect refusal(scene.move_since(game, "ann", "green", "2027-03-01T09:30:00Z"))
+      == "409 already_played"
+    expect scene.move_since(game, "ann", "red", "2027-03-01T09:30:00Z").status() == 204
+    expect team_of("ann") == `{"team":"red","since":"2027-03-01T09:30:00.000Z"}`
   })
 }

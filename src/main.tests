@@ -44,6 +44,42 @@ test "when a player moves as their match is posted, just the team on its record 
   })
 }
 
+test "when a late change races the match that follows it, the score goes by the dates that stand" {
+  with_server(() => {
+    (one, other) = (game_server(), game_server())
+    define_board("b", spring, total, "teams")
+    expect scene.move_since(one, "ann", "red", "2027-03-01T05:00:00Z").status() == 204
+
+    statuses = simulate(only: [], () => tasks.map_index(4, task => match task {
+      0 => scene.move_since(one, "ann", "blue", "2027-03-01T06:00:00Z").status()
+      1 => scene.move_since(other, "ann", "blue", "2027-03-01T06:00:00Z").status()
+      2 => scene.move_since(other, "ann", "green", "2027-03-01T08:00:00Z").status()
+      else => one.put("/matches/m1", results([("ann", 10)], "2027-03-01T07:00:00Z")).status()
+    }))
+
+    expect statuses[..2].all(status => status is 204 | 409) and statuses[2..] == [204, 201]
+    team = if statuses[..2].has(204) { "blue" } else { "red" }
+    play(one, "m2", [("ann", 1)], "2027-03-01T07:00:00Z")
+    expect listed(one.get("/boards/b/leaders")) == "1 {team} 11"
+    expect scene.team_of("ann") == `{"team":"green","since":"2027-03-01T08:00:00.000Z"}`
+  })
+}
+
+test "whatever fails, a change of team that was acknowledged is kept with its date" {
+  with_server(() => {
+    game = game_server()
+    since = "2027-03-01T06:00:00Z"
+    reply = simulate(() => scene.move_since(game, "ann", "red", since))
+
+    moved = `{"team":"red","since":"2027-03-01T06:00:00.000Z"}`
+    shown = scene.team_of("ann")
+    expect shown == moved
+      or (shown == `{"team":null,"since":null}` and reply.end is not :status(204))
+    expect scene.move_since(game, "ann", "red", since).status() == 204
+    expect scene.team_of("ann") == moved
+  })
+}
+
 test "when moderators ban, lift and reinstate at once, each is done once, and no score slips by" {
   with_server(() => {
     (game, mia) = (game_server(), scene.moderator())
@@ -143,6 +179,8 @@ fn set_up_player(name: Str) -> Customer {
   key = scene.new_key("game_server")
   (game, mia) = (scene.holder_of("game-{name}", key), scene.moderator())
   player = signed_in(game, name)
+  expect scene.move_since(game, name, "blue", "2027-02-01T00:00:00Z").status() == 204
+  expect scene.move_since(game, name, none, "2027-02-02T00:00:00Z").status() == 204
   join_team(game, name, "red")
   play(game, "late-{name}", [(name, 1)], "2027-02-28T12:00:00Z")
   play(game, "match-{name}", [(name, 2), ("cheat", 9)])

@@ -89,6 +89,11 @@ pub fn move_since(client: TestClient, player: Str, team: Str?, since: Str) -> Re
   client.put(path, json.object().put("team", joined).put("since", since).finish())
 }
 
+pub fn team_of(player: Str) -> Text { admin().get("/players/{player}/team").body }
+
+// As in "409 out_of_order".
+pub fn refusal(reply: Reply) -> Text { "{reply.status()} {reply.text_at("error")}" }
+
 pub fn rule_out(client: TestClient, match_id: Str, player: Str) -> Reply {
   body = json.object().put("match_id", match_id).put("player", player).put("reason", "aimbot")
   client.post("/disqualifications", body.finish())

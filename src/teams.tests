@@ -1,10 +1,10 @@
-import server/scenarios { Reply, move_clock, power_loss, start }
+import server/scenarios { move_clock, power_loss, start }
 import server/store
 import ./ledger { Match, Score }
 import ./rosters { Move }
 import ./scene {
-  admin, best, daily, define_board, game_server, join_team, listed, play, rule_out, spring, total,
-  with_server,
+  admin, best, daily, define_board, game_server, join_team, listed, play, refusal, rule_out, spring,
+  team_of, total, with_server,
 }
 
 with scenarios
@@ -121,10 +121,6 @@ test "a move that an older build saved is dated when it was received" {
       == `{"team":"red","since":"2027-01-07T03:30:30.920Z"}`
   })
 }
-
-fn team_of(player: Str) -> Text { admin().get("/players/{player}/team").body }
-
-fn refusal(reply: Reply) -> Text { "{reply.status()} {reply.text_at("error")}" }
 
 test "a change counts from the very moment of its `since`, and a restart keeps that moment" {
   team: Str? = each(some("blue"), none)

@@ -199,6 +199,7 @@ type Pick = Int where 0 <= it <= 30
 // Every round has a match, so that tables fill up. The rest is up to chance.
 data Round {
   move: (Person, Team?)?,
+  late_move: (Person, Team?, Lateness)?,
   mode: Mode,
   points: [Value?; 4],
   lateness: Lateness,
@@ -217,7 +218,14 @@ fn Model.play_round(edit self, game: TestClient, id: Str, round: Round) {
       expect game.delete("/players/{person.name}/team").status() == 204
     }
 
-    @moves.push(Moved { player: person.name, team: team?.name, hour: @hour })
+    if @team_of(person.name, @hour) != team?.name {
+      @moves.push(Moved { player: person.name, team: team?.name, hour: @hour })
+    }
+  }
+
+  move_clock(1h)
+  if round.late_move is some((person, team, lateness)) {
+    @move_since(game, person.name, team?.name, @hour - [0, 1, 2, 11][lateness])
   }
 
   // A match ends at half past, so it comes after that hour's moves.
@@ -238,7 +246,6 @@ fn Model.play_round(edit self, game: TestClient, id: Str, round: Round) {
   }
 
   @hour += 1
-  move_clock(1h)
   if not scores.is_empty() { play(game, id, scores, "{ended_at}", round.mode.name) }
 
   if round.disqualified is some(pick) and not @scores.is_empty() {
@@ -262,6 +269,28 @@ fn Model.play_round(edit self, game: TestClient, id: Str, round: Round) {
   if round.lifted is some(pick) and not @bans.is_empty() {
     lifted = @bans.remove(pick % @bans.size)
     expect scene.admin().post("/bans/{lifted.id}/lift", `{"reason":"appeal"}`).status() == 200
+  }
+}
+
+// It's dated half past, just when that hour's match ends.
+fn Model.move_since(edit self, game: TestClient, player: Str, team: Str?, hour: Int) {
+  reply = scene.move_since(game, player, team, "{moment_at(hour) + 30m}")
+  moved = Model { ..self, moves: @moves + [Moved { player, team, hour }] }
+  if @moves.any(earlier => earlier.player == player and hour < earlier.hour) {
+    expect scene.refusal(reply) == "409 out_of_order"
+  } else if moved.scores.any(score => score.team != moved.team_of(score.player, score.hour)) {
+    expect scene.refusal(reply) == "409 already_played"
+  } else {
+    expect reply.status() == 204
+    if @team_of(player, @hour) != team { @moves = moved.moves }
+  }
+
+  shown = game.get("/players/{player}/team")
+  if @moves.last_where(latest => latest.player == player) is some(latest) {
+    expect shown.json_at("team") == if latest.team is some(name) { "\"{name}\"" } else { "null" }
+    expect time.parse(shown.text_at("since"))?.round_down(1h) == moment_at(latest.hour)
+  } else {
+    expect shown.body == `{"team":null,"since":null}`
   }
 }
 
@@ -350,6 +379,7 @@ fn busy_round(edit rng: random.Rng) -> Round {
   move = (Person.all[rng.below(4)], Team.all.get(rng.below(4)))
   Round {
     move,
+    late_move: (Person.all[rng.below(4)], Team.all.get(rng.below(4)), Lateness(rng.below(4))),
     mode: if rng.below(5) == 0 { :race } else { :arena },
     points,
     lateness: Lateness(rng.below(4)),

@@ -65,19 +65,23 @@ fn define_board(admin: web.Client, number: Int) {
   )
 }
 
+fn move_since_year_0(game: web.Client, player: Int, team: Int) {
+  body = json.object().put("team", long_name(team)).put("since", "0000-01-01T00:00:00Z")
+  put(game, "/players/{long_name(player)}/team", body.finish())
+}
+
+fn is_too_late_to_move(game: web.Client) -> Bool {
+  move_since_year_0(game, 0, team: 1) catch e { return e.code == "409" }
+  false
+}
+
 fn main() {
   var server = start()
   admin = client(admin_token)
   game = client(admin.post_json<Issued>("/keys", `{"label":"game","role":"game_server"}`).token)
   player = client(game.post_json<Issued>("/players/{long_name(0)}/token", "\{}").token)
   for number in 1..=500 { put(player, "/friends/{long_name(number)}", "") }
-  for number in 0..player_count {
-    put(
-      game,
-      "/players/{long_name(number)}/team",
-      json.object().put("team", long_name(number)).finish(),
-    )
-  }
+  for number in 0..player_count { move_since_year_0(game, number, team: number) }
 
   // Each player has a point less than the one before, in every match.
   for number in 1..board_count { define_board(admin, number) }
@@ -85,6 +89,7 @@ fn main() {
     List.filled_by(player_count, at => Score { player: long_name(at), points: top_score - at })
   results = json.encode(Match { mode: long_name(0), scores })
   for number in 0..match_count { put(game, "/matches/{long_name(number)}", results) }
+  if not is_too_late_to_move(game) { panic("a change was dated back past posted matches") }
 
   // The last board has them all to catch up on.
   define_board(admin, 0)

@@ -64,6 +64,20 @@ pub MatchIndexes is store.Indexes<Text, Match> {
 
 pub type Matches = store.Table<Text, Match, store.InMemory, MatchIndexes>
 
+// Each score from before `now` that has its player's team by the first rosters has it by the
+// second.
+pub spec fn keeps_teams_of(matches: Matches, before: Rosters, after: Rosters, now: Moment) -> Bool {
+  every id: Text {
+    if matches.row(id) is some(played) and has_date(played.ended_at) and played.ended_at < now {
+      every score in played.scores {
+        if before.was_in(score.player, score.team, played.ended_at) {
+          after.was_in(score.player, score.team, played.ended_at)
+        }
+      }
+    }
+  }
+}
+
 // A match's id and a player's name.
 pub type ScoreId = (Text, Text)
 

@@ -45,6 +45,13 @@ pub spec fn Rosters.is_in(self, player: Text, team: Name?) -> Bool {
   }
 }
 
+// The player's last move, if they have one, is dated no later than `moment`.
+pub spec fn Rosters.is_settled_by(self, player: Text, moment: Moment) -> Bool {
+  every number: Int {
+    if @is_last(player, number) { @is_made_by(player, number, moment) }
+  }
+}
+
 // A new move's number is higher than any that the player has, so it counts as their last.
 pub spec fn Rosters.is_numbered(self) -> Bool {
   every player: Text, number: Int {
@@ -116,6 +123,12 @@ pub fn Rosters.move_player(edit self, player: Str, team: Name?, at: Moment) {
     if (anyone != player or moment < at) and (old self).was_in(anyone, any_team, moment) {
       @was_in(anyone, any_team, moment)
     }
+  }
+
+  // The same move again, at that time or later, changes nothing.
+  claim if (old self).is_numbered() { @is_settled_by(player, at) }
+  claim if (old self).is_in(player, team) and (old self).is_settled_by(player, at) {
+    identical(self, old self)
   }
 
   // If the clock has been set back, the same move is made again, so that it counts from now.

@@ -6,7 +6,7 @@ import server/store
 import ./board { Definition }
 import ./ledger {
   Ban, BanIndexes, Disqualification, DisqualificationId, DisqualificationIndexes, Match,
-  MatchIndexes, Overturning, Position, ScoreId, any_covers,
+  MatchIndexes, Overturning, Position, ScoreId, any_covers, keeps_teams_of,
 }
 import ./lookups
 import ./owed { Ledger }
@@ -207,6 +207,10 @@ pub State is saved_state.Stored {
       proved require credits_new_matches(before, after)
       proved require dates_new_moves(before, after, tx.now)
       proved require if before.rosters.is_numbered() { after.rosters.is_numbered() }
+      proved require if before.rosters.is_numbered() and lookups.are_right(before.matches) {
+        keeps_teams_of(before.matches, before.rosters, after.rosters, tx.now)
+      }
+
       proved require if before.has_right_sums() { after.has_right_sums() }
       proved require if before.has_right_tallies() and lookups.are_right(before.matches) {
         after.has_right_tallies()
@@ -223,11 +227,11 @@ spec fn credits_new_matches(before: State, after: State) -> Bool {
   }
 }
 
-// No change of team is dated ahead of the clock.
+// No change of team is dated ahead of the clock, or backdated to before the player's latest.
 spec fn dates_new_moves(before: State, after: State, now: Moment) -> Bool {
   every key: (Text, Int) {
     if before.rosters.moves.row(key) is none and after.rosters.moves.row(key) is some(move) {
-      move.at <= now
+      move.at == now or (move.at < now and before.rosters.is_settled_by(key.0, move.at))
     }
   }
 }

@@ -4,8 +4,8 @@ import json { Json }
 import server/http { Request, Response, SignedIn }
 import server/verbs { Verbs }
 import ./access { GameServer }
-import ./board { all_time }
-import ./ledger { Matches }
+import ./board { all_time, has_date }
+import ./ledger { Matches, keeps_teams_of }
 import ./lookups
 import ./matches { max_clock_lead }
 import ./names { Name }
@@ -67,6 +67,22 @@ fn move_since(
   since: Moment,
   now: Moment,
 ) {
+  // A refusal changes nothing. Nor does a repeat, since the player is in the team by then.
+  claim if fails or (old rosters).is_in(player, team) { identical(rosters, old rosters) }
+  claim if succeeds and (old rosters).is_numbered() { rosters.is_in(player, team) }
+
+  // It's only accepted in order, and the player is then in the team from that very moment.
+  claim if succeeds { (old rosters).is_settled_by(player, min(since, now)) }
+  claim if succeeds and (old rosters).is_numbered() {
+    every moment: Moment {
+      if moment >= min(since, now) { rosters.was_in(player, team, moment) }
+    }
+  }
+
+  claim if (old rosters).is_numbered() and lookups.are_right(matches) {
+    keeps_teams_of(matches, old rosters, rosters, now)
+  }
+
   error.check(since <= now + max_clock_lead, "That time hasn't come yet.", code: "in_future")
   error.check(since >= all_time().0, "That's before the year 0.", code: "too_early")
 
@@ -92,7 +108,23 @@ fn move_since(
 
 // The end of the player's last match, from `from` on, that doesn't record them as being in `team`.
 fn last_played_outside(matches: Matches, player: Str, team: Name?, from: Moment) -> Moment? {
+  claim if result is none and lookups.are_right(matches) {
+    every id: Text {
+      if matches.row(id) is some(played) and has_date(played.ended_at) and played.ended_at >= from {
+        every score in played.scores {
+          if score.player == player { score.team == team }
+        }
+      }
+    }
+  }
+
   ids = lookups.with_player(matches, player, from, all_time().1)
+  prove if lookups.are_right(matches) {
+    lookups.has_all_with_player(ids, matches.entries(), player, from, all_time().1)
+  } by {
+    unfold lookups.are_right(matches)
+  }
+
   for id in reverse ids {
     played = matches.get(id) else panic("the index has only matches that are stored")
     if played.scores.any(score => score.player == player and score.team != team) {

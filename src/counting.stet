@@ -180,9 +180,7 @@ fn recount(edit state: State, player: Str, first: Moment, last: Moment) {
   stale = stale_boards(state, player, first, last)
 
   // Any tally that may be wrong is at one of these boards' places.
-  prove if was_right { is_right_but_for(state, stale, player) } by {
-    unfold awaits_recount(state, player, first, last)
-  }
+  prove if was_right { is_right_but_for(state, stale, player) }
 
   from = stale.map(it => it.from).min() else return
   through = stale.map(it => it.through).max() else return

@@ -121,8 +121,6 @@ fn last_played_outside(matches: Matches, player: Str, team: Name?, from: Moment)
   ids = lookups.with_player(matches, player, from, all_time().1)
   prove if lookups.are_right(matches) {
     lookups.has_all_with_player(ids, matches.entries(), player, from, all_time().1)
-  } by {
-    unfold lookups.are_right(matches)
   }
 
   for id in reverse ids {

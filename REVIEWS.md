@@ -1,5 +1,62 @@
 # Reviews
 
+## 2027-01-07, second review, at c79f902
+
+I looked where the review below didn't. **I found two small bugs.** Neither loses a score or changes a rank.
+Cases that move the clock were seen in scenario tests of the real `main`, and the rest in the built program.
+
+### Bugs, worst first
+1. **A new board stops counting for as long as the clock was set back.**
+   - Input: at 09:00, post 60 matches of 200 players in one mode, and define a season's board of totals for
+     it, which gets 201 and `counting`. Straight away, set the clock back an hour (`move_clock(-1h)`).
+   - Right answer: the board is ready within 2 s, as it is when the clock is left alone. README.md says that
+     a new board catches up, and none of NOTES.md's rules for a clock that's set back makes it wait.
+   - What it did: its leaders still got 409 `still_counting` 51 minutes later, even after a restart. It was
+     ready once the clock had passed 09:00 again. Removing it and defining it again also cured that.
+2. **`GET /disqualifications` isn't always newest first.**
+   - Input: post a match with ann and bo. At 09:00 disqualify ann's score, set the clock back an hour, and
+     disqualify bo's. Then read `GET /disqualifications?limit=1`.
+   - Right answer: bo's ruling, since README.md says "newest first". `GET /bans` gives bo's after the same steps.
+   - What it did: it gave ann's. So a tool that reads down to the last ruling that it knows would miss bo's.
+   - It happens with a steady clock too. Disqualify p199, p198 and so on to p000 in one match, each after the
+     last one's reply. The list should run from p000 to p199, but in three runs, 86 to 106 were out of place.
+     Rulings with the same `at`, which is in milliseconds, came in the wrong order.
+
+### For the owner to decide, worst first
+The six cases of the review below are still open.
+
+1. **One match that's posted while the server's clock is fast stops a season's movement for everyone.**
+   NOTES.md says that "today" then stays at that match's day. Post ann 10 and bo 5 on 1 March, and cy 1 while
+   the clock wrongly says 1 April. Put the clock right, and post bo 50 on 2 March. Bo went from 2nd to 1st,
+   but his `yesterday` is 1st with 55, and `places_gained` is 0. Movement was still stuck on 20 March, until
+   cy's fair score was disqualified. Even then, her change of team since 20 March got 409 `already_played`.
+2. **Paging through a daily board across midnight switches days with no warning.** Read `leaders?limit=2`
+   with no `day` at 23:59:59, and pass its `next` at 00:00:01. That gets 200 with the top of the new day's
+   table, and no reply says which day it shows. Passing `day` avoids it.
+3. **A write can be acknowledged just after the data folder is replaced.** With the server running, move the
+   folder away and put a copy in its place. The next match got 201, and was missing after a restart on the
+   copy. Matches from 2 s later got 503, though `/healthz` still gave 200. README.md doesn't say how to back
+   up or restore the data.
+
+### What I tried
+- 9,000 calls against a separate model, on 12 boards, across many midnights, a season's first and last days,
+  power cuts, and clocks set back by up to two days. Leaders, movement and teams agreed. After a step back of
+  under a minute, a new match is dated as if the clock had stood still, which is the store's documented way.
+- Data that was written by the builds at 596b8da, 7c5611d and 638924d, each killed while a board was
+  counting. It opened in today's build, directly and by way of the others, and agreed with the model.
+- Writes and syncs that failed with "no space" or an I/O error, always or now and then. Each match was either
+  acknowledged and kept, or refused and absent, and the server recovered without a restart.
+- A data file that was missing, emptied or had a byte changed: the server refused to start, or had lost
+  nothing. A data folder that's reached through a link worked.
+- Revoking keys when memory is full, at 64 and 256 MB, before and after a restart. It worked.
+- A ban and its lift for 10,000 matches in 49 modes, with 1,000 boards defined, took about 0.5 s each. Rulings
+  in a team of 400,000 on 20 boards took under 0.4 s. Over 1,500 bans and lifts, each showed at once on other
+  connections, as did each replaced token, and memory didn't grow.
+- Repeated requests for tokens and keys under one idempotency key, doubled and stray JSON fields, odd reasons,
+  and cursors with the longest names.
+- I didn't try a disk that's really full, so not whether the store's reserve then lets rulings through. Nor
+  did I try the backup tool.
+
 ## 2027-01-07, at 91109e1
 
 **I found no bug.** The cases below were all seen in the built program, and could hurt a user, but each

@@ -1,6 +1,7 @@
 // Helpers for the tests that run the real server on a simulated network, disk and clock. A scene
 // begins on 2027-03-01, just after 09:00 UTC.
 import json
+import time
 import server/scenarios { Reply, TestClient, as_user }
 import ./main
 
@@ -13,6 +14,11 @@ pub fn with_saved_data(saved: [(Str, [u8])], scene: fn()) {
   paths = saved.map(file => "data/{file.0}")
   files = List.filled_by(paths.size, at => (paths[at][..], saved[at].1))
   scenarios.run(main.main, settings: ["ADMIN_TOKENS=root:{admin_token}"], files: files, scene)
+}
+
+pub fn set_clock(to: Str) {
+  moment = time.parse(to) else panic("that isn't a time")
+  scenarios.move_clock(moment - Moment.from_ms(scenarios.checkpoint().at))
 }
 
 pub fn admin() -> TestClient {

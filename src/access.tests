@@ -53,23 +53,68 @@ fn Permit.send(self, client: TestClient) -> Int {
   client.call(method, path else panic("a route has a path"), @body).status()
 }
 
+// Returns a client who has that role, and a request for each route.
+fn set_up(role: Role) -> (TestClient, List<Permit>) {
+  game = game_server()
+  define_board("b", daily, best)
+  play(game, "m1", [("ann", 1)])
+  client = match role {
+    :player => signed_in(game, "ann")
+    :game_server => game
+    :moderator => moderator()
+    :admin => admin()
+  }
+
+  ban_id = scene.ban(admin(), "eve").text_at("id")
+  (client, permits(scene.new_key("moderator").text_at("id"), ban_id))
+}
+
 test "each route works for just the roles that it's for" {
   role = each(Role.all)
   with_server(() => {
-    game = game_server()
-    define_board("b", daily, best)
-    play(game, "m1", [("ann", 1)])
-    client = match role {
-      :player => signed_in(game, "ann")
-      :game_server => game
-      :moderator => moderator()
-      :admin => admin()
-    }
-
-    ban_id = scene.ban(admin(), "eve").text_at("id")
-    for request in permits(scene.new_key("moderator").text_at("id"), ban_id) {
+    (client, requests) = set_up(role)
+    for request in requests {
       expect request.send(anonymous()) == 401
       expect request.send(client) == if request.roles.has(role) { request.status } else { 403 }
+    }
+  })
+}
+
+test "the permits have every route" {
+  with_server(() => {
+    routes = permits(":id", ":id").map(request => request.route.cut('?').0.replace("/:id", "/b"))
+    for (method, pattern) in scenarios.served_routes().filter(route => route.1 != "/healthz") {
+      paths = scenarios.fill_in_path(pattern, ["b", "new", "ann", "bo", "m1", "m2"])
+      expect paths.any(path => routes.has("{method} {path}"))
+    }
+  })
+}
+
+fn Permit.with_query(self, query: Str) -> Permit {
+  Permit { ..self, route: "{@route}{if @route.has('?') { "&" } else { "?" }}{query}" }
+}
+
+test "a write is refused whole for a query name that it doesn't take, and a read ignores one" {
+  role = each(Role.all)
+  with_server(() => {
+    (client, requests) = set_up(role)
+    for request in requests {
+      is_read = request.route.starts_with("GET")
+      before = scenarios.stored_rows()
+      for name in ["since", "Since", "since[]", "ended_at", "from", "_", "", "%FF"] {
+        if name == "since" and request.route == "DELETE /players/bo/team" { continue }
+        status = request.with_query("{name}=2027-03-01T00:00:00Z").send(client)
+        expect status
+          == if not request.roles.has(role) { 403 } else if is_read { request.status } else { 400 }
+      }
+
+      expect request.with_query("flag").send(anonymous()) == 401
+      expect scenarios.stored_rows() == before
+
+      // An empty query has no names.
+      if request.roles.has(role) {
+        expect request.with_query("&").send(client) == request.status
+      }
     }
   })
 }

@@ -95,12 +95,21 @@ pub DisqualificationIndexes is store.Indexes<DisqualificationId, Disqualificatio
 pub type Disqualifications =
   store.Table<DisqualificationId, Disqualification, store.InMemory, DisqualificationIndexes>
 
-// An end that's none is open.
+// RFC 3339 has just the years 0 to 9999, and a time is always shown in UTC.
+pub fn fits_rfc_3339(moment: Moment) -> Bool {
+  Moment.from_ms(time.min_millis) <= moment < Moment.from_ms(time.max_millis + 1)
+}
+
+// An end that's none is open. One that an older build saved may not fit RFC 3339.
 pub data Ban { player: Name, from: Moment?, until: Moment?, reason: Text, by: Text, at: Moment }
 
 // Whether it covers its player's score in a match that ended then.
 pub fn Ban.covers(self, ended_at: Moment) -> Bool {
   (@from is not some(from) or from <= ended_at) and (@until is not some(until) or ended_at < until)
+}
+
+pub fn Ban.has_fit_ends(self) -> Bool {
+  (@from is not some(from) or fits_rfc_3339(from)) and (@until is not some(until) or fits_rfc_3339(until))
 }
 
 pub fn any_covers(bans: [(Text, Ban)], ended_at: Moment) -> Bool {

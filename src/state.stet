@@ -184,6 +184,10 @@ pub State is saved_state.Stored {
     kept_bans = tx.keeps_rule("a ban is never edited or removed", bans_stay)
     proved require kept_bans
 
+    ends_fit = after.bans.all_new_values(before.bans, ban => ban, ban => ban.has_fit_ends())
+    kept_ends = tx.keeps_rule("a new ban's ends are in the years 0 to 9999", ends_fit)
+    proved require kept_ends
+
     overturnings_stay = after.reinstatements.all_old_rows(before.reinstatements, _ => false)
       and after.lifts.all_old_rows(before.lifts, _ => false)
     kept_overturnings =

@@ -57,6 +57,14 @@ test "nobody can rewrite the ledger" {
   expect allowed(state => { state.rosters = Rosters() }) == []
 }
 
+test "nobody can make a ban with an end that can't be shown" {
+  (first, last) = board.all_time()
+  for end in [first - 1us, last + 1ms] {
+    expect allowed(state => state.bans.insert("new", Ban { ..ban, from: end })) == []
+    expect allowed(state => state.bans.insert("new", Ban { ..ban, until: end })) == []
+  }
+}
+
 test "nobody can change a standing as they move a player" {
   expect allowed(state => state.rosters.move_player("ann", "blue", epoch)) == [:game_server]
   expect allowed(state => {

@@ -24,6 +24,7 @@
 9. A change of team that's refused changes nothing, and sending an accepted one again straight away
    changes nothing more.
 10. No change of team is ever erased or rewritten.
+11. A request that gets 400 changes nothing.
 
 ## Other rules
 - A team's points are the sum, over its players, of what the board's rule makes of each one's scores
@@ -34,6 +35,9 @@
   scores, rulings and overturnings correct yesterday too.
 - A higher score is always better. A game that ranks by time can post the negated time.
 - A friend doesn't have to agree to be listed.
+- A write gets 400 for a name in its query that it doesn't take, once its caller is known to be allowed.
+  The only name that any takes is `since`, on leaving a team, and that gets 400 for any body. A read
+  ignores names that it doesn't take.
 - A name of a player, team, match, mode or board is 1 to 64 ASCII letters, digits or `_-.:`, and
   begins with a letter or a digit. Case matters.
 - A match has 1 to 200 scores, one for each player, and each is a whole number within a billion of 0.
@@ -59,6 +63,7 @@
   `since`. Until then, or until the clock catches up, any `since` for that player is refused.
 - A ban covers each score of its player, in every mode, whose match ended at or after `from` and before
   `until`, whenever it's posted. An end that's left out is open, and `from` has to be before `until`.
+  Both have to be in the years 0 to 9999 in UTC, though a ban that an older build saved keeps its ends.
 - A score under a ban shows as `disqualified`, and can be disqualified by itself too. Its match is still
   accepted, and the player keeps their token, team and friends.
 - Bans may overlap, and a player needn't have played yet.

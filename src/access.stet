@@ -1,9 +1,10 @@
 // Who is calling, and who may do what. A handler names one of these callers as its first parameter.
 import codec
 import error
+import url
 import server/auth
 import server/config
-import server/http { SignedIn }
+import server/http { Request, SignedIn }
 import server/rules
 import server/verbs { NoDatabase }
 import ./roles { Role }
@@ -24,8 +25,9 @@ pub check Admin { pub caller: SignedIn<Text> }
 
 pub Admin is verbs.Caller<Text> {
   checks = ["admin"]
-  fn admit(take by: SignedIn<Text>, _given: (), edit _tx: NoDatabase) -> Admin {
+  fn admit(take by: SignedIn<Text>, given: Given, edit _tx: NoDatabase) -> Admin {
     require_role(by, [:admin])
+    given.refuse_stray_names()
     Admin { caller: by }
   }
 }
@@ -34,8 +36,9 @@ pub check GameServer { pub caller: SignedIn<Text> }
 
 pub GameServer is verbs.Caller<Text> {
   checks = ["game_server"]
-  fn admit(take by: SignedIn<Text>, _given: (), edit _tx: NoDatabase) -> GameServer {
+  fn admit(take by: SignedIn<Text>, given: Given, edit _tx: NoDatabase) -> GameServer {
     require_role(by, [:game_server])
+    given.refuse_stray_names()
     GameServer { caller: by }
   }
 }
@@ -49,8 +52,9 @@ pub check Moderator { pub caller: SignedIn<Text> }
 
 pub Moderator is verbs.Caller<Text> {
   checks = ["moderator"]
-  fn admit(take by: SignedIn<Text>, _given: (), edit _tx: NoDatabase) -> Moderator {
+  fn admit(take by: SignedIn<Text>, given: Given, edit _tx: NoDatabase) -> Moderator {
     require_role(by, [:moderator, :admin])
+    given.refuse_stray_names()
     Moderator { caller: by }
   }
 }
@@ -60,8 +64,9 @@ pub check Official {}
 
 pub Official is verbs.Caller<Text> {
   checks = ["official"]
-  fn admit(take by: SignedIn<Text>, _given: (), edit _tx: NoDatabase) -> Official {
+  fn admit(take by: SignedIn<Text>, given: Given, edit _tx: NoDatabase) -> Official {
     require_role(by, [:game_server, :moderator, :admin])
+    given.refuse_stray_names()
     Official {}
   }
 }
@@ -70,8 +75,9 @@ pub check Player { caller: SignedIn<Text>, pub name: Text }
 
 pub Player is verbs.Caller<Text> {
   checks = ["player"]
-  fn admit(take by: SignedIn<Text>, _given: (), edit _tx: NoDatabase) -> Player {
+  fn admit(take by: SignedIn<Text>, given: Given, edit _tx: NoDatabase) -> Player {
     name = player_name(by) else fail error.forbidden(code: "not_allowed")
+    given.refuse_stray_names()
     Player { caller: by, name }
   }
 }
@@ -87,4 +93,23 @@ pub fn player_name(caller: SignedIn<Text>) -> Text? {
 
 fn require_role(caller: SignedIn<Text>, allowed: [Role]) {
   if not allowed.any(role => role.code == caller.role) { fail error.forbidden(code: "not_allowed") }
+}
+
+data Given { request: Request }
+
+// The library ignores a query name that a route doesn't take. But a write can't be undone, so it
+// mustn't go ahead without something that its sender meant.
+fn Given.refuse_stray_names(self) {
+  if not @request.may_write() { return }
+  query = @request.target().cut('?').1 else return
+  taken = query_names(@request.method, @request.route())
+  error.check(
+    url.parse_query(query).all(param => taken.has(param.name)),
+    "The query has a name that this route doesn't take.",
+  )
+}
+
+// The names that each write takes in its query.
+fn query_names(method: Str, route: Str) -> List<Text> {
+  if method == "DELETE" and route == "/players/:player/team" { ["since"] } else { [] }
 }

@@ -5,7 +5,7 @@ import server/http { Request, Response }
 import server/verbs { Verbs }
 import ./access { Moderator }
 import ./counting
-import ./ledger { Ban, Overturning }
+import ./ledger { Ban, Overturning, fits_rfc_3339 }
 import ./moderation { OverturningView, Reason, view_overturning }
 import ./names { Name }
 import ./paging { Paging }
@@ -17,7 +17,9 @@ pub fn add_routes(edit router: http.Router<Text>) {
   router.write("POST /bans/:id/lift", lift)
 }
 
-data NewBan is Json { player: Name, reason: Reason, from: Moment?, until: Moment? }
+type BanEnd = Moment where fits_rfc_3339(it), "must be in the years 0 to 9999 in UTC"
+
+data NewBan is Json { player: Name, reason: Reason, from: BanEnd?, until: BanEnd? }
 
 data BanView is Json {
   id: Text,

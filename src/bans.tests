@@ -87,17 +87,21 @@ test "a ban has to begin before it ends" {
   })
 }
 
-test "a ban's ends may be outside the years that a match can end in" {
-  with_server(() => {
-    game = game_server()
-    define_board("b", daily, total)
-    play(game, "m1", [("eve", 1)])
-    (early, late) = ("0000-01-01T00:00:00+01:00", "9999-12-31T23:59:59-01:00")
-    expect ban(admin(), "eve", until: early).status() == 201
-      and ban(admin(), "eve", from: late).status() == 201
-    expect listed(game.get("/boards/b/leaders")) == "1 eve 1"
-    expect ban(admin(), "eve", early, late).status() == 201
-    expect listed(game.get("/boards/b/leaders")) == ""
+test "an older build's bans may have ends outside the years 0 to 9999, and can be lifted" {
+  scene.with_saved_data(scene.old_rulings, () => {
+    (early, late) = ("-000001-12-31T23:00:00.000Z", "+010000-01-01T04:59:59.000Z")
+    bans = admin().get("/bans")
+    expect column(bans, "bans", "player") == "di, di, cy"
+    expect bans.text_at("bans.0.from") == late and bans.text_at("bans.1.until") == early
+    expect bans.text_at("bans.2.until") == late
+    expect listed(admin().get("/boards/b/leaders")) == "1 di 4"
+
+    for at in 0..3 {
+      path = "/bans/{bans.text_at("bans.{at}.id")}/lift"
+      expect admin().post(path, `{"reason":"appeal"}`).status() == 200
+      expect listed(admin().get("/boards/b/leaders"))
+        == if at < 2 { "1 di 4" } else { "1 di 4, 2 cy 3" }
+    }
   })
 }
 

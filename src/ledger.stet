@@ -109,7 +109,8 @@ pub fn Ban.covers(self, ended_at: Moment) -> Bool {
 }
 
 pub fn Ban.has_fit_ends(self) -> Bool {
-  (@from is not some(from) or fits_rfc_3339(from)) and (@until is not some(until) or fits_rfc_3339(until))
+  (@from is not some(from) or fits_rfc_3339(from))
+    and (@until is not some(until) or fits_rfc_3339(until))
 }
 
 pub fn any_covers(bans: [(Text, Ban)], ended_at: Moment) -> Bool {

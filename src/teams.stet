@@ -37,7 +37,14 @@ fn join(game: GameServer, request: Request, player: Name, new: NewTeam) -> Respo
   move_player(game, request, player, new.team, new.since)
 }
 
-fn leave(game: GameServer, request: Request, player: Name, leaving: Leaving) -> Response {
+fn leave(
+  game: GameServer,
+  request: Request,
+  player: Name,
+  leaving: Leaving,
+  body: http.Body,
+) -> Response {
+  error.check(body.bytes.is_empty(), "Leaving a team takes no body. Put `since` in the query.")
   move_player(game, request, player, none, leaving.since)
 }
 

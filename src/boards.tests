@@ -1,4 +1,6 @@
-import server/scenarios { anonymous, becomes_true, kill, set_disk_fault, start }
+import server/scenarios {
+  Reply, TestClient, anonymous, becomes_true, kill, move_clock, set_disk_fault, start,
+}
 import ./scene {
   admin, best, best_two, daily, define_board, definition, listed, play, game_server, moderator,
   spring, total, with_server,
@@ -89,10 +91,7 @@ test "a removed board leaves nothing behind for the next of its name, and takes 
   with_server(() => {
     game = game_server()
     for name in ["b", "b2"] { define_board(name, daily, total) }
-    for n in 0..each(1, 21) {
-      play(game, "m{n}", List.filled_by(200, at => "p{n}-{at}").map(player => (player[..], 1)))
-    }
-
+    play_crowds(game, each(1, 21))
     kept = game.get("/boards/b2/leaders")
 
     expect game.delete("/boards/b").status() == 403
@@ -132,9 +131,7 @@ test "a board's name can't be used again until its rows are cleared" {
   with_server(() => {
     game = game_server()
     define_board("b", daily, total)
-    for n in 0..21 {
-      play(game, "m{n}", List.filled_by(200, at => "p{n}-{at}").map(player => (player[..], 1)))
-    }
+    play_crowds(game, 21)
 
     set_disk_fault(:slow(1s))
     expect admin().delete("/boards/b").status() == 204
@@ -155,5 +152,46 @@ test "boards are listed in pages" {
   with_server(() => {
     for name in ["b", "c", "a"] { define_board(name, daily, best) }
     expect scene.page_through(admin(), "/boards", "boards", "name") == "a, b, c"
+  })
+}
+
+// Posts matches of 200 players each, who are in no other.
+fn play_crowds(game: TestClient, count: Int) {
+  for n in 0..count {
+    play(game, "m{n}", List.filled_by(200, at => "p{n}-{at}").map(player => (player[..], 1)))
+  }
+}
+
+// Sets the clock back an hour straight after the call. The slow disk keeps its work from ending
+// first.
+fn with_clock_set_back(call: fn() -> Reply) -> Reply {
+  set_disk_fault(:slow(1s))
+  reply = call()
+  move_clock(-1h)
+  set_disk_fault(:ok)
+  reply
+}
+
+test "a new board finishes counting though the clock is set back" {
+  set_time_limit(120s)
+  with_server(() => {
+    play_crowds(game_server(), 60)
+    defined = with_clock_set_back(() => admin().put("/boards/b", definition(spring, total)))
+    expect defined.text_at("status") == "counting"
+    expect becomes_true(10s, () => admin().get("/boards/b").text_at("status") == "ready")
+    expect admin().get("/boards/b/leaders").int_at("ranked") == 12_000
+  })
+}
+
+test "a removed board's name is freed though the clock is set back" {
+  set_time_limit(120s)
+  with_server(() => {
+    define_board("b", spring, total)
+    play_crowds(game_server(), 60)
+    expect with_clock_set_back(() => admin().delete("/boards/b")).status() == 204
+    expect becomes_true(
+      10s,
+      () => admin().put("/boards/b", definition(spring, total)).status() == 201,
+    )
   })
 }

@@ -1,5 +1,5 @@
 import server/scenarios {
-  Reply, TestClient, anonymous, becomes_true, kill, move_clock, set_disk_fault, start,
+  Reply, TestClient, anonymous, becomes_true, kill, move_clock, set_disk_fault, start, wait,
 }
 import ./scene {
   admin, best, best_two, daily, define_board, definition, listed, play, game_server, moderator,
@@ -193,5 +193,48 @@ test "a removed board's name is freed though the clock is set back" {
       10s,
       () => admin().put("/boards/b", definition(spring, total)).status() == 201,
     )
+  })
+}
+
+type Mishap = nothing | restart | full_disk
+
+// A small step back is one that the store's own time stands still through.
+test "a board's work never waits for the clock, however far it moves and whatever else goes wrong" {
+  set_time_limit(120s)
+  (step, mishap) = (each(-30s, -1h, -24h * 365 * 57, 24h * 365), each(Mishap.all))
+  with_server(() => {
+    define_board("old", spring, total)
+    play_crowds(game_server(), 12)
+    set_disk_fault(:slow(1s))
+    expect admin().put("/boards/new", definition(spring, total)).status() == 201
+    expect admin().delete("/boards/old").status() == 204
+    if mishap is :full_disk {
+      set_disk_fault(:full)
+      wait(3s)
+    }
+
+    expect statuses() == "counting, removing"
+    move_clock(step)
+    if mishap is :restart { kill() }
+    set_disk_fault(:ok)
+    if mishap is :restart { start([]) }
+
+    expect becomes_true(10s, () => statuses() == "ready")
+    expect admin().get("/boards/new/leaders").int_at("ranked") == 2400
+  })
+}
+
+fn statuses() -> Text { scene.column(admin().get("/boards"), "boards", "status") }
+
+// This was saved by the last build whose boards went by the clock, on 10 March, which is after a
+// scene begins. The board "new" is counting four matches of 170 players, and "removed" is being
+// removed.
+const old_boards = embed "../test/old-boards/"
+
+test "boards that an older build left waiting for the clock finish" {
+  scene.with_saved_data(old_boards, () => {
+    expect becomes_true(10s, () => statuses() == "ready")
+    leaders = admin().get("/boards/new/leaders?limit=1")
+    expect listed(leaders) == "1 p0 4" and leaders.int_at("ranked") == 170
   })
 }

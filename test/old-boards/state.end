@@ -1,0 +1,2 @@
+
+3606164966 104974 12 2 3355

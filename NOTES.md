@@ -25,6 +25,7 @@
    changes nothing more.
 10. No change of team is ever erased or rewritten.
 11. A request that gets 400 changes nothing.
+12. A board that's counting or being removed never waits for the clock.
 
 ## Other rules
 - A team's points are the sum, over its players, of what the board's rule makes of each one's scores

@@ -75,7 +75,7 @@ fn define(admin: Admin, request: Request, name: Name, definition: Definition) ->
     }
 
     check_room(state, definition)
-    counting.add_board(edit state, name, definition, tx.now)
+    counting.add_board(edit state, name, definition)
     upkeep(edit state, edit tx, name)  // With few matches to count, the board is ready at once.
     http.json_of(201, view(name, state.boards.get(name) else panic("it has just been added")))
   })
@@ -85,7 +85,7 @@ fn define(admin: Admin, request: Request, name: Name, definition: Definition) ->
 fn remove(admin: Admin, request: Request, name: Name) -> Response {
   database.write(request, admin.caller, (state, tx) => {
     board = error.found(state.boards.get(name))
-    state.boards.put(name, Board { ..board, stage: :removing, upkeep_at: tx.now })
+    state.boards.put(name, Board { ..board, stage: :removing })
     upkeep(edit state, edit tx, name)
     http.empty(204)
   })

@@ -470,7 +470,7 @@ pub fn scores_behind(
 }
 
 // Adds a board, whose backlog is the matches that it has missed.
-pub fn add_board(edit state: State, name: Str, definition: Definition, now: Moment) {
+pub fn add_board(edit state: State, name: Str, definition: Definition) {
   claim if (old state).has_right_sums() { state.has_right_sums() }
   claim if (old state).has_right_tallies() and lookups.are_right(state.matches) {
     state.has_right_tallies()
@@ -488,7 +488,7 @@ pub fn add_board(edit state: State, name: Str, definition: Definition, now: Mome
     none => :ready
   }
 
-  state.boards.insert(name, Board { definition, stage, upkeep_at: now })
+  state.boards.insert(name, Board { definition, stage })
   proof {
     if was.has_right_tallies() and lookups.are_right(state.matches) { added(was, state, name) }
   }
@@ -513,7 +513,7 @@ pub fn do_upkeep(edit state: State, name: Str, budget: Int) {
     }
   }
 
-  board.upkeep_at += 1ms  // The scheduler only runs a step again if its time has changed.
+  board.batches += 1
   state.boards.put(name, board)
   proof {
     if was.has_right_tallies() and lookups.are_right(state.matches) { upkept(was, state, name) }

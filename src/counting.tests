@@ -114,12 +114,12 @@ test "whatever happens while a board catches up, it ends as if it had always bee
 
   var state = State {}
   for played in missed { take_step(edit state, :play(played)) }
-  add_board(edit state, "b", definition, Moment.epoch())
+  add_board(edit state, "b", definition)
   for step in steps { take_step(edit state, step) }
   while state.boards.get("b")?.stage is some(:counting(_)) { take_step(edit state, :batch) }
 
   var clean = State {}
-  add_board(edit clean, "b", definition, Moment.epoch())
+  add_board(edit clean, "b", definition)
   for (id, played) in state.matches.all().to_list() {
     scores =
       played.scores.filter(score => not state.is_ruled_out(id, score.player, played.ended_at))

@@ -3,7 +3,7 @@ import error
 import json { Json }
 import server/saved_state { Tx }
 import server/store
-import ./board { Definition }
+import ./board { Definition, all_time }
 import ./ledger {
   Ban, BanIndexes, Disqualification, DisqualificationId, DisqualificationIndexes, Match,
   MatchIndexes, Overturning, Position, ScoreId, any_covers, keeps_teams_of,
@@ -92,8 +92,9 @@ pub spec fn State.is_removing(self, name: Text) -> Bool {
 
 pub const database = saved_state.Database<State>.new()
 
-// `upkeep_at` is when the board's next batch of background work is due, if it has any.
-pub data Board { definition: Definition, stage: Stage, upkeep_at: Moment }
+// `batches` is how many batches of background work the board has had.
+pub data Board { definition: Definition, stage: Stage, batches: Int = 0 }
+pub Board is store.Row { removed = ["upkeep_at"] }
 
 pub type Stage = counting(Backlog) | ready | removing
 
@@ -112,7 +113,10 @@ pub data BoardIndexes { mode: store.Index<Text>, upkeep: store.Due }
 pub BoardIndexes is store.Indexes<Text, Board> {
   fn add_keys(edit self, _name: Text, board: Board) {
     if board.stage is not :removing { @mode.add(board.definition.mode) }
-    if board.stage is not :ready { @upkeep.add(board.upkeep_at) }
+
+    // The next batch is due whatever the clock says. The scheduler only runs a step again if its
+    // time has changed.
+    if board.stage is not :ready { @upkeep.add(all_time().0 + 1ms * board.batches) }
   }
 }
 

@@ -1,3 +1,4 @@
+import runtime
 import server/scenarios {
   Reply, TestClient, anonymous, becomes_true, kill, move_clock, set_disk_fault, start, wait,
 }
@@ -236,5 +237,26 @@ test "boards that an older build left waiting for the clock finish" {
     expect becomes_true(10s, () => statuses() == "ready")
     leaders = admin().get("/boards/new/leaders?limit=1")
     expect listed(leaders) == "1 p0 4" and leaders.int_at("ranked") == 170
+  })
+}
+
+test "while memory is short, any board can be removed, and its name is then freed" {
+  (matches, is_counted) = (each(0, 1, 12), each(true, false))
+  with_server(() => {
+    game = game_server()
+    if is_counted { define_board("b", spring, total) }
+    play_crowds(game, matches)
+    set_disk_fault(:slow(1s), optional: true)
+    if not is_counted { define_board("b", spring, total) }
+
+    runtime.simulate_memory_shortage(true)
+    set_disk_fault(:ok)
+    expect game.put("/matches/new", scene.results([("ann", 1)])).status() == 507
+    for _ in 0..2 {
+      expect admin().with_header("idempotency-key", "k").delete("/boards/b").status() == 204
+    }
+
+    expect becomes_true(10s, () => statuses() == "")
+    expect scenarios.stored_rows().all(row => not row.table.starts_with("rankings"))
   })
 }

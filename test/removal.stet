@@ -95,6 +95,32 @@ fn wait_until_full(game: web.Client) {
 
 fn first_board(admin: web.Client) -> Leaders { admin.get_json<Leaders>("/boards/first/leaders") }
 
+fn remove(admin: web.Client, name: Str) {
+  key = "{name}-{Clock.now().micros()}"
+  _ = admin.request("/boards/{name}", web.Request {
+    method: "DELETE",
+    headers: [("idempotency-key", key)],
+  })
+}
+
+data Round { period: Text, names: List<Text>, restarts: Bool, removals_at_once: Int }
+
+// The longest names make the largest batches.
+const rounds = [
+  Round {
+    period: season,
+    names: List.filled_by(13, n => "b{n}"),
+    restarts: true,
+    removals_at_once: 1,
+  },
+  Round {
+    period: `{"kind":"daily"}`,
+    names: List.filled_by(3, n => n.zero_pad(64)),
+    restarts: false,
+    removals_at_once: 3,
+  },
+]
+
 fn main() {
   var server = start()
   admin = client(admin_token)
@@ -103,25 +129,26 @@ fn main() {
   play_a_month(game)
   standings = first_board(admin)
 
-  names = List.filled_by(13, number => "b{number}")
-  for name in names {
-    define(admin, name, season, `{"kind":"best_few","count":100}`)
+  for round in rounds {
+    for name in round.names {
+      define(admin, name, round.period, `{"kind":"best_few","count":100}`)
+    }
+
+    wait_until_full(game)
+    if round.restarts {
+      stop(server)
+      server = start()
+      wait_until_full(game)
+    }
+
+    _ = tasks.map(round.names, max_tasks: round.removals_at_once, name => remove(admin, name))
+    wait_until(() => admin.get_json<Boards>("/boards").boards.size == 1)
+    if not has_room(game) {
+      panic("the boards are gone, but there's still no room for a match")
+    }
+
+    if first_board(admin) != standings { panic("the first board has changed") }
   }
 
-  wait_until_full(game)
-  stop(server)
-  server = start()
-  wait_until_full(game)
-
-  for name in names {
-    _ = admin.request("/boards/{name}", web.Request { method: "DELETE" })
-  }
-
-  wait_until(() => admin.get_json<Boards>("/boards").boards.size == 1)
-  if not has_room(game) {
-    panic("the boards are gone, but there's still no room for a match")
-  }
-
-  if first_board(admin) != standings { panic("the first board has changed") }
   stop(server)
 }

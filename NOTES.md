@@ -94,6 +94,7 @@
 - A board's definition can't be edited. Remove the board and define it again.
 - A new board counts the matches that were posted before it. Until it has, its `status` is `counting`,
   and its standings get 409 `still_counting`. A removed board's name is free once its rows are cleared.
+  If there's no room for matches, the last such board stays `removing` for up to 3 s more, until there is.
 - There are at most 1,000 boards, of which at most 20 count one mode on any one day. A player has at
   most 500 friends, and can't list themselves. A key's label has up to 100 characters, and a reason 1,000.
 - A player has one token at a time. It works until another is issued, or until the key of the game

@@ -10,6 +10,7 @@ import ./board { Definition, most_at_once }
 import ./counting
 import ./names { Name }
 import ./paging { Paging }
+import ./removal
 import ./state { Board, State, database }
 
 pub fn add_routes(edit router: http.Router<Text>) {
@@ -18,12 +19,12 @@ pub fn add_routes(edit router: http.Router<Text>) {
   router.read("GET /boards/:name", show)
   router.write("DELETE /boards/:name", remove)
   router.background(
-    () => jobs.when_due(database, state => state.boards.times(it => it.upkeep), upkeep)
+    () => jobs.when_due(database, state => state.boards.times(it => it.counting), catch_up)
   )
 }
 
-fn upkeep(edit state: State, edit _tx: Tx, name: Str) {
-  counting.do_upkeep(edit state, name, counting.batch_size)
+fn catch_up(edit state: State, edit _tx: Tx, name: Str) {
+  counting.count_batch(edit state, name, counting.batch_size)
 }
 
 type Status = counting | ready | removing
@@ -76,17 +77,24 @@ fn define(admin: Admin, request: Request, name: Name, definition: Definition) ->
 
     check_room(state, definition)
     counting.add_board(edit state, name, definition)
-    upkeep(edit state, edit tx, name)  // With few matches to count, the board is ready at once.
+    catch_up(edit state, edit tx, name)  // With few matches to count, the board is ready at once.
     http.json_of(201, view(name, state.boards.get(name) else panic("it has just been added")))
   })
 }
 
 // The ledger is left as it is, so defining the board again brings its standings back.
 fn remove(admin: Admin, request: Request, name: Name) -> Response {
+  may_clear = removal.may_clear_in_request()
   database.write(request, admin.caller, (state, tx) => {
     board = error.found(state.boards.get(name))
+    tx.allow_when_full()
     state.boards.put(name, Board { ..board, stage: :removing })
-    upkeep(edit state, edit tx, name)
+    if may_clear {
+      // With few rows to clear, the name is free at once.
+      removal.clear_batch(edit state, name)
+      removal.free_name_if_cleared(edit state, name)
+    }
+
     http.empty(204)
   })
 }

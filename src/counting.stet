@@ -494,8 +494,8 @@ pub fn add_board(edit state: State, name: Str, definition: Definition) {
   }
 }
 
-// Does one batch of the board's background work, if it has any.
-pub fn do_upkeep(edit state: State, name: Str, budget: Int) {
+// Counts one batch of the board's backlog, if it has one.
+pub fn count_batch(edit state: State, name: Str, budget: Int) {
   require budget > 0
   claim if (old state).has_right_sums() { state.has_right_sums() }
   claim if (old state).has_right_tallies() and lookups.are_right(state.matches) {
@@ -504,15 +504,8 @@ pub fn do_upkeep(edit state: State, name: Str, budget: Int) {
 
   spec was = state
   var board = state.boards.get(name) else panic("the board is there")
-  match board.stage {
-    :ready => return
-    :counting(backlog) => board.stage = count_backlog(edit state, name, board, backlog, budget)
-    :removing => {
-      state.rankings.forget_some(name, budget)
-      if not state.rankings.has_rows_of(name) { return state.boards.remove(name) }
-    }
-  }
-
+  :counting(backlog) = board.stage else return
+  board.stage = count_backlog(edit state, name, board, backlog, budget)
   board.batches += 1
   state.boards.put(name, board)
   proof {

@@ -87,7 +87,7 @@ fn take_step(edit state: State, step: Step) {
         lift_ban(edit state, standing[pick % standing.size], overturning)
       }
     }
-    :batch => do_upkeep(edit state, "b", budget: 1)
+    :batch => count_batch(edit state, "b", budget: 1)
   }
 }
 

@@ -2,8 +2,10 @@
 // what must always hold.
 
 import cores
+import net
 import settings
 import system
+import tasks
 import server/config
 import server/http
 import server/saved_state
@@ -14,6 +16,7 @@ import ./credentials
 import ./friends
 import ./matches
 import ./moderation
+import ./removal
 import ./scores
 import ./standings
 import ./state { database }
@@ -45,16 +48,20 @@ fn main() {
   // Check the settings first, since opening the data may upgrade it, and that can't be undone.
   http_config.validate(host)
   with saved_state.Store = database.open(store_options) {
-    cores.each(config.core_count(port), _ => {
-      http.serve(
-        host,
-        port,
-        http_config,
-        request => access.sign_in(admins, request),
-        http.coded_errors,
-        add_routes,
-        store: database.upkeep(),
-      )
-    })
+    tasks.cancel_when(() => serve(host, port, http_config, admins), removal.clear_removed_boards)
   }
+}
+
+fn serve(host: net.Host, port: net.Port, http_config: http.Config, admins: config.Tokens) {
+  cores.each(config.core_count(port), _ => {
+    http.serve(
+      host,
+      port,
+      http_config,
+      request => access.sign_in(admins, request),
+      http.coded_errors,
+      add_routes,
+      store: database.upkeep(),
+    )
+  })
 }

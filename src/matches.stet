@@ -97,7 +97,7 @@ fn PostedMatch.to_match(self, rosters: Rosters, now: Moment) -> Match {
 // The store refuses writes from 75% of the memory limit, and then lets a moderator add only about a
 // kilobyte. An overturning brings back far more rows than that, so matches stop 1% and 16 MiB
 // sooner, though a very small server still gets 55%.
-fn has_no_room_for_matches() -> Bool {
+pub fn has_no_room_for_matches() -> Bool {
   serving.lasts_past(74, pages: (16 << 20) / 4096) and serving.lasts_past(55, pages: 0)
 }
 

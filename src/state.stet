@@ -92,7 +92,7 @@ pub spec fn State.is_removing(self, name: Text) -> Bool {
 
 pub const database = saved_state.Database<State>.new()
 
-// `batches` is how many batches of background work the board has had.
+// `batches` is how many batches of its backlog the board has counted.
 pub data Board { definition: Definition, stage: Stage, batches: Int = 0 }
 pub Board is store.Row { removed = ["upkeep_at"] }
 
@@ -108,15 +108,15 @@ pub fn Board.has_yet_to_count(self, position: Position) -> Bool {
   @stage is :counting(backlog) and backlog.next <= position <= backlog.last
 }
 
-pub data BoardIndexes { mode: store.Index<Text>, upkeep: store.Due }
+pub data BoardIndexes { mode: store.Index<Text>, counting: store.Due, removing: store.Index<Text> }
 
 pub BoardIndexes is store.Indexes<Text, Board> {
-  fn add_keys(edit self, _name: Text, board: Board) {
-    if board.stage is not :removing { @mode.add(board.definition.mode) }
+  fn add_keys(edit self, name: Text, board: Board) {
+    if board.stage is :removing { @removing.add(name) } else { @mode.add(board.definition.mode) }
 
     // The next batch is due whatever the clock says. The scheduler only runs a step again if its
     // time has changed.
-    if board.stage is not :ready { @upkeep.add(all_time().0 + 1ms * board.batches) }
+    if board.stage is :counting(_) { @counting.add(all_time().0 + 1ms * board.batches) }
   }
 }
 

@@ -19,6 +19,16 @@ data Boards is Json { boards: List<Board> }
 data Entry { rank: Int, name: Text, points: Int }
 data Leaders is Json { ranked: Int, entries: List<Entry> }
 
+// The gate's development build has 11 MB of code, and under about 90 MB the runtime stops any of
+// its writes when memory is full. To try the optimized build at 64 MB, set MEMORY=64M and
+// NAME_SIZE=1.
+fn memory_limit() -> Setting { Env.get("MEMORY") else "96M" }
+
+// Longer names fill memory sooner.
+fn player_name(number: Int) -> Text {
+  "p{number}".pad_end(Env.get("NAME_SIZE")?.to_int() else 48, '_')
+}
+
 // Starts the server, and waits until it says that it's ready.
 fn start() -> exec.Child {
   program = settings.program("PROGRAM") else panic("PROGRAM isn't set")
@@ -26,7 +36,7 @@ fn start() -> exec.Child {
     output: :pipe,
     settings: [
       exec.EnvVar { name: "ADMIN_TOKENS", value: "root:the-administrators-long-token" },
-      exec.EnvVar { name: "STET_MEMORY", value: "64M" },
+      exec.EnvVar { name: "STET_MEMORY", value: memory_limit() },
     ],
     overrides: exec.any_environment(),
   }
@@ -62,7 +72,8 @@ fn play_a_month(game: web.Client) {
   for number in 0..600 {
     var players = Set<Int>()
     while players.size < 200 { players.add(rng.below(20_000)) }
-    scores = players.keys().map(player => Score { player: "p{player}", points: rng.below(1000) })
+    scores =
+      players.keys().map(player => Score { player: player_name(player), points: rng.below(1000) })
     played = Match { mode: "arena", ended_at: Clock.now() - 1h * rng.below(30 * 24), scores }
     put(game, "/matches/m{number}", json.encode(played))
   }
@@ -85,12 +96,6 @@ fn wait_until<E>(is_done: fn() -> Bool fails E) {
     if Clock.monotonic() > deadline { panic("that took too long") }
     _ = tasks.sleep(10ms)
   }
-}
-
-// Matches stop first, and the boards then have some seconds' more counting before they stop too.
-fn wait_until_full(game: web.Client) {
-  wait_until(() => not has_room(game))
-  _ = tasks.sleep(8s)
 }
 
 fn first_board(admin: web.Client) -> Leaders { admin.get_json<Leaders>("/boards/first/leaders") }
@@ -134,13 +139,14 @@ fn main() {
       define(admin, name, round.period, `{"kind":"best_few","count":100}`)
     }
 
-    wait_until_full(game)
+    wait_until(() => not has_room(game))
     if round.restarts {
       stop(server)
       server = start()
-      wait_until_full(game)
     }
 
+    // Matches stop first, and the boards go on counting for some seconds.
+    _ = tasks.sleep(8s)
     _ = tasks.map(round.names, max_tasks: round.removals_at_once, name => remove(admin, name))
     wait_until(() => admin.get_json<Boards>("/boards").boards.size == 1)
     if not has_room(game) {

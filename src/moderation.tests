@@ -186,3 +186,35 @@ test "a disqualification that an older build saved still stands, and can be over
     expect listed(admin().get("/boards/b/leaders")) == "1 ann 70"
   })
 }
+
+fn disqualified(query: Str = "") -> Text {
+  scene.column(admin().get("/disqualifications?{query}"), "disqualifications", "player")
+}
+
+test "the latest disqualification comes first, though the clock was set back before it" {
+  with_server(() => {
+    scene.set_clock("2027-03-10T12:00:00Z")
+    play(game_server(), "m1", [("ann", 1), ("bo", 2)])
+    expect rule_out(admin(), "m1", "ann").status() == 201
+    move_clock(-1h)
+    expect rule_out(admin(), "m1", "bo").text_at("at").starts_with("2027-03-10T11:00")
+
+    expect disqualified("limit=1") == "bo"
+    next = admin().get("/disqualifications?limit=1").text_at("next")
+    expect disqualified("limit=1&cursor={next}") == "ann"
+  })
+}
+
+test "disqualifications with the same `at` are listed newest first, also after a restart" {
+  with_server(() => {
+    players = List.filled_by(200, n => "p{n.zero_pad(3)}")
+    play(game_server(), "m1", players.map(player => (player[..], 1)))
+    move_clock(-50s)  // The store's time stands still until the clock has caught up.
+    for player in reverse players { expect rule_out(admin(), "m1", player).status() == 201 }
+
+    expect disqualified("limit=200") == players.join(", ")
+    power_loss()
+    start([])
+    expect disqualified("limit=200") == players.join(", ")
+  })
+}

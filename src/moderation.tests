@@ -218,3 +218,44 @@ test "disqualifications with the same `at` are listed newest first, also after a
     expect disqualified("limit=200") == players.join(", ")
   })
 }
+
+type Cheat = ann | bo | cy
+type Jump = Int where -90 <= it <= 90
+
+// Before each ruling, the clock moves by that many seconds or hours.
+data Ruling { cheat: Cheat, jump: Jump, is_in_hours: Bool, is_after_restart: Bool }
+
+test "rulings are listed in the reverse of the order that they were accepted in" (
+  rulings: [Ruling; 6],
+) {
+  set_time_limit(120s)
+  with_server(() => {
+    play(game_server(), "m1", Cheat.all.map(cheat => (cheat.name[..], 1)))
+    for ruling in rulings {
+      move_clock((if ruling.is_in_hours { 1h } else { 1s }) * ruling.jump)
+      if ruling.is_after_restart {
+        power_loss()
+        start([])
+      }
+
+      // They're overturned, so that the same ones can be made again.
+      expect rule_out(admin(), "m1", ruling.cheat.name).status() == 201
+      expect reinstate(admin(), "m1", ruling.cheat.name).status() == 200
+      expect scene.lift_ban(admin(), scene.ban(admin(), ruling.cheat.name)).status() == 200
+    }
+
+    newest_first = rulings.reversed().map(ruling => ruling.cheat.name).join(", ")
+    expect disqualified() == newest_first
+    expect scene.column(admin().get("/bans"), "bans", "player") == newest_first
+  })
+}
+
+test "an older build's disqualifications keep their order, below all new ones" {
+  scene.with_saved_data(scene.old_rulings, () => {
+    scene.set_clock("2027-03-10T10:00:00Z")
+    expect disqualified() == "bo, ann"
+    expect rule_out(admin(), "m1", "di").status() == 201
+    expect scene.page_through(admin(), "/disqualifications", "disqualifications", "player")
+      == "di, bo, ann"
+  })
+}

@@ -70,6 +70,8 @@
 - Bans may overlap, and a player needn't have played yet.
 - A disqualification of the same score as one that stands gets 200, and the first stands. So does a ban
   with the same player, `from` and `until`. Once the first is overturned, either is a new ruling.
+- Rulings are listed in the reverse of the order in which they were accepted, whatever their `at`.
+  Disqualifications that an older build saved come below all others, latest `at` first.
 - A reinstatement overturns the score's latest disqualification, and gets 404 if it never had one, even
   under a ban. Repeating a reinstatement or a lift gets 200, and changes nothing.
 - A score counts again once no standing ruling covers it, on its own day and for the team on its record.

@@ -110,7 +110,8 @@ pub fn disqualify(
   }
 
   key: DisqualificationId = (id, player, state.disqualifications.count_under((id, player)))
-  state.disqualifications.insert(key, ruling)
+  number = state.disqualifications.size() + 1
+  state.disqualifications.insert(key, Disqualification { ..ruling, number })
   proof score_was_ruled(old state, state, key)
   recount_score(edit state, id, player)
   key

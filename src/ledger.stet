@@ -84,12 +84,15 @@ pub type ScoreId = (Text, Text)
 // A score's id, and how many times it had been disqualified before.
 pub type DisqualificationId = (Text, Text, Int)
 
-pub data Disqualification { reason: Text, by: Text, at: Moment }
+// `number` counts them from 1, in the order that they were accepted. An older build's all have 0.
+pub data Disqualification { reason: Text, by: Text, at: Moment, number: Int = 0 }
 
-pub data DisqualificationIndexes { at: store.Index<Moment> }
+pub data DisqualificationIndexes { order: store.Index<(Int, Moment)> }
 
 pub DisqualificationIndexes is store.Indexes<DisqualificationId, Disqualification> {
-  fn add_keys(edit self, _id: DisqualificationId, ruling: Disqualification) { @at.add(ruling.at) }
+  fn add_keys(edit self, _id: DisqualificationId, ruling: Disqualification) {
+    @order.add((ruling.number, ruling.at))
+  }
 }
 
 pub type Disqualifications =

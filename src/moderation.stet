@@ -39,7 +39,7 @@ data DisqualificationPage is Json { disqualifications: List<DisqualificationView
 
 fn view(state: State, key: DisqualificationId) -> DisqualificationView {
   (match_id, player, _) = key
-  Disqualification { reason, by, at } =
+  Disqualification { reason, by, at, number: _ } =
     state.disqualifications.get(key) else panic("rulings are never removed")
   DisqualificationView {
     match_id,
@@ -89,7 +89,7 @@ fn overturn(moderator: Moderator, request: Request, about: AboutScore) -> Respon
 
 fn list(_: Moderator, request: Request, paging: Paging) -> DisqualificationPage {
   database.read(request, state => {
-    newest_first = state.disqualifications.all_by(it => it.at).reversed()
+    newest_first = state.disqualifications.all_by(it => it.order).reversed()
     page = newest_first.page(paging.cursor, paging.limit, (key, _) => view(state, key))
     DisqualificationPage { disqualifications: page.items, next: page.next }
   })

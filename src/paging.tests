@@ -53,3 +53,113 @@ test "a cursor is refused if it's damaged or from elsewhere, but not if its last
     expect listed(admin().get("/boards/b/leaders?limit=1&cursor={next}")) == "2 cy 20"
   })
 }
+
+// Gives each of `lists` at least two entries.
+fn fill_every_list() {
+  game = game_server()
+  _ = [scene.moderator(), scene.moderator()]
+  for name in ["day", "day2"] { define_board(name, daily, total) }
+  define_board("spring", spring, total)
+  for n, ended_at in ["02-28T01", "02-28T01", "02-28T02", "03-01T01", "03-01T01", "03-01T02"] {
+    play(game, "m{n}", [("ann", 5), ("bo", 5), ("cy", 1), ("eve", 9)], "2027-{ended_at}:00:00Z")
+    expect rule_out(admin(), "m{n}", "eve").status() == 201
+    expect scene.ban(admin(), ["di", "ed"][n % 2], until: "200{n}-01-01T00:00:00Z").status() == 201
+  }
+}
+
+// Each path is ready for another name in its query, and is paired with the name of its items.
+const lists: [(Str, Str)] = [
+  ("/boards?", "boards"),
+  ("/keys?", "keys"),
+  ("/disqualifications?", "disqualifications"),
+  ("/bans?", "bans"),
+  ("/bans?player=di&", "bans"),
+  ("/bans?player=ed&", "bans"),
+  ("/boards/spring/leaders?", "entries"),
+  ("/boards/day/leaders?day=2027-02-28&", "entries"),
+  ("/boards/day/leaders?day=2027-03-01&", "entries"),
+  ("/boards/day2/leaders?day=2027-03-01&", "entries"),
+  ("/players/ann/scores?", "scores"),
+  ("/players/bo/scores?", "scores"),
+  ("/players/ann/scores?board=spring&", "scores"),
+  ("/players/bo/scores?board=spring&", "scores"),
+  ("/players/ann/scores?board=day&day=2027-02-28&", "scores"),
+  ("/players/ann/scores?board=day&day=2027-03-01&", "scores"),
+  ("/players/ann/scores?board=day2&day=2027-03-01&", "scores"),
+]
+
+fn first_cursor(path: Str) -> Text { admin().get("{path}limit=1").text_at("next") }
+
+fn is_bad_cursor(path: Str, cursor: Str) -> Bool {
+  reply = admin().get("{path}cursor={cursor}")
+  reply.status() == 400 and reply.text_at("error") == "bad_cursor"
+}
+
+test "each list takes its own cursors, and no other's" {
+  with_server(() => {
+    fill_every_list()
+    for (source, _) in lists {
+      cursor = first_cursor(source)
+      for (path, _) in lists { expect is_bad_cursor(path, cursor) == (path != source) }
+    }
+
+    // A board with another definition is another board, whatever its name.
+    (path, cursor) = ("/boards/spring/leaders?", first_cursor("/boards/spring/leaders?"))
+    expect admin().delete("/boards/spring").status() == 204
+    define_board("spring", spring, scene.best)
+    expect is_bad_cursor(path, cursor)
+  })
+}
+
+test "no list takes a cursor with any character lost, changed or added" {
+  set_time_limit(120s)
+  with_server(() => {
+    fill_every_list()
+    for (list, _) in lists {
+      (path, cursor) = (list.replace("day=2027-03-01&", ""), first_cursor(list))
+      for junk in ["junk", "%00", "%FF", "%", "+", "..", "{cursor}A", "{cursor}.", "{cursor}%"] {
+        expect is_bad_cursor(path, junk)
+      }
+
+      for at in 1..cursor.size {
+        other = if cursor[at] == '2' { "1" } else { "2" }
+        expect is_bad_cursor(path, cursor[..at])
+        expect is_bad_cursor(path, "{cursor[..at]}{other}{cursor[at + 1..]}")
+      }
+    }
+  })
+}
+
+fn items_of(page: Reply, items: Str) -> List<Text> {
+  expect page.status() == 200
+  List.filled_by(page.int_at("{items}.size"), at => page.json_at("{items}.{at}"))
+}
+
+test "following `next` gives each entry once and in order, whatever the clock and the limit do" {
+  (step, restarts) = (each(24h, -24h), each(false, true))
+  with_server(() => {
+    fill_every_list()
+    for (list, items) in lists {
+      set_clock("2027-03-01T12:00:00Z")
+      whole = items_of(admin().get(list), items)
+      expect items_of(admin().get("{list}cursor="), items) == whole
+
+      // Only the first page is told the day, and only if it isn't today.
+      var page = admin().get("{list.replace("day=2027-03-01&", "")}limit=1")
+      var found = items_of(page, items)
+      path = list.cut_text("day=2027").0
+      while page.body.contains(`"next"`) and found.size <= whole.size {
+        scenarios.move_clock(step)
+        if restarts {
+          kill()
+          start([])
+        }
+
+        page = admin().get("{path}limit={found.size}&cursor={page.text_at("next")}")
+        found += items_of(page, items)
+      }
+
+      expect found == whole
+    }
+  })
+}

@@ -26,6 +26,8 @@
 10. No change of team is ever erased or rewritten.
 11. A request that gets 400 changes nothing.
 12. A board that's counting or being removed never waits for the clock.
+13. While a list doesn't change, following `next` gives each of its entries exactly once, in order,
+    whatever the clock does.
 
 ## Other rules
 - A team's points are the sum, over its players, of what the board's rule makes of each one's scores
@@ -91,6 +93,8 @@
   null. Someone with 0 points is on it.
 - Within a tie, names are listed in byte order.
 - Standings can change between two pages of leaders, so whoever moves may be on both or on neither.
+- A cursor still works after a restart, with another `limit`, and when its last entry has moved or gone.
+  A board that's defined again under the same name takes the old cursors only if its definition is the same.
 - On a board of teams, a player's friends are shown as the teams that they and their friends are in now.
 - If the clock is set back past midnight, a season's "today" stays at the last day with a valid score.
 - A board's definition can't be edited. Remove the board and define it again.

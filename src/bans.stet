@@ -100,14 +100,16 @@ data Whose is http.Query { player: Name? }
 
 fn list(_: Moderator, request: Request, whose: Whose, paging: Paging) -> BanPage {
   database.read(request, state => {
-    page = match whose.player {
-      some(player) => state.bans
-        .all_with_key(it => it.player, player)
-        .reversed()
-        .page(paging.cursor, paging.limit, (id, _) => view(state, id))
-      none =>
-        state.bans.all().reversed().page(paging.cursor, paging.limit, (id, _) => view(state, id))
-    }
+    page = paging.page(
+      "bans {whose.player else ""}",
+      read_page: (cursor, limit) => match whose.player {
+        some(player) => state.bans
+          .all_with_key(it => it.player, player)
+          .reversed()
+          .page(cursor, limit, (id, _) => view(state, id))
+        none => state.bans.all().reversed().page(cursor, limit, (id, _) => view(state, id))
+      },
+    )
 
     BanPage { bans: page.items, next: page.next }
   })

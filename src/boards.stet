@@ -101,7 +101,10 @@ fn remove(admin: Admin, request: Request, name: Name) -> Response {
 
 fn list(_: SignedIn<Text>, request: Request, paging: Paging) -> BoardPage {
   database.read(request, state => {
-    page = state.boards.all().page(paging.cursor, paging.limit, (name, board) => view(name, board))
+    page = paging.page("boards", read_page: (cursor, limit) => {
+      state.boards.all().page(cursor, limit, (name, board) => view(name, board))
+    })
+
     BoardPage { boards: page.items, next: page.next }
   })
 }

@@ -41,7 +41,10 @@ fn issue_key(admin: Admin, request: Request, new: NewKey) -> Response {
 
 fn list_keys(_: Admin, request: Request, paging: Paging) -> KeyPage {
   database.read(request, state => {
-    page = state.keys.all().page(paging.cursor, paging.limit, (id, key) => view(id, key))
+    page = paging.page("keys", read_page: (cursor, limit) => {
+      state.keys.all().page(cursor, limit, (id, key) => view(id, key))
+    })
+
     KeyPage { keys: page.items, next: page.next }
   })
 }

@@ -16,6 +16,7 @@ import ./credentials
 import ./friends
 import ./matches
 import ./moderation
+import ./paging
 import ./removal
 import ./scores
 import ./standings
@@ -59,7 +60,7 @@ fn serve(host: net.Host, port: net.Port, http_config: http.Config, admins: confi
       port,
       http_config,
       request => access.sign_in(admins, request),
-      http.coded_errors,
+      paging.coded_errors,
       add_routes,
       store: database.upkeep(),
     )

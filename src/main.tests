@@ -188,7 +188,14 @@ fn set_up_player(name: Str) -> Customer {
   expect rule_out(mia, "late-{name}", name).status() == 201
   expect scene.reinstate(mia, "late-{name}", name).status() == 200
   expect scene.ban(mia, "cheat-{name}").status() == 201
+  expect scene.ban(mia, "other-cheat-{name}").status() == 201
   expect player.put("/friends/friend-of-{name}", "").status() == 204
+
+  // A made-up cursor is refused, so each list is shown a real one.
+  for list in ["/keys", "/bans", "/disqualifications", "/players/{name}/scores"] {
+    next = admin().get("{list}?limit=1").text_at("next")
+    expect admin().get("{list}?cursor={next}").status() == 200
+  }
 
   Customer {
     people: [player],

@@ -89,8 +89,11 @@ fn overturn(moderator: Moderator, request: Request, about: AboutScore) -> Respon
 
 fn list(_: Moderator, request: Request, paging: Paging) -> DisqualificationPage {
   database.read(request, state => {
-    newest_first = state.disqualifications.all_by(it => it.order).reversed()
-    page = newest_first.page(paging.cursor, paging.limit, (key, _) => view(state, key))
+    page = paging.page("disqualifications", read_page: (cursor, limit) => {
+      newest_first = state.disqualifications.all_by(it => it.order).reversed()
+      newest_first.page(cursor, limit, (key, _) => view(state, key))
+    })
+
     DisqualificationPage { disqualifications: page.items, next: page.next }
   })
 }

@@ -60,11 +60,10 @@ fn list(
   database.read(request, state => {
     page = match only.board {
       some(board) => page_on_board(state, player, board, on, today, paging)
-      none => state.matches
-        .all_by(it => it.by_player)
-        .under(player)
-        .reversed()
-        .page(paging.cursor, paging.limit, (id, played) => view(state, player, id, played))
+      none => paging.page("scores {player}", read_page: (cursor, limit) => {
+        latest_first = state.matches.all_by(it => it.by_player).under(player).reversed()
+        latest_first.page(cursor, limit, (id, played) => view(state, player, id, played))
+      })
     }
 
     ScorePage { scores: page.items, next: page.next }
@@ -81,13 +80,17 @@ fn page_on_board(
 ) -> store.Page<ScoreView> {
   definition = ready_board(state, board)
   error.check(definition.ranks is :players, "That's a board of teams.", code: "board_of_teams")
-  ranking = on.ranking(board, definition, today)
+  ranking = on.ranking(board, definition, paging.day() else today)
   counted =
     Set.of(counting.scores_behind(state, definition, ranking, player).map(past => past.position.id))
 
   (from, through) = definition.period.span_from(ranking.start)
-  in_span = state.matches.all_by(it => it.by_player).from((player, from)).through((player, through))
-  in_span.reversed().page<ScoreView>(paging.cursor, paging.limit, (id, played) => {
-    if counted.has(id) { view(state, player, id, played) } else { none }
+  list = "scores {player} {board} {json.encode(definition)}"
+  paging.page(list, ranking.start, (cursor, limit) => {
+    in_span =
+      state.matches.all_by(it => it.by_player).from((player, from)).through((player, through))
+    in_span.reversed().page<ScoreView>(cursor, limit, (id, played) => {
+      if counted.has(id) { view(state, player, id, played) } else { none }
+    })
   })
 }

@@ -19,7 +19,7 @@ pub fn add_routes(edit router: http.Router<Text>) {
   router.read("GET /boards/:board/movement", movement)
 }
 
-// Which of a daily board's rankings to read. It's today's unless the caller says.
+// Which of a daily board's rankings to read. It's today's unless the caller or their cursor says.
 pub data OnDay is http.Query { day: Date? }
 
 pub fn ready_board(state: State, name: Str) -> Definition {
@@ -32,9 +32,9 @@ pub fn ready_board(state: State, name: Str) -> Definition {
   }
 }
 
-pub fn OnDay.ranking(self, board: Str, definition: Definition, today: Date) -> RankingId {
+pub fn OnDay.ranking(self, board: Str, definition: Definition, default_day: Date) -> RankingId {
   start = match definition.period {
-    :daily => @day else today
+    :daily => @day else default_day
     :season(season) => {
       error.check(@day is none, "Only a daily board takes a day.", code: "not_daily")
       season.first_day
@@ -67,8 +67,14 @@ data Leaders is Json { ranked: Int, entries: List<Entry>, next: Text? }
 fn leaders(_: SignedIn<Text>, request: Request, board: Name, on: OnDay, paging: Paging) -> Leaders {
   today = time.date(Clock.now())
   database.read(request, state => {
-    ranking = on.ranking(board, ready_board(state, board), today)
-    page = state.rankings.leaders(ranking, paging.cursor, paging.limit)
+    definition = ready_board(state, board)
+    ranking = on.ranking(board, definition, paging.day() else today)
+    list = "leaders {board} {json.encode(definition)}"
+    page = paging.page(
+      list,
+      ranking.start,
+      (cursor, limit) => state.rankings.leaders(ranking, cursor, limit),
+    )
     Leaders { ranked: state.rankings.size(ranking), entries: page.items, next: page.next }
   })
 }

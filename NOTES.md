@@ -1,11 +1,7 @@
 # Notes
 
 ## Open questions about the spec
-- **May a change of team be dated back past a match that's already posted?** The ticket on `since`
-  would accept it, but rule 4 can't then hold: either the score counts for a team that its player wasn't
-  in, or earned points move. So that change gets 409 `already_played`, and the message says when the
-  latest such match ended. A `since` after that works. A game server that's catching up, or loading a
-  past season, has to send each change before the matches that follow it.
+None.
 
 ## What must always hold
 1. My points are exactly what the board's rule makes of my scores in its period: my best, my total,
@@ -13,7 +9,8 @@
 2. Tied players share a rank, and the next rank skips by the size of the tie.
 3. Every board reads as though just the scores that no standing ruling covers had been posted,
    whatever the order of matches, rulings and overturnings. A ruling is a ban or a disqualification,
-   and it stands until it's overturned.
+   and it stands until it's overturned. That goes by the changes of team that were accepted, since a
+   refused one is no change.
 4. My score counts for the team that I was in when the match ended, and changing teams never moves
    points that were already earned.
 5. A score that was accepted is never lost, altered or counted twice.
@@ -59,7 +56,7 @@
   and isn't a change.
 - Any other `since` in the past gets 409 `already_played` if a posted match that ended then or later
   records the player in another team, or in none. That goes for every mode, and for a score that a ruling
-  covers, since it may count again.
+  covers, since it may count again. The message says when the latest such match ended.
 - A score from a player who had no team when the match ended counts on no board of teams.
 - If the clock is set back to before a change of team, a match that ends as it arrives goes to the new
   team. One with an earlier `ended_at` goes by the change's date, until the change is sent again with no

@@ -510,7 +510,9 @@ pub fn count_batch(edit state: State, name: Str, budget: Int) {
   board.batches += 1
   state.boards.put(name, board)
   proof {
-    if was.has_right_tallies() and lookups.are_right(state.matches) { upkept(was, state, name) }
+    if was.has_right_tallies() and lookups.are_right(state.matches) {
+      counted_batch(was, state, name)
+    }
   }
 }
 

@@ -18,12 +18,18 @@ pub fn may_clear_in_request() -> Bool {
 }
 
 pub fn clear_batch(edit state: State, name: Str) {
+  claim if (old state).has_right_sums() { state.has_right_sums() }
+  claim if (old state).has_right_tallies() { state.has_right_tallies() }
+
   if state.boards.get(name)?.stage is some(:removing) {
     state.rankings.forget_some(name, batch_size)
   }
 }
 
 pub fn free_name_if_cleared(edit state: State, name: Str) {
+  claim if (old state).has_right_sums() { state.has_right_sums() }
+  claim if (old state).has_right_tallies() { state.has_right_tallies() }
+
   if state.boards.get(name)?.stage is some(:removing) and not state.rankings.has_rows_of(name) {
     state.boards.remove(name)
   }

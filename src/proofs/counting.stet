@@ -366,13 +366,13 @@ spec fn is_up_to(state: State, name: Str, board: Board, stage: Stage) -> Bool {
   }
 }
 
-proof fn upkept(was: State, now: State, name: Text) {
+proof fn counted_batch(was: State, now: State, name: Text) {
   require was.has_right_tallies(), identical(now.ledger(), was.ledger())
   require touches_only(name, was, now), now.boards.differs_only_at(was.boards, name)
   require was.boards.row(name) is some(first)
     and now.boards.row(name) is some(saved)
     and saved.definition == first.definition
-    and (saved.stage is :removing or is_up_to(now, name, first, saved.stage))
+    and is_up_to(now, name, first, saved.stage)
   claim now.has_right_tallies()
 
   prove every share: ShareKey { now.has_right_tally(share) } by {

@@ -154,3 +154,14 @@ test "a score counts again only once the last ruling on it is overturned" {
     expect game.get("/matches/m1").json_at("scores.0.disqualified") == "false"
   })
 }
+
+test "a ban's reason has 1 to 1,000 characters" {
+  with_server(() => {
+    scene.set_clock("2027-03-10T12:00:00Z")
+    mia = scene.moderator()
+    for (size, status) in [(0, 400), (1001, 400), (1000, 201)] {
+      body = json.object().put("player", "eve").put("reason", "é".repeat(size)).finish()
+      expect mia.post("/bans", body).status() == status
+    }
+  })
+}

@@ -46,3 +46,33 @@ test "keys are listed in pages" {
     expect scene.page_through(admin(), "/keys", "keys", "role") == "moderator, game_server"
   })
 }
+
+test "a key's label has 1 to 100 characters" {
+  with_server(() => {
+    scene.set_clock("2027-03-10T12:00:00Z")
+    for (size, status) in [(0, 400), (101, 400), (100, 201)] {
+      body = json.object().put("label", "é".repeat(size)).put("role", "moderator").finish()
+      expect admin().post("/keys", body).status() == status
+    }
+  })
+}
+
+test "a moderator's key can be revoked twice, and its rulings outlast it" {
+  with_server(() => {
+    scene.set_clock("2027-03-10T12:00:00Z")
+    scene.define_board("d", scene.daily, scene.total)
+    scene.play(scene.game_server(), "m1", [("ann", 1), ("eve", 9)])
+    issued = new_key("moderator")
+    mia = holder_of("mia", issued)
+    made = scene.ban(mia, "eve")
+    expect made.status() == 201
+
+    for _ in 0..2 {
+      expect admin().delete("/keys/{issued.text_at("id")}").status() == 204
+    }
+
+    expect mia.get("/bans").status() == 401
+    expect admin().get("/bans").text_at("bans.0.by") == made.text_at("by")
+    expect scene.listed(admin().get("/boards/d/leaders")) == "1 ann 1"
+  })
+}

@@ -1,5 +1,5 @@
 import server/scenarios { day, move_clock, power_loss, start }
-import ./scene { admin, game_server, moderator, results, with_server }
+import ./scene { admin, game_server, moderator, refusal, results, with_server }
 
 with scenarios
 
@@ -111,5 +111,25 @@ test "only a game server posts a match" {
     for client in [admin(), moderator()] {
       expect client.put("/matches/m1", results([("ann", 1)])).status() == 403
     }
+  })
+}
+
+test "a match is refused for its id, then for its time, and then for a player who is in it twice" {
+  with_server(() => {
+    scene.set_clock("2027-03-10T12:00:00Z")
+    game = game_server()
+    twice: [(Str, Int)] = [("ann", 1), ("ann", 2)]
+    expect refusal(game.put("/matches/m1", results(twice))) == "400 duplicate_player"
+
+    ahead = game.put("/matches/m1", results(twice, "2027-03-10T12:05:00Z"))
+    expect refusal(ahead) == "400 in_future"
+    expect ahead.text_at("message") == "That match hasn't ended yet."
+    for early in ["0000-01-01T00:00:00+01:00", "0000-01-01T00:00:59.999999+00:01"] {
+      expect refusal(game.put("/matches/m1", results(twice, early))) == "400 too_early"
+    }
+
+    scene.play(game, "m1", [("ann", 1)])
+    expect refusal(game.put("/matches/m1", results([("ann", 1)], "2027-03-10T12:05:00Z")))
+      == "409 match_exists"
   })
 }

@@ -163,3 +163,39 @@ test "following `next` gives each entry once and in order, whatever the clock an
     }
   })
 }
+
+// Clients keep cursors through a release, so their very text has to stay the same.
+test "a cursor's text is fixed, and outlasts its board's being removed and defined as it was" {
+  with_server(() => {
+    set_clock("2027-03-10T12:00:00Z")
+    define_board("d", daily, total)
+    play(game_server(), "m1", four_scores, "2027-01-05T10:00:00Z")
+    first = admin().get("/boards/d/leaders?day=2027-01-05&limit=2")
+    cursor = "2027-01-05.9d92c652.YvNvuJ7iYm8AgGQAogfroQGhBWJv"
+    expect listed(first) == "1 ann 40, 2 bo 30" and first.text_at("next") == cursor
+
+    expect admin().delete("/boards/d").status() == 204
+    define_board("d", daily, total)
+    expect listed(admin().get("/boards/d/leaders?cursor={cursor}")) == "3 cy 20, 4 di 10"
+  })
+}
+
+test "a page has 50 entries, unless the caller asks for 1 to 200" {
+  with_server(() => {
+    set_clock("2027-03-10T12:00:00Z")
+    define_board("d", daily, total)
+    players = List.filled_by(51, n => "p{n.zero_pad(2)}")
+    play(game_server(), "m1", players.map(player => (player[..], 1)))
+
+    first = admin().get("/boards/d/leaders")
+    expect column(first, "entries", "name") == players[..50].join(", ")
+    expect first.int_at("ranked") == 51
+    expect listed(admin().get("/boards/d/leaders?cursor={first.text_at("next")}")) == "1 p50 1"
+
+    whole = admin().get("/boards/d/leaders?limit=51")
+    expect whole.int_at("entries.size") == 51 and not whole.body.contains(`"next"`)
+    for limit in [0, 201] {
+      expect admin().get("/boards/d/leaders?limit={limit}").status() == 400
+    }
+  })
+}

@@ -1,7 +1,7 @@
 import server/scenarios
 import ./scene {
   admin, best, best_two, column, daily, define_board, spring, total, game_server, join_team,
-  page_through, play, rule_out, with_server,
+  page_through, play, refusal, rule_out, with_server,
 }
 
 with scenarios
@@ -83,5 +83,19 @@ test "a list is refused for a board of teams, a missing board, or a day without 
     }
 
     expect admin().get("/players/ann/scores?board=missing").status() == 404
+  })
+}
+
+test "a list is refused for its board, then for its day, and then for its cursor" {
+  with_server(() => {
+    scene.set_clock("2027-03-10T12:00:00Z")
+    define_board("s", spring, total)
+    define_board("t", spring, total, "teams")
+    path = "/players/ann/scores?cursor=junk"
+    expect admin().get("{path}&day=2027-01-05&board=none").status() == 404
+    expect refusal(admin().get("{path}&day=2027-01-05&board=t")) == "400 board_of_teams"
+    expect refusal(admin().get("{path}&day=2027-01-05&board=s")) == "400 not_daily"
+    expect refusal(admin().get("{path}&day=2027-01-05")) == "400 not_daily"
+    expect refusal(admin().get("{path}&board=s")) == "400 bad_cursor"
   })
 }

@@ -203,3 +203,28 @@ test "yesterday's ranks include those who then had no points or fewer" {
     expect moved(game, "?name=ann") == "3 to 1: 2" and moved(game, "?name=bo") == "1 to 2: -1"
   })
 }
+
+test "nobody moves in a season that's over or yet to begin, or on a board of teams with no team" {
+  with_server(() => {
+    scene.set_clock("2027-03-10T12:00:00Z")
+    game = game_server()
+    define_board("jan", `{"kind":"season","first_day":"2027-01-04","last_day":"2027-01-05"}`, total)
+    define_board("jun", `{"kind":"season","first_day":"2027-06-01","last_day":"2027-06-30"}`, total)
+    define_board("teams", daily, total, "teams")
+    play(game, "m1", [("ann", 10), ("bo", 20)], "2027-01-04T10:00:00Z")
+    play(game, "m2", [("ann", 30)], "2027-01-05T10:00:00Z")
+
+    ann = signed_in(game, "ann")
+    (over, first) = (ann.get("/boards/jan/movement"), `{"rank":1,"name":"ann","points":40}`)
+    expect over.json_at("today") == first and over.json_at("yesterday") == first
+    expect over.int_at("places_gained") == 0
+
+    expect ann.get("/boards/jun/movement").body
+      == `{"name":"ann","today":null,"yesterday":null,"places_gained":null}`
+    expect ann.get("/boards/jun/leaders").int_at("ranked") == 0
+
+    expect ann.get("/boards/teams/movement").body
+      == `{"name":null,"today":null,"yesterday":null,"places_gained":null}`
+    expect ann.get("/boards/teams/nearby").body == `{"ranked":0,"entries":[]}`
+  })
+}

@@ -245,3 +245,32 @@ test "after the clock is set back, a `since` goes by the change that was receive
     expect team_of("ann") == `{"team":"red","since":"2027-03-01T09:30:00.000Z"}`
   })
 }
+
+test "a `since` that's too late or too early is refused with the reason" {
+  with_server(() => {
+    scene.set_clock("2027-03-10T12:00:00Z")
+    game = game_server()
+    ahead = scene.move_since(game, "ann", "red", "2027-03-10T12:05:00Z")
+    expect refusal(ahead) == "400 in_future"
+    expect ahead.text_at("message") == "That time hasn't come yet."
+    expect refusal(scene.move_since(game, "ann", "red", "0000-01-01T00:00:00+01:00"))
+      == "400 too_early"
+  })
+}
+
+test "a change that's repeated under its idempotency key doesn't undo a later one" {
+  with_server(() => {
+    scene.set_clock("2027-03-10T12:00:00Z")
+    game = game_server()
+    first = game.with_header("idempotency-key", "k1")
+    join_team(first, "ann", "red")
+    join_team(game.with_header("idempotency-key", "k2"), "ann", "blue")
+
+    scenarios.kill()
+    start([])
+    join_team(first, "ann", "red")
+    expect game.get("/players/ann/team").text_at("team") == "blue"
+    expect refusal(first.put("/players/ann/team", `{"team":"green"}`)) == "409 key_reused"
+    expect game.get("/players/ann/team").text_at("team") == "blue"
+  })
+}

@@ -85,7 +85,7 @@ fn define(admin: Admin, request: Request, name: Name, definition: Definition) ->
 // The ledger is left as it is, so defining the board again brings its standings back.
 fn remove(admin: Admin, request: Request, name: Name) -> Response {
   may_clear = removal.may_clear_in_request()
-  database.write(request, admin.caller, (state, tx) => {
+  response = database.write(request, admin.caller, (state, tx) => {
     board = error.found(state.boards.get(name))
     tx.allow_when_full()
     state.boards.put(name, Board { ..board, stage: :removing })
@@ -97,6 +97,9 @@ fn remove(admin: Admin, request: Request, name: Name) -> Response {
 
     http.empty(204)
   })
+
+  removal.start_clearing()
+  response
 }
 
 fn list(_: SignedIn<Text>, request: Request, paging: Paging) -> BoardPage {

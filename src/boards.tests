@@ -140,6 +140,18 @@ test "a board's name can't be used again until its rows are cleared" {
   })
 }
 
+test "clearing starts as soon as a board is removed" {
+  pause = each(0ms, 300ms, 600ms)
+  with_server(() => {
+    define_board("b", daily, total)
+    play_crowds(game_server(), 6)
+    wait(pause)
+    expect admin().delete("/boards/b").status() == 204
+    wait(100ms)
+    expect statuses() == ""
+  })
+}
+
 test "there are at most 1,000 boards" {
   with_server(() => {
     for n in 0..=1000 {

@@ -46,10 +46,18 @@ pub fn clear_removed_boards() {
   }
 }
 
+// A `database.watch` would need no waking, but every change to the store is slower while one waits.
+const board_removed = tasks.Notify.new()
+
+// Call this once a removal is saved.
+pub fn start_clearing() { board_removed.wake_all() }
+
 // Waits for a board to be removed, and then gives each such board one change.
 fn take_turns() {
-  news = database.watch(state => not removed_boards(state).is_empty())
-  if not news.key.wait_until(() => news.is_due()) { return }
+  // A request may be stopped between its save and `start_clearing`, so this looks each second too.
+  if not board_removed.wait_until(1s, () => not removed_boards(database.state()).is_empty()) {
+    return
+  }
 
   for name in removed_boards(database.state()) {
     is_cleared = not database.state().rankings.has_rows_of(name)

@@ -2,15 +2,12 @@
 import error
 import json { Json }
 import server/http { Request, Response, SignedIn }
-import server/jobs
-import server/saved_state { Tx }
 import server/verbs { Verbs }
 import ./access { Admin }
 import ./board { Definition, most_at_once }
-import ./counting
+import ./lifecycle
 import ./names { Name }
 import ./paging { Paging }
-import ./removal
 import ./state { Board, State, database }
 
 pub fn add_routes(edit router: http.Router<Text>) {
@@ -18,13 +15,7 @@ pub fn add_routes(edit router: http.Router<Text>) {
   router.read("GET /boards", list)
   router.read("GET /boards/:name", show)
   router.write("DELETE /boards/:name", remove)
-  router.background(
-    () => jobs.when_due(database, state => state.boards.times(it => it.counting), catch_up)
-  )
-}
-
-fn catch_up(edit state: State, edit _tx: Tx, name: Str) {
-  counting.count_batch(edit state, name, counting.batch_size)
+  router.background(lifecycle.count_new_boards)
 }
 
 type Status = counting | ready | removing
@@ -62,7 +53,7 @@ fn check_room(state: State, new: Definition) {
 }
 
 fn define(admin: Admin, request: Request, name: Name, definition: Definition) -> Response {
-  database.write(request, admin.caller, (state, tx) => {
+  database.write(request, admin.caller, (state, _) => {
     if state.boards.get(name) is some(existing) {
       if existing.stage is :removing {
         fail error.conflict("That board is still being removed.", code: "still_removing")
@@ -76,29 +67,23 @@ fn define(admin: Admin, request: Request, name: Name, definition: Definition) ->
     }
 
     check_room(state, definition)
-    counting.add_board(edit state, name, definition)
-    catch_up(edit state, edit tx, name)  // With few matches to count, the board is ready at once.
+    lifecycle.add_board(edit state, name, definition)
+    lifecycle.count_batch(edit state, name)  // With few matches to count, it's ready at once.
     http.json_of(201, view(name, state.boards.get(name) else panic("it has just been added")))
   })
 }
 
 // The ledger is left as it is, so defining the board again brings its standings back.
 fn remove(admin: Admin, request: Request, name: Name) -> Response {
-  may_clear = removal.may_clear_in_request()
+  may_clear = lifecycle.may_clear_in_request()
   response = database.write(request, admin.caller, (state, tx) => {
-    board = error.found(state.boards.get(name))
+    if not state.boards.has(name) { fail error.not_found() }
     tx.allow_when_full()
-    state.boards.put(name, Board { ..board, stage: :removing })
-    if may_clear {
-      // With few rows to clear, the name is free at once.
-      removal.clear_batch(edit state, name)
-      removal.free_name_if_cleared(edit state, name)
-    }
-
+    lifecycle.remove_board(edit state, name, may_clear)
     http.empty(204)
   })
 
-  removal.start_clearing()
+  lifecycle.start_clearing()
   response
 }
 

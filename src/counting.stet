@@ -16,11 +16,8 @@ import ./names { Name }
 import ./owed { Ledger, all_listed, earned_in, one_more_match, same_scores }
 import ./picking { has_no_repeats, picks_are_distinct, picks_by_key }
 import ./rankings { RankingId, Share, ShareKey }
-import ./state { Backlog, Board, Stage, State }
+import ./state { Board, State }
 import ./tally { Earned, Tally, is_tally_of, takes_in }
-
-// About how many scores a board counts or forgets in one change, while other writers wait.
-pub const batch_size = 500
 
 pub fn record_match(edit state: State, id: Str, played: Match) {
   claim if (old state).has_right_sums() { state.has_right_sums() }
@@ -69,7 +66,7 @@ fn share_of(name: Str, definition: Definition, played: Match, score: Score) -> S
   Share { ranking: RankingId { board: name, start }, entrant, player: score.player }
 }
 
-fn count_match(edit state: State, name: Str, board: Board, id: Str, played: Match) {
+pub fn count_match(edit state: State, name: Str, board: Board, id: Str, played: Match) {
   claim state.rankings.keeps_sums(old state.rankings)
   claim touches_only(name, old state, state)
   claim if played.is_well_formed() and played.mode == board.definition.mode {
@@ -468,107 +465,4 @@ pub fn scores_behind(
   }
 
   scores
-}
-
-// Adds a board, whose backlog is the matches that it has missed.
-pub fn add_board(edit state: State, name: Str, definition: Definition) {
-  claim if (old state).has_right_sums() { state.has_right_sums() }
-  claim if (old state).has_right_tallies() and lookups.are_right(state.matches) {
-    state.has_right_tallies()
-  }
-
-  spec was = state
-  (from, through) = definition.period.span()
-  missed = lookups.last_in_mode(state.matches, definition.mode, from, through)
-  prove if lookups.are_right(state.matches) {
-    lookups.has_none_after(missed, state.matches.entries(), definition.mode, from, through)
-  }
-
-  stage: Stage = match missed {
-    some(last) => :counting(Backlog { next: Position { ended_at: from, id: "" }, last })
-    none => :ready
-  }
-
-  state.boards.insert(name, Board { definition, stage })
-  proof {
-    if was.has_right_tallies() and lookups.are_right(state.matches) { added(was, state, name) }
-  }
-}
-
-// Counts one batch of the board's backlog, if it has one.
-pub fn count_batch(edit state: State, name: Str, budget: Int) {
-  require budget > 0
-  claim if (old state).has_right_sums() { state.has_right_sums() }
-  claim if (old state).has_right_tallies() and lookups.are_right(state.matches) {
-    state.has_right_tallies()
-  }
-
-  spec was = state
-  var board = state.boards.get(name) else panic("the board is there")
-  :counting(backlog) = board.stage else return
-  board.stage = count_backlog(edit state, name, board, backlog, budget)
-  board.batches += 1
-  state.boards.put(name, board)
-  proof {
-    if was.has_right_tallies() and lookups.are_right(state.matches) {
-      counted_batch(was, state, name)
-    }
-  }
-}
-
-// Counts whole matches from the backlog, until that's empty or `budget` scores are counted.
-fn count_backlog(
-  edit state: State,
-  name: Str,
-  board: Board,
-  backlog: Backlog,
-  budget: Int,
-) -> Stage {
-  require budget > 0
-  claim result is not :removing
-  claim state.rankings.keeps_sums(old state.rankings)
-  claim touches_only(name, old state, state)
-  claim if state.ledger().is_well_formed()
-      and lookups.are_right(state.matches)
-      and is_up_to(old state, name, board, :counting(backlog)) {
-    is_up_to(state, name, board, result)
-  }
-
-  Backlog { next, last } = backlog
-  mode = board.definition.mode
-
-  // Every match has a score, so this is more than the budget can cover.
-  waiting = lookups.first_in_mode(state.matches, mode, next, last, budget + 1)
-  spec was_right = state.ledger().is_well_formed()
-    and lookups.are_right(state.matches)
-    and is_up_to(state, name, board, :counting(backlog))
-
-  prove if was_right {
-    is_up_to(state, name, board, stage_after(state.matches, waiting, last, 0))
-  } by {
-    skips_to_first(state, name, board, backlog, waiting, budget + 1)
-  }
-
-  var counted = 0
-  for at, id in waiting {
-    invariant if was_right {
-      counted >= at and is_up_to(state, name, board, stage_after(state.matches, waiting, last, at))
-    }
-
-    played = state.matches.get(id) else panic("the index has just found it")
-    if counted >= budget {
-      return :counting(Backlog { next: played.position(id), last })
-    }
-
-    spec before = state
-    count_match(edit state, name, board, id, played)
-    counted += played.scores.size
-    prove if was_right {
-      is_up_to(state, name, board, stage_after(state.matches, waiting, last, at + 1))
-    } by {
-      counts_next(before, state, name, board, backlog, waiting, budget + 1, at, played)
-    }
-  }
-
-  :ready
 }

@@ -1,5 +1,6 @@
 import time { Date }
 import ./board { BestFew, Entrants, Period, Scoring, Season }
+import ./lifecycle { add_board, count_batch }
 import ./rankings { Entry }
 
 type Person = ann | bo | cy

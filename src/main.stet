@@ -14,10 +14,10 @@ import ./bans
 import ./boards
 import ./credentials
 import ./friends
+import ./lifecycle
 import ./matches
 import ./moderation
 import ./paging
-import ./removal
 import ./scores
 import ./standings
 import ./state { database }
@@ -49,7 +49,7 @@ fn main() {
   // Check the settings first, since opening the data may upgrade it, and that can't be undone.
   http_config.validate(host)
   with saved_state.Store = database.open(store_options) {
-    tasks.cancel_when(() => serve(host, port, http_config, admins), removal.clear_removed_boards)
+    tasks.cancel_when(() => serve(host, port, http_config, admins), lifecycle.clear_removed_boards)
   }
 }
 

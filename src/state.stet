@@ -3,11 +3,12 @@ import error
 import json { Json }
 import server/saved_state { Tx }
 import server/store
-import ./board { Definition, all_time }
+import ./board { Definition }
 import ./ledger {
   Ban, BanIndexes, Disqualification, DisqualificationId, DisqualificationIndexes, Match,
   MatchIndexes, Overturning, Position, ScoreId, any_covers, keeps_teams_of,
 }
+import ./lifecycle { BoardIndexes }
 import ./lookups
 import ./owed { Ledger }
 import ./rankings { EntrantKey, Rankings, ShareKey }
@@ -106,18 +107,6 @@ pub fn Board.has_yet_to_count(self, position: Position) -> Bool {
   claim if @stage is :ready { not result }
 
   @stage is :counting(backlog) and backlog.next <= position <= backlog.last
-}
-
-pub data BoardIndexes { mode: store.Index<Text>, counting: store.Due, removing: store.Index<Text> }
-
-pub BoardIndexes is store.Indexes<Text, Board> {
-  fn add_keys(edit self, name: Text, board: Board) {
-    if board.stage is :removing { @removing.add(name) } else { @mode.add(board.definition.mode) }
-
-    // The next batch is due whatever the clock says. The scheduler only runs a step again if its
-    // time has changed.
-    if board.stage is :counting(_) { @counting.add(all_time().0 + 1ms * board.batches) }
-  }
 }
 
 // Its key is the caller's id of the player whose list it's in, and the friend's name.

@@ -2,6 +2,7 @@
 // would notice if a rule were weakened or removed.
 import ./counting
 import ./ledger { Score }
+import ./lifecycle
 
 const epoch = Moment.epoch()
 const ruling = Disqualification { reason: "aimbot", by: "mia", at: epoch }
@@ -22,7 +23,7 @@ fn match_of(player: Str) -> Match {
 // The caller's name is always "ann".
 fn allowed(make_edit: fn(edit State)) -> List<Role> {
   var before = State {}
-  counting.add_board(edit before, "b", daily_best)
+  lifecycle.add_board(edit before, "b", daily_best)
   before.matches.insert("m1", match_of("ann"))
   before.disqualifications.insert(("m1", "ann", 0), ruling)
   before.reinstatements.insert(("m1", "ann", 0), overturning)
@@ -82,7 +83,7 @@ test "each table is changed only by those whose job it is" {
     == [:moderator, :admin]
   expect allowed(state => state.bans.insert("new", ban)) == [:moderator, :admin]
   expect allowed(state => state.lifts.insert("standing", overturning)) == [:moderator, :admin]
-  expect allowed(state => counting.add_board(edit state, "new", daily_best)) == [:admin]
+  expect allowed(state => lifecycle.add_board(edit state, "new", daily_best)) == [:admin]
   expect allowed(state => state.boards.remove("b")) == [:admin]
   expect allowed(state => state.friends.insert(("player:ann", "bo"), Friend {})) == [:player]
   expect allowed(state => state.friends.insert(("player:bo", "ann"), Friend {})) == []

@@ -7,14 +7,12 @@ part proofs/counting
 
 import time { Date }
 import ./board { Definition, all_time }
-import ./ledger {
-  Ban, Disqualification, DisqualificationId, Match, Matches, Overturning, Position, Score,
-  any_covers,
-}
+import ./history { PastScore, all_scores, is_history, valid_scores }
+import ./ledger { Ban, Disqualification, DisqualificationId, Match, Overturning, Score }
 import ./lookups
 import ./names { Name }
 import ./owed { Ledger, all_listed, earned_in, one_more_match, same_scores }
-import ./picking { has_no_repeats, picks_are_distinct, picks_by_key }
+import ./picking { picks_by_key }
 import ./rankings { RankingId, Share, ShareKey }
 import ./state { Board, State }
 import ./tally { Earned, Tally, is_tally_of, takes_in }
@@ -291,12 +289,12 @@ fn stale_boards(state: State, player: Str, first: Moment, last: Moment) -> List<
 fn places_reached(scores: [(Name, PastScore)], definition: Definition, player: Str) -> Set<Place> {
   claim every place in result { is_place_on(definition, place, player) }
   claim every (mode, past) in scores, place: Place {
-    if mode == definition.mode and past.goes_to(place, definition, player) { result.has(place) }
+    if mode == definition.mode and goes_to(past, place, definition, player) { result.has(place) }
   }
 
   var places = Set<Place>()
   for (mode, past) in scores {
-    if mode == definition.mode and past.place_on(definition, player) is some(place) {
+    if mode == definition.mode and place_on(past, definition, player) is some(place) {
       places.add(place)
     }
   }
@@ -342,7 +340,7 @@ fn Stale.scores_by_place(self, history: [PastScore], player: Str) -> Map<Place, 
       continue
     }
 
-    place = past.place_on(@board.definition, player) else continue
+    place = place_on(past, @board.definition, player) else continue
     edit scores = found.get(place) else continue
     scores.push(past.earned)
   }
@@ -350,119 +348,15 @@ fn Stale.scores_by_place(self, history: [PastScore], player: Str) -> Map<Place, 
   found
 }
 
-pub data PastScore { position: Position, team: Name?, earned: Earned }
-
-fn PastScore.place_on(self, definition: Definition, player: Str) -> Place? {
+// Where the score goes on a board of its mode, if anywhere.
+fn place_on(past: PastScore, definition: Definition, player: Str) -> Place? {
   claim every place: Place {
-    (result == some(place)) == @goes_to(place, definition, player)
+    (result == some(place)) == goes_to(past, place, definition, player)
   }
 
-  start = try definition.period.start_for(@earned.day)
+  start = try definition.period.start_for(past.earned.day)
   match definition.ranks {
     :players => Place { start, entrant: player }
-    :teams => Place { start, entrant: try @team }
+    :teams => Place { start, entrant: try past.team }
   }
-}
-
-// Returns the match's mode too.
-fn read_score(state: State, player: Str, id: Str) -> (Name, PastScore) {
-  claim past_score(state.matches, player, id) == some(result)
-
-  found = state.matches.read(id, played => {
-    score = played.score_of(player) else panic("the index has the match under this player")
-    earned = Earned { points: score.points, day: played.day() }
-    (played.mode, PastScore { position: played.position(id), team: score.team, earned })
-  })
-
-  found else panic("the index has just found it")
-}
-
-// The player's scores in that span of time, each with its mode, whether they count or not.
-fn all_scores(state: State, player: Str, from: Moment, through: Moment) -> List<(Name, PastScore)> {
-  claim every id: Text {
-    if lookups.are_right(state.matches)
-        and past_score(state.matches, player, id) is some(found)
-        and from <= found.1.position.ended_at <= through {
-      result.has(found)
-    }
-  }
-
-  matches_of(state, player, from, through).map(id => read_score(state, player, id))
-}
-
-fn matches_of(state: State, player: Str, from: Moment, through: Moment) -> List<Text> {
-  claim if lookups.are_right(state.matches) { has_no_repeats(result) }
-  claim every id: Text {
-    if lookups.are_right(state.matches)
-        and past_score(state.matches, player, id) is some(found)
-        and from <= found.1.position.ended_at <= through {
-      result.has(id)
-    }
-  }
-
-  ids = lookups.with_player(state.matches, player, from, through)
-  prove if lookups.are_right(state.matches) {
-    lookups.has_all_with_player(ids, state.matches.entries(), player, from, through)
-  }
-
-  ids
-}
-
-// For each of those modes, the player's scores in that span of time that aren't ruled out.
-fn valid_scores(
-  state: State,
-  player: Str,
-  modes: [Name],
-  from: Moment,
-  through: Moment,
-) -> Map<Name, List<PastScore>> {
-  claim if lookups.are_right(state.matches) {
-    every mode, scores in result {
-      is_history(scores, state.ledger(), player, mode, from, through)
-    }
-  }
-
-  ids = matches_of(state, player, from, through)
-  bans = state.standing_bans(player)
-  var found = Map<Name, List<PastScore>>()
-  for mode in modes { found[mode] = [] }
-  for at, id in ids {
-    invariant every mode, scores in found {
-      scores == ids[..at].filter_map(done => valid_score(state.ledger(), player, mode, done))
-    }
-
-    (mode, past) = read_score(state, player, id)
-    ended_at = past.position.ended_at
-    edit scores = found.get(mode) else continue
-    if not state.is_disqualified(id, player) and not any_covers(bans, ended_at) {
-      scores.push(past)
-    }
-  }
-
-  prove every mode, scores in found {
-    if lookups.are_right(state.matches) {
-      is_history(scores, state.ledger(), player, mode, from, through)
-    }
-  } by {
-    makes_history(ids, scores, state.ledger(), player, mode, from, through)
-  }
-
-  found
-}
-
-// The scores that make up the player's points in one ranking of a board of players.
-pub fn scores_behind(
-  state: State,
-  definition: Definition,
-  ranking: RankingId,
-  player: Str,
-) -> List<PastScore> {
-  (from, through) = definition.period.span_from(ranking.start)
-  var scores = valid_scores(state, player, [definition.mode], from, through)[definition.mode]
-  if definition.scoring.limit() is some(limit) {
-    scores.sort_by(past => (-past.earned.points, past.position.ended_at, past.position.id[..]))
-    scores.truncate(limit)
-  }
-
-  scores
 }

@@ -6,10 +6,12 @@ import server/http { Request }
 import server/store
 import server/verbs { Verbs }
 import ./access { Official }
-import ./counting
+import ./board { Definition }
+import ./history { PastScore, valid_scores }
 import ./ledger { Match }
 import ./names { Name }
 import ./paging { Paging }
+import ./rankings { RankingId }
 import ./standings { OnDay, ready_board }
 import ./state { State, database }
 
@@ -81,8 +83,7 @@ fn page_on_board(
   definition = ready_board(state, board)
   error.check(definition.ranks is :players, "That's a board of teams.", code: "board_of_teams")
   ranking = on.ranking(board, definition, paging.day() else today)
-  counted =
-    Set.of(counting.scores_behind(state, definition, ranking, player).map(past => past.position.id))
+  counted = Set.of(scores_behind(state, definition, ranking, player).map(past => past.position.id))
 
   (from, through) = definition.period.span_from(ranking.start)
   list = "scores {player} {board} {json.encode(definition)}"
@@ -93,4 +94,21 @@ fn page_on_board(
       if counted.has(id) { view(state, player, id, played) } else { none }
     })
   })
+}
+
+// The scores that make up the player's points in one ranking of a board of players.
+fn scores_behind(
+  state: State,
+  definition: Definition,
+  ranking: RankingId,
+  player: Str,
+) -> List<PastScore> {
+  (from, through) = definition.period.span_from(ranking.start)
+  var scores = valid_scores(state, player, [definition.mode], from, through)[definition.mode]
+  if definition.scoring.limit() is some(limit) {
+    scores.sort_by(past => (-past.earned.points, past.position.ended_at, past.position.id[..]))
+    scores.truncate(limit)
+  }
+
+  scores
 }

@@ -208,10 +208,10 @@ spec fn is_place_on(definition: Definition, place: Place, player: Str) -> Bool {
     and (definition.ranks is :teams or place.entrant == player)
 }
 
-spec fn PastScore.goes_to(self, place: Place, definition: Definition, player: Str) -> Bool {
-  definition.period.counts_toward(place.start, @earned.day) and match definition.ranks {
+spec fn goes_to(past: PastScore, place: Place, definition: Definition, player: Str) -> Bool {
+  definition.period.counts_toward(place.start, past.earned.day) and match definition.ranks {
     :players => place.entrant == player
-    :teams => @team is some(team) and team == place.entrant
+    :teams => past.team is some(team) and team == place.entrant
   }
 }
 
@@ -239,7 +239,7 @@ spec fn Stale.is_ready_in(self, state: State, history: [PastScore], player: Str)
 
 spec fn Stale.earned_at(self, place: Place, past: PastScore, player: Str) -> Earned? {
   if @from <= past.position.ended_at <= @through
-      and past.goes_to(place, @board.definition, player)
+      and goes_to(past, place, @board.definition, player)
       and not @board.has_yet_to_count(past.position) {
     past.earned
   } else {
@@ -251,66 +251,6 @@ spec fn is_right_but_for(state: State, stale: [Stale], player: Str) -> Bool {
   state.ledger().is_well_formed() and every key: ShareKey {
     state.has_right_tally(key) or stale.any(it => it.has_share(key, player))
   }
-}
-
-// The match's mode, and the player's score in it.
-spec fn past_score(matches: Matches, player: Str, id: Text) -> (Name, PastScore)? {
-  played = try matches.row(id)
-  score = try played.scores.first_where(score => score.player == player)
-  earned = Earned { points: score.points, day: played.day() }
-  (played.mode, PastScore { position: played.position(id), team: score.team, earned })
-}
-
-spec fn valid_score(ledger: Ledger, player: Str, mode: Str, id: Text) -> PastScore? {
-  (played_in, past) = try past_score(ledger.matches, player, id)
-  if played_in != mode or ledger.rules_out(id, player, past.position.ended_at) {
-    none
-  } else {
-    past
-  }
-}
-
-spec fn is_history(
-  history: [PastScore],
-  ledger: Ledger,
-  player: Str,
-  mode: Str,
-  from: Moment,
-  through: Moment,
-) -> Bool {
-  history.all_distinct(past => past.position.id)
-    and (every past in history {
-      valid_score(ledger, player, mode, past.position.id) == some(past)
-    })
-    and every id: Text {
-      if valid_score(ledger, player, mode, id) is some(past)
-          and from <= past.position.ended_at <= through {
-        history.any(found => found.position.id == id)
-      }
-    }
-}
-
-proof fn makes_history(
-  ids: [Text],
-  history: [PastScore],
-  ledger: Ledger,
-  player: Str,
-  mode: Str,
-  from: Moment,
-  through: Moment,
-) {
-  require has_no_repeats(ids),
-    history == ids.filter_map(id => valid_score(ledger, player, mode, id))
-  require every id: Text {
-    if past_score(ledger.matches, player, id) is some(found)
-        and from <= found.1.position.ended_at <= through {
-      ids.has(id)
-    }
-  }
-
-  claim is_history(history, ledger, player, mode, from, through)
-
-  picks_are_distinct(ids, id => valid_score(ledger, player, mode, id), past => past.position.id)
 }
 
 proof fn recounted(

@@ -4,11 +4,11 @@ import json { Json }
 import server/http { Request, Response }
 import server/verbs { Verbs }
 import ./access { Moderator }
-import ./counting
 import ./ledger { Ban, Overturning, fits_rfc_3339 }
 import ./moderation { OverturningView, Reason, view_overturning }
 import ./names { Name }
 import ./paging { Paging }
+import ./recounting
 import ./state { State, database }
 
 pub fn add_routes(edit router: http.Router<Text>) {
@@ -65,7 +65,7 @@ fn add(moderator: Moderator, request: Request, new: NewBan) -> Response {
     NewBan { player, reason, from, until } = new
     id = tx.new_id()
     tx.allow_when_full()
-    counting.add_ban(edit state, id, Ban {
+    recounting.add_ban(edit state, id, Ban {
       player,
       from,
       until,
@@ -85,7 +85,7 @@ fn lift(moderator: Moderator, request: Request, id: Name, new: NewLift) -> Respo
     if not state.bans.has(id) { fail error.not_found() }
     if not state.lifts.has(id) {
       tx.allow_when_full()
-      counting.lift_ban(edit state, id, Overturning {
+      recounting.lift_ban(edit state, id, Overturning {
         reason: new.reason,
         by: tx.user_id,
         at: tx.now,

@@ -1,7 +1,10 @@
 import time { Date }
 import ./board { BestFew, Entrants, Period, Scoring, Season }
+import ./ledger { Ban, Disqualification, Overturning }
 import ./lifecycle { add_board, count_batch }
+import ./names { Name }
 import ./rankings { Entry }
+import ./recounting { add_ban, disqualify, lift_ban, reinstate }
 
 type Person = ann | bo | cy
 type Team = red | blue

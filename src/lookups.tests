@@ -1,4 +1,4 @@
-// The proofs in counting.stet rest on these lookups, so they're tried on keys that are hard to keep
+// The proofs of the tallies rest on these lookups, so they're tried on keys that are hard to keep
 // apart: names that begin alike, and moments that are a microsecond apart, around 1970.
 import server/store
 import ./ledger { Score }

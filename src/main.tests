@@ -2,7 +2,7 @@
 import tasks
 import server/access_test { Customer }
 import server/request_search
-import server/scenarios { Reply, TestClient, becomes_true }
+import server/scenarios { Reply, TestClient }
 import ./scene {
   admin, daily, define_board, game_server, join_team, listed, play, results, rule_out, signed_in,
   spring, total, with_server,

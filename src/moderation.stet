@@ -4,10 +4,10 @@ import json { Json }
 import server/http { Request, Response }
 import server/verbs { Verbs }
 import ./access { Moderator }
-import ./counting
 import ./ledger { Disqualification, DisqualificationId, Overturning }
 import ./names { Name }
 import ./paging { Paging }
+import ./recounting
 import ./state { State, database }
 
 pub fn add_routes(edit router: http.Router<Text>) {
@@ -66,7 +66,7 @@ fn disqualify(moderator: Moderator, request: Request, about: AboutScore) -> Resp
     _ = error.found(played.score_of(about.player))
     ruling = Disqualification { reason: about.reason, by: tx.user_id, at: tx.now }
     tx.allow_when_full()
-    key = counting.disqualify(edit state, about.match_id, about.player, ruling)
+    key = recounting.disqualify(edit state, about.match_id, about.player, ruling)
     http.json_of(201, view(state, key))
   })
 }
@@ -76,7 +76,7 @@ fn overturn(moderator: Moderator, request: Request, about: AboutScore) -> Respon
     key = error.found(about.latest_ruling(state))
     if not state.reinstatements.has(key) {
       tx.allow_when_full()
-      counting.reinstate(edit state, key, Overturning {
+      recounting.reinstate(edit state, key, Overturning {
         reason: about.reason,
         by: tx.user_id,
         at: tx.now,

@@ -2,8 +2,8 @@
 // code that picks scores for a board.
 part proofs/owed
 
-import time { Date }
-import ./board { Definition, Scoring }
+import time
+import ./board { Definition }
 import ./ledger {
   Bans, DisqualificationId, Disqualifications, Lifts, Match, Matches, Reinstatements, Score,
 }

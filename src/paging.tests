@@ -1,4 +1,4 @@
-import server/scenarios { Reply, TestClient, kill, start }
+import server/scenarios { Reply, kill, start }
 import ./scene {
   admin, column, daily, define_board, game_server, listed, play, refusal, rule_out, set_clock,
   spring, total, with_server,

@@ -6,6 +6,7 @@ import server/verbs { Verbs }
 import ./access { Admin }
 import ./board { Definition, most_at_once }
 import ./lifecycle
+import ./memory
 import ./names { Name }
 import ./paging { Paging }
 import ./state { Board, State, database }
@@ -75,7 +76,7 @@ fn define(admin: Admin, request: Request, name: Name, definition: Definition) ->
 
 // The ledger is left as it is, so defining the board again brings its standings back.
 fn remove(admin: Admin, request: Request, name: Name) -> Response {
-  may_clear = lifecycle.may_clear_in_request()
+  may_clear = memory.has_room_to_clear_in_request()
   response = database.write(request, admin.caller, (state, tx) => {
     if not state.boards.has(name) { fail error.not_found() }
     tx.allow_when_full()

@@ -3,8 +3,6 @@
 // the clock.
 part proofs/lifecycle
 
-import runtime
-import serving
 import tasks
 import server/jobs
 import server/rules
@@ -13,7 +11,7 @@ import ./board { Definition, all_time }
 import ./counting { count_match, has_counted, touches_only }
 import ./ledger { Match, Matches, Position }
 import ./lookups
-import ./matches { has_no_room_for_matches }
+import ./memory
 import ./owed { one_more_match, same_scores }
 import ./rankings { ShareKey }
 import ./state { Backlog, Board, Stage, State, database }
@@ -151,16 +149,6 @@ fn count_backlog(
 
 // Clearing. That's the cure for full memory, so it has to work then.
 
-// A generous allowance for what clearing one batch takes.
-const batch_bytes = 8 << 20
-
-// Past `Split.large`, the runtime stops a request or a job that needs as much as a batch does.
-pub fn may_clear_in_request() -> Bool {
-  limit = runtime.read(:memory_limit) else return true
-  used = runtime.read(:memory) else return true
-  used + batch_bytes < serving.Split.large.of(limit)
-}
-
 // With `may_clear`, a board that has few rows is gone at once. Otherwise it's left to
 // `clear_removed_boards`, so call `start_clearing` once the change is saved.
 pub fn remove_board(edit state: State, name: Str, may_clear: Bool) {
@@ -221,7 +209,7 @@ fn give_turn(name: Str) {
 // whoever sees it go can post a match. Something else may have filled memory, so the wait is short.
 fn wait_for_freed_memory() {
   for _ in 0..30 {
-    if not has_no_room_for_matches() { return }
+    if not memory.has_no_room_for_matches() { return }
     _ = tasks.sleep(100ms)
   }
 }

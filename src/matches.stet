@@ -1,7 +1,6 @@
 // The routes through which game servers post scores.
 import error
 import json { Json }
-import serving
 import time
 import server/http { Request, Response }
 import server/verbs { Verbs }
@@ -9,6 +8,7 @@ import ./access { GameServer, Official }
 import ./board { has_date }
 import ./counting
 import ./ledger { Match, Score }
+import ./memory
 import ./names { Name }
 import ./rosters { Rosters }
 import ./state { State, database }
@@ -94,16 +94,9 @@ fn PostedMatch.to_match(self, rosters: Rosters, now: Moment) -> Match {
   Match { mode: @mode, ended_at, posted_at: now, scores }
 }
 
-// The store refuses writes from 75% of the memory limit, and then lets a moderator add only about a
-// kilobyte. An overturning brings back far more rows than that, so matches stop 1% and 16 MiB
-// sooner, though a very small server still gets 55%.
-pub fn has_no_room_for_matches() -> Bool {
-  serving.lasts_past(74, pages: (16 << 20) / 4096) and serving.lasts_past(55, pages: 0)
-}
-
 // The match's id makes this safe to repeat, at any time and from any game server.
 fn post(game: GameServer, request: Request, id: Name, posted: PostedMatch) -> Response {
-  is_full = has_no_room_for_matches()
+  is_full = memory.has_no_room_for_matches()
   database.write(request, game.caller, (state, tx) => {
     if state.matches.get(id) is some(played) {
       if not posted.repeats(played) {

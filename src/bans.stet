@@ -4,8 +4,9 @@ import json { Json }
 import server/http { Request, Response }
 import server/verbs { Verbs }
 import ./access { Moderator }
-import ./ledger { Ban, Overturning, fits_rfc_3339 }
+import ./ledger { Ban, Overturning }
 import ./moderation { OverturningView, Reason, view_overturning }
+import ./moments { has_date }
 import ./names { Name }
 import ./paging { Paging }
 import ./recounting
@@ -17,7 +18,7 @@ pub fn add_routes(edit router: http.Router<Text>) {
   router.write("POST /bans/:id/lift", lift)
 }
 
-type BanEnd = Moment where fits_rfc_3339(it), "must be in the years 0 to 9999 in UTC"
+type BanEnd = Moment where has_date(it), "must be in the years 0 to 9999 in UTC"
 
 data NewBan is Json { player: Name, reason: Reason, from: BanEnd?, until: BanEnd? }
 

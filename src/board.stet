@@ -1,6 +1,7 @@
 // What an administrator says about a board.
 import json { Json }
 import time { Date }
+import ./moments { first_moment, has_date, last_moment }
 import ./names { Name }
 
 // A board counts the scores that are posted for one game mode.
@@ -40,16 +41,6 @@ pub spec fn Period.counts_toward(self, start: Date, day: Date) -> Bool {
   }
 }
 
-// Outside the years 0 to 9999, a moment has no date of its own.
-pub fn has_date(moment: Moment) -> Bool {
-  Moment.from_ms(time.min_millis) <= moment <= Moment.from_ms(time.max_millis)
-}
-
-// The first and last moments that have a date.
-pub fn all_time() -> (Moment, Moment) {
-  (Moment.from_ms(time.min_millis), Moment.from_ms(time.max_millis))
-}
-
 // Returns the first day of the ranking that `day` counts toward, or none if it's out of season.
 pub fn Period.start_for(self, day: Date) -> Date? {
   claim every start: Date { (result == some(start)) == @counts_toward(start, day) }
@@ -73,7 +64,7 @@ pub fn Period.span(self) -> (Moment, Moment) {
   }
 
   match self {
-    :daily => all_time()
+    :daily => (first_moment, last_moment)
     :season(season) => (season.first_day.start_of_day(), end_of_day(season.last_day))
   }
 }

@@ -1,7 +1,8 @@
 // What game servers and moderators have reported. It's only ever added to.
 import time { Date }
 import server/store
-import ./board { Entrants, has_date }
+import ./board { Entrants }
+import ./moments { has_date }
 import ./names { Name }
 import ./rosters { Rosters }
 import ./tally { Points }
@@ -98,12 +99,7 @@ pub DisqualificationIndexes is store.Indexes<DisqualificationId, Disqualificatio
 pub type Disqualifications =
   store.Table<DisqualificationId, Disqualification, store.InMemory, DisqualificationIndexes>
 
-// RFC 3339 has just the years 0 to 9999, and a time is always shown in UTC.
-pub fn fits_rfc_3339(moment: Moment) -> Bool {
-  Moment.from_ms(time.min_millis) <= moment < Moment.from_ms(time.max_millis + 1)
-}
-
-// An end that's none is open. One that an older build saved may not fit RFC 3339.
+// An end that's none is open. One that an older build saved may have no date.
 pub data Ban { player: Name, from: Moment?, until: Moment?, reason: Text, by: Text, at: Moment }
 
 // Whether it covers its player's score in a match that ended then.
@@ -112,8 +108,7 @@ pub fn Ban.covers(self, ended_at: Moment) -> Bool {
 }
 
 pub fn Ban.has_fit_ends(self) -> Bool {
-  (@from is not some(from) or fits_rfc_3339(from))
-    and (@until is not some(until) or fits_rfc_3339(until))
+  (@from is not some(from) or has_date(from)) and (@until is not some(until) or has_date(until))
 }
 
 pub fn any_covers(bans: [(Text, Ban)], ended_at: Moment) -> Bool {

@@ -7,11 +7,12 @@ import tasks
 import server/jobs
 import server/rules
 import server/store
-import ./board { Definition, all_time }
+import ./board { Definition }
 import ./counting { count_match, has_counted, touches_only }
 import ./ledger { Match, Matches, Position }
 import ./lookups
 import ./memory
+import ./moments { first_moment }
 import ./owed { one_more_match, same_scores }
 import ./rankings { ShareKey }
 import ./state { Backlog, Board, Stage, State, database }
@@ -42,7 +43,7 @@ pub fn count_new_boards() {
 
 // `jobs.when_due` goes by times, and wants a new one after each step. So each batch has a time of
 // its own in the year 0, which has come whatever the clock says.
-fn always_due(batch: Int) -> Moment { all_time().0 + 1ms * batch }
+fn always_due(batch: Int) -> Moment { first_moment + 1ms * batch }
 
 // Adds a board, whose backlog is the matches that it has missed.
 pub fn add_board(edit state: State, name: Str, definition: Definition) {

@@ -1,14 +1,13 @@
 // The routes through which game servers post scores.
 import error
 import json { Json }
-import time
 import server/http { Request, Response }
 import server/verbs { Verbs }
 import ./access { GameServer, Official }
-import ./board { has_date }
 import ./counting
 import ./ledger { Match, Score }
 import ./memory
+import ./moments { accept_reported, has_date, max_clock_lead }
 import ./names { Name }
 import ./rosters { Rosters }
 import ./state { State, database }
@@ -18,10 +17,6 @@ pub fn add_routes(edit router: http.Router<Text>) {
   router.write("PUT /matches/:id", post)
   router.read("GET /matches/:id", show)
 }
-
-// A game server's clock may be this far ahead of ours. A match that it says ends within that time
-// has ended now, so that nothing counts toward a day that hasn't begun.
-pub const max_clock_lead = 1m
 
 data PostedScore { player: Name, points: Points }
 
@@ -72,14 +67,10 @@ fn PostedMatch.to_match(self, rosters: Rosters, now: Moment) -> Match {
     }
   }
 
-  reported = @ended_at else now
-  error.check(reported <= now + max_clock_lead, "That match hasn't ended yet.", code: "in_future")
-  error.check(reported.ms() >= time.min_millis, "That's before the year 0.", code: "too_early")
-
+  ended_at = accept_reported(@ended_at else now, now, if_ahead: "That match hasn't ended yet.")
   players = Set.of(@scores.map(score => score.player))
   error.check(players.size == @scores.size, "A player has two scores.", code: "duplicate_player")
 
-  ended_at = min(reported, now)
   if not has_date(ended_at) { panic("the clock is past the year 9999") }
   scores = @scores.sorted_by(score => score.player[..]).map(score => Score {
     player: score.player,

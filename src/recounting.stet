@@ -3,10 +3,11 @@
 part proofs/recounting
 
 import time { Date }
-import ./board { Definition, all_time }
+import ./board { Definition }
 import ./history { PastScore, all_scores, is_history, valid_scores }
 import ./ledger { Ban, Disqualification, DisqualificationId, Overturning }
 import ./lookups
+import ./moments { first_moment, last_moment }
 import ./names { Name }
 import ./owed { Ledger, all_listed, earned_in, same_scores }
 import ./picking { picks_by_key }
@@ -84,7 +85,7 @@ fn recount_ban(edit state: State, ban: Ban) {
     state.has_right_tallies()
   }
 
-  recount(edit state, ban.player, ban.from else all_time().0, ban.until else all_time().1)
+  recount(edit state, ban.player, ban.from else first_moment, ban.until else last_moment)
 }
 
 // Counts afresh each tally that the player's scores from `first` through `last` go toward.

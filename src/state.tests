@@ -3,6 +3,7 @@
 import ./counting
 import ./ledger { Score }
 import ./lifecycle
+import ./moments { first_moment, last_moment }
 
 const epoch = Moment.epoch()
 const ruling = Disqualification { reason: "aimbot", by: "mia", at: epoch }
@@ -59,8 +60,7 @@ test "nobody can rewrite the ledger" {
 }
 
 test "nobody can make a ban with an end that can't be shown" {
-  (first, last) = board.all_time()
-  for end in [first - 1us, last + 1ms] {
+  for end in [first_moment - 1us, last_moment + 1us] {
     expect allowed(state => state.bans.insert("new", Ban { ..ban, from: end })) == []
     expect allowed(state => state.bans.insert("new", Ban { ..ban, until: end })) == []
   }

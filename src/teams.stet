@@ -4,10 +4,9 @@ import json { Json }
 import server/http { Request, Response, SignedIn }
 import server/verbs { Verbs }
 import ./access { GameServer }
-import ./board { all_time, has_date }
 import ./ledger { Matches, keeps_teams_of }
 import ./lookups
-import ./matches { max_clock_lead }
+import ./moments { accept_reported, has_date, last_moment }
 import ./names { Name }
 import ./rosters { Rosters }
 import ./state { database }
@@ -90,10 +89,7 @@ fn move_since(
     keeps_teams_of(matches, old rosters, rosters, now)
   }
 
-  error.check(since <= now + max_clock_lead, "That time hasn't come yet.", code: "in_future")
-  error.check(since >= all_time().0, "That's before the year 0.", code: "too_early")
-
-  at = min(since, now)
+  at = accept_reported(since, now, if_ahead: "That time hasn't come yet.")
   last = rosters.last_move(player)
   if last is some(latest) and at < latest.at {
     fail error.conflict("The player's latest change is dated {latest.at}.", code: "out_of_order")
@@ -125,9 +121,9 @@ fn last_played_outside(matches: Matches, player: Str, team: Name?, from: Moment)
     }
   }
 
-  ids = lookups.with_player(matches, player, from, all_time().1)
+  ids = lookups.with_player(matches, player, from, last_moment)
   prove if lookups.are_right(matches) {
-    lookups.has_all_with_player(ids, matches.entries(), player, from, all_time().1)
+    lookups.has_all_with_player(ids, matches.entries(), player, from, last_moment)
   }
 
   for id in reverse ids {

@@ -29,7 +29,7 @@ spec fn awaits_score_recount(state: State, id: Str, player: Str) -> Bool {
 }
 
 spec fn awaits_ban_recount(state: State, ban: Ban) -> Bool {
-  awaits_recount(state, ban.player, ban.from else all_time().0, ban.until else all_time().1)
+  awaits_recount(state, ban.player, ban.from else first_moment, ban.until else last_moment)
 }
 
 // A ruling changes nothing for the shares that its scores don't reach.
@@ -90,7 +90,7 @@ proof fn ban_was_ruled(was: State, now: State, id: Text, ban: Ban) {
   }
 
   if was.has_right_tallies() {
-    others_stay(was, now, ban.player, ban.from else all_time().0, ban.until else all_time().1)
+    others_stay(was, now, ban.player, ban.from else first_moment, ban.until else last_moment)
   }
 }
 

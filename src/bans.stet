@@ -5,11 +5,11 @@ import server/http { Request, Response }
 import server/verbs { Verbs }
 import ./access { Moderator }
 import ./ledger { Ban, Overturning }
-import ./moderation { OverturningView, Reason, view_overturning }
 import ./moments { has_date }
 import ./names { Name }
 import ./paging { Paging }
 import ./recounting
+import ./rulings { OverturningView, Reason, view_overturning }
 import ./state { State, database }
 
 pub fn add_routes(edit router: http.Router<Text>) {

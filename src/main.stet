@@ -13,10 +13,10 @@ import ./access
 import ./bans
 import ./boards
 import ./credentials
+import ./disqualifications
 import ./friends
 import ./lifecycle
 import ./matches
-import ./moderation
 import ./paging
 import ./scores
 import ./standings
@@ -27,9 +27,9 @@ fn add_routes(edit router: http.Router<Text>) {
   bans.add_routes(edit router)
   boards.add_routes(edit router)
   credentials.add_routes(edit router)
+  disqualifications.add_routes(edit router)
   friends.add_routes(edit router)
   matches.add_routes(edit router)
-  moderation.add_routes(edit router)
   scores.add_routes(edit router)
   standings.add_routes(edit router)
   teams.add_routes(edit router)

@@ -8,6 +8,7 @@ import ./ledger { Disqualification, DisqualificationId, Overturning }
 import ./names { Name }
 import ./paging { Paging }
 import ./recounting
+import ./rulings { OverturningView, Reason, view_overturning }
 import ./state { State, database }
 
 pub fn add_routes(edit router: http.Router<Text>) {
@@ -16,15 +17,7 @@ pub fn add_routes(edit router: http.Router<Text>) {
   router.write("POST /reinstatements", overturn)
 }
 
-pub type Reason = Text where 1 <= it.char_count() <= 1000
 data AboutScore is Json { match_id: Name, player: Name, reason: Reason }
-
-pub data OverturningView { reason: Text, by: Text, at: Moment }
-
-pub fn view_overturning(overturning: Overturning?) -> OverturningView? {
-  Overturning { reason, by, at } = try overturning
-  OverturningView { reason, by, at }
-}
 
 data DisqualificationView is Json {
   match_id: Text,

@@ -20,21 +20,30 @@ pub fn Paging.page<T: Owned>(
   day: Date? = none,
   read_page: fn(Str, Int) -> store.Page<T>,
 ) -> store.Page<T> {
-  place = @cursor.cut('.').1?.cut('.').1 else ""
-  if not @cursor.is_empty() and @cursor != cursor_for(list, day, place) { fail bad_cursor() }
+  place = Cursor.parse(@cursor).place
+  if not @cursor.is_empty() and @cursor != Cursor { day, place }.text(list) { fail bad_cursor() }
 
   var page = read_page(place, @limit)
-  page.next = page.next.map(next => cursor_for(list, day, next))
+  page.next = page.next.map(next => Cursor { day, place: next }.text(list))
   page
 }
 
 // The day that the cursor says that it's from, which `page` then checks.
-pub fn Paging.day(self) -> Date? { Date.parse(@cursor.cut('.').0) }
+pub fn Paging.day(self) -> Date? { Cursor.parse(@cursor).day }
 
-fn cursor_for(list: Str, day: Date?, place: Str) -> Text {
-  date = if day is some(known) { "{known}" } else { "" }
-  checksum = crc.crc32(0, "{list} {date} {place}")
-  "{date}.{checksum.hex(8)}.{place}"
+// `place` is the store's cursor. A client gets "day.checksum.place", where the day may be empty.
+data Cursor { day: Date?, place: Text }
+
+fn Cursor.text(self, list: Str) -> Text {
+  date = if @day is some(known) { "{known}" } else { "" }
+  checksum = crc.crc32(0, "{list} {date} {@place}")
+  "{date}.{checksum.hex(8)}.{@place}"
+}
+
+// This takes any text. One that's damaged is caught when it doesn't match the cursor's own `text`.
+fn Cursor.parse(text: Str) -> Cursor {
+  (date, rest) = text.cut('.')
+  Cursor { day: Date.parse(date), place: rest?.cut('.').1 else "" }
 }
 
 fn bad_cursor() -> error.Error {

@@ -12,7 +12,7 @@ import ./ledger { Match }
 import ./names { Name }
 import ./paging { Paging }
 import ./rankings { RankingId }
-import ./standings { OnDay, ready_board }
+import ./ready_board { OnDay, ReadyBoard }
 import ./state { State, database }
 
 pub fn add_routes(edit router: http.Router<Text>) {
@@ -54,11 +54,7 @@ fn list(
   paging: Paging,
 ) -> ScorePage {
   today = time.date(Clock.now())
-  error.check(
-    only.board is not none or on.day is none,
-    "Only a daily board takes a day.",
-    code: "not_daily",
-  )
+  if only.board is none { on.refuse_any_day() }
   database.read(request, state => {
     page = match only.board {
       some(board) => page_on_board(state, player, board, on, today, paging)
@@ -80,20 +76,21 @@ fn page_on_board(
   today: Date,
   paging: Paging,
 ) -> store.Page<ScoreView> {
-  definition = ready_board(state, board)
+  ready = ReadyBoard.find(state, board)
+  definition = ready.definition
   error.check(definition.ranks is :players, "That's a board of teams.", code: "board_of_teams")
-  ranking = on.ranking(board, definition, paging.day() else today)
-  counted = Set.of(scores_behind(state, definition, ranking, player).map(past => past.position.id))
-
-  (from, through) = definition.period.span_from(ranking.start)
-  list = "scores {player} {board} {json.encode(definition)}"
-  paging.page(list, ranking.start, (cursor, limit) => {
+  (_, page) = ready.page("scores {player}", on, today, paging, (ranking, cursor, limit) => {
+    counted =
+      Set.of(scores_behind(state, definition, ranking, player).map(past => past.position.id))
+    (from, through) = definition.period.span_from(ranking.start)
     in_span =
       state.matches.all_by(it => it.by_player).from((player, from)).through((player, through))
     in_span.reversed().page<ScoreView>(cursor, limit, (id, played) => {
       if counted.has(id) { view(state, player, id, played) } else { none }
     })
   })
+
+  page
 }
 
 // The scores that make up the player's points in one ranking of a board of players.

@@ -1,15 +1,16 @@
 // The routes that read a board's standings.
 import error
 import json { Json }
-import time { Date }
+import time
 import server/http { Request, SignedIn }
 import server/verbs { Verbs }
 import ./access { Player }
-import ./board { Definition, Entrants }
+import ./board { Entrants }
 import ./circle { CircleEntry }
 import ./names { Name }
 import ./paging { Paging }
 import ./rankings { Entry, RankingId }
+import ./ready_board { OnDay, ReadyBoard }
 import ./state { State, database }
 
 pub fn add_routes(edit router: http.Router<Text>) {
@@ -17,31 +18,6 @@ pub fn add_routes(edit router: http.Router<Text>) {
   router.read("GET /boards/:board/nearby", nearby)
   router.read("GET /boards/:board/friends", among_friends)
   router.read("GET /boards/:board/movement", movement)
-}
-
-// Which of a daily board's rankings to read. It's today's unless the caller or their cursor says.
-pub data OnDay is http.Query { day: Date? }
-
-pub fn ready_board(state: State, name: Str) -> Definition {
-  board = error.found(state.boards.get(name))
-  match board.stage {
-    :ready => board.definition
-    :counting(_) =>
-      fail error.conflict("That board is still counting earlier matches.", code: "still_counting")
-    :removing => fail error.not_found()
-  }
-}
-
-pub fn OnDay.ranking(self, board: Str, definition: Definition, default_day: Date) -> RankingId {
-  start = match definition.period {
-    :daily => @day else default_day
-    :season(season) => {
-      error.check(@day is none, "Only a daily board takes a day.", code: "not_daily")
-      season.first_day
-    }
-  }
-
-  RankingId { board, start }
 }
 
 // The name under which a player appears now on a board of players or of teams.
@@ -67,14 +43,11 @@ data Leaders is Json { ranked: Int, entries: List<Entry>, next: Text? }
 fn leaders(_: SignedIn<Text>, request: Request, board: Name, on: OnDay, paging: Paging) -> Leaders {
   today = time.date(Clock.now())
   database.read(request, state => {
-    definition = ready_board(state, board)
-    ranking = on.ranking(board, definition, paging.day() else today)
-    list = "leaders {board} {json.encode(definition)}"
-    page = paging.page(
-      list,
-      ranking.start,
-      (cursor, limit) => state.rankings.leaders(ranking, cursor, limit),
-    )
+    ready = ReadyBoard.find(state, board)
+    (ranking, page) = ready.page("leaders", on, today, paging, (ranking, cursor, limit) => {
+      state.rankings.leaders(ranking, cursor, limit)
+    })
+
     Leaders { ranked: state.rankings.size(ranking), entries: page.items, next: page.next }
   })
 }
@@ -94,9 +67,9 @@ fn nearby(
 ) -> Neighborhood {
   (today, player) = (time.date(Clock.now()), access.player_name(caller))
   database.read(request, state => {
-    definition = ready_board(state, board)
-    ranking = on.ranking(board, definition, today)
-    name = whose.entrant(state, definition.ranks, player)
+    ready = ReadyBoard.find(state, board)
+    ranking = ready.ranking(on, today)
+    name = whose.entrant(state, ready.definition.ranks, player)
     entries = name.map(found => state.rankings.around(ranking, found, reach.radius)) else []
     Neighborhood { name, ranked: state.rankings.size(ranking), entries }
   })
@@ -108,10 +81,10 @@ data Circle is Json { ranked: Int, entries: List<CircleEntry> }
 fn among_friends(player: Player, request: Request, board: Name, on: OnDay) -> Circle {
   (today, own_name) = (time.date(Clock.now()), player.name)
   database.read(request, state => {
-    definition = ready_board(state, board)
-    ranking = on.ranking(board, definition, today)
+    ready = ReadyBoard.find(state, board)
+    ranking = ready.ranking(on, today)
     people = state.friends_of(own_name) + [own_name]
-    entrants = Set.of(people.filter_map(name => entrant_of(state, definition.ranks, name)))
+    entrants = Set.of(people.filter_map(name => entrant_of(state, ready.definition.ranks, name)))
     entries = entrants.filter_map(name => state.rankings.find(ranking, name))
     Circle { ranked: state.rankings.size(ranking), entries: circle.ranked(entries) }
   })
@@ -130,13 +103,13 @@ fn movement(
 ) -> Movement {
   (today, player) = (time.date(Clock.now()), access.player_name(caller))
   database.read(request, state => {
-    definition = ready_board(state, board)
-    ranking = on.ranking(board, definition, today)
-    name = whose.entrant(state, definition.ranks, player)
+    ready = ReadyBoard.find(state, board)
+    ranking = ready.ranking(on, today)
+    name = whose.entrant(state, ready.definition.ranks, player)
       else return Movement { name: none, today: none, yesterday: none, places_gained: none }
 
     now = state.rankings.find(ranking, name)
-    yesterday = match definition.period {
+    yesterday = match ready.definition.period {
       :daily => find_on_previous_day(state, ranking, name)
       :season(_) => state.rankings.find_yesterday(ranking, name, today)
     }

@@ -26,19 +26,18 @@ pub check Admin { pub caller: SignedIn<Text> }
 pub Admin is verbs.Caller<Text> {
   checks = ["admin"]
   fn admit(take by: SignedIn<Text>, given: Given, edit _tx: NoDatabase) -> Admin {
-    require_role(by, [:admin])
-    given.refuse_stray_names()
+    given.require_allowed(by, [:admin])
     Admin { caller: by }
   }
 }
 
-pub check GameServer { pub caller: SignedIn<Text> }
+// A write takes nothing in its query, unless its handler names a query here.
+pub check GameServer<Q: WriteQuery = NoQuery> { pub caller: SignedIn<Text> }
 
-pub GameServer is verbs.Caller<Text> {
+pub GameServer<Q: WriteQuery> is verbs.Caller<Text> {
   checks = ["game_server"]
-  fn admit(take by: SignedIn<Text>, given: Given, edit _tx: NoDatabase) -> GameServer {
-    require_role(by, [:game_server])
-    given.refuse_stray_names()
+  fn admit(take by: SignedIn<Text>, given: Given, edit _tx: NoDatabase) -> GameServer<Q> {
+    given.require_allowed(by, [:game_server], query_names: Q.names)
     GameServer { caller: by }
   }
 }
@@ -53,8 +52,7 @@ pub check Moderator { pub caller: SignedIn<Text> }
 pub Moderator is verbs.Caller<Text> {
   checks = ["moderator"]
   fn admit(take by: SignedIn<Text>, given: Given, edit _tx: NoDatabase) -> Moderator {
-    require_role(by, [:moderator, :admin])
-    given.refuse_stray_names()
+    given.require_allowed(by, [:moderator, :admin])
     Moderator { caller: by }
   }
 }
@@ -65,8 +63,7 @@ pub check Official {}
 pub Official is verbs.Caller<Text> {
   checks = ["official"]
   fn admit(take by: SignedIn<Text>, given: Given, edit _tx: NoDatabase) -> Official {
-    require_role(by, [:game_server, :moderator, :admin])
-    given.refuse_stray_names()
+    given.require_allowed(by, [:game_server, :moderator, :admin])
     Official {}
   }
 }
@@ -76,8 +73,8 @@ pub check Player { caller: SignedIn<Text>, pub name: Text }
 pub Player is verbs.Caller<Text> {
   checks = ["player"]
   fn admit(take by: SignedIn<Text>, given: Given, edit _tx: NoDatabase) -> Player {
-    name = player_name(by) else fail error.forbidden(code: "not_allowed")
-    given.refuse_stray_names()
+    given.require_allowed(by, [:player])
+    name = player_name(by) else panic("a player's id has their name")
     Player { caller: by, name }
   }
 }
@@ -91,25 +88,24 @@ pub fn player_name(caller: SignedIn<Text>) -> Text? {
   if caller.role == Role.player.code { Role.player.name_in(caller.id) } else { none }
 }
 
-fn require_role(caller: SignedIn<Text>, allowed: [Role]) {
-  if not allowed.any(role => role.code == caller.role) { fail error.forbidden(code: "not_allowed") }
-}
+// A query that a write takes, and the names that it has.
+pub trait WriteQuery { const names: List<Text> }
+
+pub type NoQuery {}
+pub NoQuery is WriteQuery { names = [] }
 
 data Given { request: Request }
 
-// The library ignores a query name that a route doesn't take. But a write can't be undone, so it
-// mustn't go ahead without something that its sender meant.
-fn Given.refuse_stray_names(self) {
-  if not @request.may_write() { return }
-  query = @request.target().cut('?').1 else return
-  taken = query_names(@request.method, @request.route())
-  error.check(
-    url.parse_query(query).all(param => taken.has(param.name)),
-    "The query has a name that this route doesn't take.",
-  )
-}
+// This is the whole of every caller's check. It fails with 403 for another role, and then with 400
+// for a write with a stray name in its query. The library would ignore that name, but a write can't
+// be undone, so it mustn't go ahead without something that its sender meant.
+fn Given.require_allowed(self, caller: SignedIn<Text>, roles: [Role], query_names: [Text] = []) {
+  if not roles.any(role => role.code == caller.role) { fail error.forbidden(code: "not_allowed") }
 
-// The names that each write takes in its query.
-fn query_names(method: Str, route: Str) -> List<Text> {
-  if method == "DELETE" and route == "/players/:player/team" { ["since"] } else { [] }
+  if @request.may_write() and @request.target().cut('?').1 is some(query) {
+    error.check(
+      url.parse_query(query).all(param => query_names.has(param.name)),
+      "The query has a name that this route doesn't take.",
+    )
+  }
 }

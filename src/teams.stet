@@ -3,7 +3,7 @@ import error
 import json { Json }
 import server/http { Request, Response, SignedIn }
 import server/verbs { Verbs }
-import ./access { GameServer }
+import ./access { GameServer, WriteQuery }
 import ./ledger { Matches, keeps_teams_of }
 import ./lookups
 import ./moments { accept_reported, has_date, last_moment }
@@ -22,6 +22,7 @@ data NewTeam is Json { team: Name, since: Moment? }
 // A change can't be undone, so an empty `since` is refused, and not taken for now.
 data Leaving { since: Moment? }
 Leaving is http.Query { null_is_none = false }
+Leaving is WriteQuery { names = ["since"] }
 
 // `since` is the date of the player's latest change of team.
 data TeamView { team: Text?, since: Moment? }
@@ -33,28 +34,28 @@ fn show(_: SignedIn<Text>, player: Name) -> TeamView {
 }
 
 fn join(game: GameServer, request: Request, player: Name, new: NewTeam) -> Response {
-  move_player(game, request, player, new.team, new.since)
+  move_player(game.caller, request, player, new.team, new.since)
 }
 
 fn leave(
-  game: GameServer,
+  game: GameServer<Leaving>,
   request: Request,
   player: Name,
   leaving: Leaving,
   body: http.Body,
 ) -> Response {
   error.check(body.bytes.is_empty(), "Leaving a team takes no body. Put `since` in the query.")
-  move_player(game, request, player, none, leaving.since)
+  move_player(game.caller, request, player, none, leaving.since)
 }
 
 fn move_player(
-  game: GameServer,
+  caller: SignedIn<Text>,
   request: Request,
   player: Str,
   team: Name?,
   since: Moment?,
 ) -> Response {
-  database.write(request, game.caller, (state, tx) => {
+  database.write(request, caller, (state, tx) => {
     match since {
       some(reported) =>
         move_since(edit state.rosters, state.matches, player, team, reported, tx.now)

@@ -1,6 +1,6 @@
 import time { Date }
 import ./board { BestFew, Entrants, Period, Scoring, Season }
-import ./ledger { Ban, Disqualification, Overturning }
+import ./ledger { Ban, Overturning }
 import ./lifecycle { add_board, count_batch }
 import ./names { Name }
 import ./rankings { Entry }
@@ -61,8 +61,7 @@ fn take_step(edit state: State, step: Step) {
       (id, played) = matches[pick % matches.size]
       score = played.scores[pick % played.scores.size]
       if state.is_disqualified(id, score.player) { return }
-      ruling = Disqualification { reason: "aimbot", by: "mia", at: Moment.epoch() }
-      _ = disqualify(edit state, id, score.player, ruling)
+      _ = disqualify(edit state, id, score.player, reason: "aimbot", by: "mia", at: Moment.epoch())
     }
     :reinstate(pick) => {
       standing =

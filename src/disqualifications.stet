@@ -32,7 +32,7 @@ data DisqualificationPage is Json { disqualifications: List<DisqualificationView
 
 fn view(state: State, key: DisqualificationId) -> DisqualificationView {
   (match_id, player, _) = key
-  Disqualification { reason, by, at, number: _ } =
+  Disqualification { reason, by, at, sequence: _ } =
     state.disqualifications.get(key) else panic("rulings are never removed")
   DisqualificationView {
     match_id,
@@ -57,9 +57,9 @@ fn disqualify(moderator: Moderator, request: Request, about: AboutScore) -> Resp
 
     played = error.found(state.matches.get(about.match_id))
     _ = error.found(played.score_of(about.player))
-    ruling = Disqualification { reason: about.reason, by: tx.user_id, at: tx.now }
     tx.allow_when_full()
-    key = recounting.disqualify(edit state, about.match_id, about.player, ruling)
+    AboutScore { match_id, player, reason } = about
+    key = recounting.disqualify(edit state, match_id, player, reason, by: tx.user_id, at: tx.now)
     http.json_of(201, view(state, key))
   })
 }

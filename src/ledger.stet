@@ -85,14 +85,19 @@ pub type ScoreId = (Text, Text)
 // A score's id, and how many times it had been disqualified before.
 pub type DisqualificationId = (Text, Text, Int)
 
-// `number` counts them from 1, in the order that they were accepted. An older build's all have 0.
-pub data Disqualification { reason: Text, by: Text, at: Moment, number: Int = 0 }
+// `sequence` counts them all from 1, in the order that they were accepted. Its default is only for
+// reading what older builds saved.
+pub data Disqualification { reason: Text, by: Text, at: Moment, sequence: Int = from_older_build }
+pub Disqualification is store.Row { sequence as "number" }
+
+// Those were accepted before all others, and among themselves they go by `at`.
+const from_older_build = 0
 
 pub data DisqualificationIndexes { order: store.Index<(Int, Moment)> }
 
 pub DisqualificationIndexes is store.Indexes<DisqualificationId, Disqualification> {
   fn add_keys(edit self, _id: DisqualificationId, ruling: Disqualification) {
-    @order.add((ruling.number, ruling.at))
+    @order.add((ruling.sequence, ruling.at))
   }
 }
 

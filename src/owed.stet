@@ -22,9 +22,9 @@ pub spec data Ledger {
 
 pub spec fn Ledger.is_disqualified(self, id: Text, player: Text) -> Bool {
   opaque
-  any number: Int {
-    @disqualifications.row((id, player, number)) is not none
-      and @reinstatements.row((id, player, number)) is none
+  any times_before: Int {
+    @disqualifications.row((id, player, times_before)) is not none
+      and @reinstatements.row((id, player, times_before)) is none
   }
 }
 

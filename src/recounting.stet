@@ -20,16 +20,19 @@ pub fn disqualify(
   edit state: State,
   id: Str,
   player: Str,
-  ruling: Disqualification,
+  reason: Str,
+  by: Str,
+  at: Moment,
 ) -> DisqualificationId {
   claim if (old state).has_right_sums() { state.has_right_sums() }
   claim if (old state).has_right_tallies() and lookups.are_right(state.matches) {
     state.has_right_tallies()
   }
 
-  key: DisqualificationId = (id, player, state.disqualifications.count_under((id, player)))
-  number = state.disqualifications.size() + 1
-  state.disqualifications.insert(key, Disqualification { ..ruling, number })
+  times_before = state.disqualifications.count_under((id, player))
+  key: DisqualificationId = (id, player, times_before)
+  sequence = state.disqualifications.size() + 1
+  state.disqualifications.insert(key, Disqualification { reason, by, at, sequence })
   proof score_was_ruled(old state, state, key)
   recount_score(edit state, id, player)
   key

@@ -6,7 +6,7 @@ import ./lifecycle
 import ./moments { first_moment, last_moment }
 
 const epoch = Moment.epoch()
-const ruling = Disqualification { reason: "aimbot", by: "mia", at: epoch }
+const ruling = Disqualification { reason: "aimbot", by: "mia", at: epoch, sequence: 1 }
 const overturning = Overturning { reason: "appeal", by: "mia", at: epoch }
 const ban = Ban { player: "eve", from: none, until: none, reason: "aimbot", by: "mia", at: epoch }
 const daily_best = Definition { mode: "arena", period: :daily, scoring: :best }

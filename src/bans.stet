@@ -57,7 +57,7 @@ fn add(moderator: Moderator, request: Request, new: NewBan) -> Response {
   }
 
   database.write(request, moderator.caller, (state, tx) => {
-    for (id, ban) in state.standing_bans(new.player) {
+    for (id, ban) in state.bans_in_force(new.player) {
       if ban.from == new.from and ban.until == new.until {
         return http.json_of(200, view(state, id))
       }
@@ -97,13 +97,13 @@ fn lift(moderator: Moderator, request: Request, id: Name, new: NewLift) -> Respo
   })
 }
 
-data Whose is http.Query { player: Name? }
+data BanFilter is http.Query { player: Name? }
 
-fn list(_: Moderator, request: Request, whose: Whose, paging: Paging) -> BanPage {
+fn list(_: Moderator, request: Request, filter: BanFilter, paging: Paging) -> BanPage {
   database.read(request, state => {
     page = paging.page(
-      "bans {whose.player else ""}",
-      read_page: (cursor, limit) => match whose.player {
+      "bans {filter.player else ""}",
+      read_page: (cursor, limit) => match filter.player {
         some(player) => state.bans
           .all_with_key(it => it.player, player)
           .reversed()

@@ -64,10 +64,10 @@ fn take_step(edit state: State, step: Step) {
       _ = disqualify(edit state, id, score.player, reason: "aimbot", by: "mia", at: Moment.epoch())
     }
     :reinstate(pick) => {
-      standing =
+      in_force =
         state.disqualifications.all().keys().filter(key => not state.reinstatements.has(key))
-      if not standing.is_empty() {
-        reinstate(edit state, standing[pick % standing.size], overturning)
+      if not in_force.is_empty() {
+        reinstate(edit state, in_force[pick % in_force.size], overturning)
       }
     }
     :ban(person, first, end) => {
@@ -85,9 +85,9 @@ fn take_step(edit state: State, step: Step) {
       add_ban(edit state, "ban{state.bans.size()}", ban)
     }
     :lift(pick) => {
-      standing = state.bans.all().keys().filter(id => not state.lifts.has(id))
-      if not standing.is_empty() {
-        lift_ban(edit state, standing[pick % standing.size], overturning)
+      in_force = state.bans.all().keys().filter(id => not state.lifts.has(id))
+      if not in_force.is_empty() {
+        lift_ban(edit state, in_force[pick % in_force.size], overturning)
       }
     }
     :batch => count_batch(edit state, "b", budget: 1)

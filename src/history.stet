@@ -75,7 +75,7 @@ pub fn valid_scores(
   }
 
   ids = matches_of(state, player, from, through)
-  bans = state.standing_bans(player)
+  bans = state.bans_in_force(player)
   var found = Map<Name, List<PastScore>>()
   for mode in modes { found[mode] = [] }
   for at, id in ids {

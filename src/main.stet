@@ -15,11 +15,11 @@ import ./boards
 import ./credentials
 import ./disqualifications
 import ./friends
+import ./leaderboards
 import ./lifecycle
 import ./matches
 import ./paging
 import ./scores
-import ./standings
 import ./state { database }
 import ./teams
 
@@ -29,9 +29,9 @@ fn add_routes(edit router: http.Router<Text>) {
   credentials.add_routes(edit router)
   disqualifications.add_routes(edit router)
   friends.add_routes(edit router)
+  leaderboards.add_routes(edit router)
   matches.add_routes(edit router)
   scores.add_routes(edit router)
-  standings.add_routes(edit router)
   teams.add_routes(edit router)
   router.health("/healthz", () => true)
 }

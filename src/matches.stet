@@ -25,11 +25,11 @@ type PostedScores = List<PostedScore> where 1 <= it.size <= 200
 // With no `ended_at`, the match has just ended.
 data PostedMatch is Json { mode: Name, ended_at: Moment?, scores: PostedScores }
 
-data ScoreView { player: Text, points: Int, team: Text?, disqualified: Bool }
-data MatchView is Json { id: Text, mode: Text, ended_at: Moment, scores: List<ScoreView> }
+data ScoreInMatch { player: Text, points: Int, team: Text?, disqualified: Bool }
+data MatchView is Json { id: Text, mode: Text, ended_at: Moment, scores: List<ScoreInMatch> }
 
 fn view(state: State, id: Str, played: Match) -> MatchView {
-  scores = played.scores.map(score => ScoreView {
+  scores = played.scores.map(score => ScoreInMatch {
     player: score.player,
     points: score.points,
     team: score.team,

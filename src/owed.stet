@@ -39,7 +39,7 @@ pub spec fn Ledger.is_banned(self, player: Text, ended_at: Moment) -> Bool {
   }
 }
 
-// A standing ruling covers the player's score in that match, which ended at `ended_at`.
+// A ruling in force covers the player's score in that match, which ended at `ended_at`.
 pub spec fn Ledger.rules_out(self, id: Text, player: Text, ended_at: Moment) -> Bool {
   @is_disqualified(id, player) or @is_banned(player, ended_at)
 }

@@ -19,7 +19,7 @@ pub fn add_routes(edit router: http.Router<Text>) {
   router.read("GET /players/:player/scores", list)
 }
 
-data ScoreView {
+data ListedScore {
   match_id: Text,
   mode: Text,
   ended_at: Moment,
@@ -28,11 +28,11 @@ data ScoreView {
   disqualified: Bool,
 }
 
-data ScorePage is Json { scores: List<ScoreView>, next: Text? }
+data ScorePage is Json { scores: List<ListedScore>, next: Text? }
 
-fn view(state: State, player: Str, id: Str, played: Match) -> ScoreView {
+fn view(state: State, player: Str, id: Str, played: Match) -> ListedScore {
   score = played.score_of(player) else panic("the index has the match under this player")
-  ScoreView {
+  ListedScore {
     match_id: id,
     mode: played.mode,
     ended_at: played.ended_at,
@@ -75,7 +75,7 @@ fn page_on_board(
   on: OnDay,
   today: Date,
   paging: Paging,
-) -> store.Page<ScoreView> {
+) -> store.Page<ListedScore> {
   ready = ReadyBoard.find(state, board)
   definition = ready.definition
   error.check(definition.ranks is :players, "That's a board of teams.", code: "board_of_teams")
@@ -85,7 +85,7 @@ fn page_on_board(
     (from, through) = definition.period.span_from(ranking.start)
     in_span =
       state.matches.all_by(it => it.by_player).from((player, from)).through((player, through))
-    in_span.reversed().page<ScoreView>(cursor, limit, (id, played) => {
+    in_span.reversed().page<ListedScore>(cursor, limit, (id, played) => {
       if counted.has(id) { view(state, player, id, played) } else { none }
     })
   })

@@ -55,8 +55,8 @@ pub fn State.is_disqualified(self, id: Str, player: Str) -> Bool {
   @disqualifications.all().under((id, player)).keys().any(key => not @reinstatements.has(key))
 }
 
-// The player's bans that stand, each with its id.
-pub fn State.standing_bans(self, player: Str) -> List<(Text, Ban)> {
+// The player's bans that haven't been lifted, each with its id.
+pub fn State.bans_in_force(self, player: Str) -> List<(Text, Ban)> {
   claim every ended_at: Moment {
     any_covers(result, ended_at) == @ledger().is_banned(player, ended_at)
   }
@@ -64,11 +64,11 @@ pub fn State.standing_bans(self, player: Str) -> List<(Text, Ban)> {
   @bans.all_with_key(it => it.player, player).to_list().filter(((id, _)) => not @lifts.has(id))
 }
 
-// Whether any standing ruling covers the player's score in a match, which ended at `ended_at`.
+// Whether any ruling in force covers the player's score in a match, which ended at `ended_at`.
 pub fn State.is_ruled_out(self, id: Str, player: Str, ended_at: Moment) -> Bool {
   claim result == @ledger().rules_out(id, player, ended_at)
 
-  @is_disqualified(id, player) or any_covers(@standing_bans(player), ended_at)
+  @is_disqualified(id, player) or any_covers(@bans_in_force(player), ended_at)
 }
 
 // Each stored tally is the one that the ledger owes, and a board that's gone has left none behind.

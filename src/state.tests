@@ -29,7 +29,7 @@ fn allowed(make_edit: fn(edit State)) -> List<Role> {
   before.disqualifications.insert(("m1", "ann", 0), ruling)
   before.reinstatements.insert(("m1", "ann", 0), overturning)
   before.disqualifications.insert(("m1", "ann", 1), ruling)
-  before.bans.insert("standing", ban)
+  before.bans.insert("in-force", ban)
   before.bans.insert("lifted", ban)
   before.lifts.insert("lifted", overturning)
   before.rosters.move_player("ann", "red", epoch)
@@ -52,8 +52,8 @@ test "nobody can rewrite the ledger" {
     by: "bo",
   })) == []
 
-  expect allowed(state => state.bans.remove("standing")) == []
-  expect allowed(state => state.bans.put("standing", Ban { ..ban, until: epoch })) == []
+  expect allowed(state => state.bans.remove("in-force")) == []
+  expect allowed(state => state.bans.put("in-force", Ban { ..ban, until: epoch })) == []
   expect allowed(state => state.lifts.remove("lifted")) == []
   expect allowed(state => state.lifts.put("lifted", Overturning { ..overturning, by: "bo" })) == []
   expect allowed(state => { state.rosters = Rosters() }) == []
@@ -82,7 +82,7 @@ test "each table is changed only by those whose job it is" {
   expect allowed(state => state.reinstatements.insert(("m1", "ann", 1), overturning))
     == [:moderator, :admin]
   expect allowed(state => state.bans.insert("new", ban)) == [:moderator, :admin]
-  expect allowed(state => state.lifts.insert("standing", overturning)) == [:moderator, :admin]
+  expect allowed(state => state.lifts.insert("in-force", overturning)) == [:moderator, :admin]
   expect allowed(state => lifecycle.add_board(edit state, "new", daily_best)) == [:admin]
   expect allowed(state => state.boards.remove("b")) == [:admin]
   expect allowed(state => state.friends.insert(("player:ann", "bo"), Friend {})) == [:player]

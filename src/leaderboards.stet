@@ -30,9 +30,9 @@ fn entrant_of(state: State, ranks: Entrants, player: Str) -> Text? {
 
 // Which player or team to look up. A player who doesn't say gets their own standing, or their
 // team's.
-data Whose is http.Query { name: Name? }
+data OfEntrant is http.Query { name: Name? }
 
-fn Whose.entrant(self, state: State, ranks: Entrants, asking_player: Text?) -> Text? {
+fn OfEntrant.entrant(self, state: State, ranks: Entrants, asking_player: Text?) -> Text? {
   if @name is some(name) { return name }
   entrant_of(state, ranks, error.check_field("name", asking_player, "is needed"))
 }
@@ -62,14 +62,14 @@ fn nearby(
   request: Request,
   board: Name,
   on: OnDay,
-  whose: Whose,
+  about: OfEntrant,
   reach: Reach,
 ) -> Neighborhood {
   (today, player) = (time.date(Clock.now()), access.player_name(caller))
   database.read(request, state => {
     ready = ReadyBoard.find(state, board)
     ranking = ready.ranking(on, today)
-    name = whose.entrant(state, ready.definition.ranks, player)
+    name = about.entrant(state, ready.definition.ranks, player)
     entries = name.map(found => state.rankings.around(ranking, found, reach.radius)) else []
     Neighborhood { name, ranked: state.rankings.size(ranking), entries }
   })
@@ -99,13 +99,13 @@ fn movement(
   request: Request,
   board: Name,
   on: OnDay,
-  whose: Whose,
+  about: OfEntrant,
 ) -> Movement {
   (today, player) = (time.date(Clock.now()), access.player_name(caller))
   database.read(request, state => {
     ready = ReadyBoard.find(state, board)
     ranking = ready.ranking(on, today)
-    name = whose.entrant(state, ready.definition.ranks, player)
+    name = about.entrant(state, ready.definition.ranks, player)
       else return Movement { name: none, today: none, yesterday: none, places_gained: none }
 
     now = state.rankings.find(ranking, name)

@@ -1,33 +1,11 @@
 // Fills the built server's memory with matches, to see that a moderator can still make and overturn
 // rulings. Then it fills the room that's kept for those, where a disqualification has to work too.
 // A scene can't show this, since its full disk refuses even the store's reserve.
-import exec
-import json { Json }
-import settings
+import json
 import tasks
 import time
 import web
-
-const admin_token = "the-administrators-long-token"
-
-data Issued is Json { token: Text }
-data Ban is Json { id: Text }
-data Score { player: Text, points: Int }
-data Match is Json { mode: Text, ended_at: Moment? = none, scores: List<Score> }
-data Entry { name: Text, points: Int }
-data Leaders is Json { entries: List<Entry> }
-
-fn client(token: Str) -> web.Client {
-  url = settings.url("URL") else panic("URL isn't set")
-  web.Client { site: web.site(url), auth: web.bearer_from_secret(token, url) }
-}
-
-fn put(api: web.Client, path: Url, body: Text) {
-  _ = api.request(path, web.Request {
-    method: "PUT",
-    body: :bytes("application/json", copy body.bytes),
-  })
-}
+import ./support/harness { Ban, Entry, Match, Score, Standings, endless_season, put }
 
 // Posts matches between new players until one is refused for want of room.
 fn fill(game: web.Client, round: Str) {
@@ -89,7 +67,7 @@ fn play_every_day(admin: web.Client, game: web.Client) {
 }
 
 fn expect_leader(game: web.Client, path: Url, leader: Entry?) {
-  if game.get_json<Leaders>(path).entries.first() != leader {
+  if game.get_json<Standings>(path).entries.first() != leader {
     panic("a board has the wrong leader")
   }
 }
@@ -97,7 +75,12 @@ fn expect_leader(game: web.Client, path: Url, leader: Entry?) {
 fn expect_veteran(game: web.Client, is_ranked: Bool) {
   for day in 0..day_count {
     date = time.date(Moment.epoch() + 24h * day)
-    leader: Entry? = if is_ranked { Entry { name: "veteran", points: 100 * day } } else { none }
+    leader: Entry? = if is_ranked {
+      Entry { rank: 1, name: "veteran", points: 100 * day }
+    } else {
+      none
+    }
+
     for number in 0..board_count {
       expect_leader(game, "/boards/d{number}/leaders?day={date}", leader)
     }
@@ -105,27 +88,14 @@ fn expect_veteran(game: web.Client, is_ranked: Bool) {
 }
 
 fn main() {
-  program = settings.program("PROGRAM") else panic("PROGRAM isn't set")
-  options = exec.Start {
-    output: :pipe,
-    error: :inherit,
-    settings: [
-      exec.EnvVar { name: "ADMIN_TOKENS", value: "root:the-administrators-long-token" },
-      exec.EnvVar { name: "STET_MEMORY", value: "64M" },
-    ],
-    overrides: exec.any_environment(),
-  }
-
-  :started(server) = exec.start(program, options) else panic("the server didn't start")
-  if Exec.stream(server, :output)?.next() is none { panic("the server didn't start") }
-
-  admin = client(admin_token)
-  game = client(admin.post_json<Issued>("/keys", `{"label":"game","role":"game_server"}`).token)
-  moderator = client(admin.post_json<Issued>("/keys", `{"label":"mia","role":"moderator"}`).token)
+  server = harness.start(memory_limit: "64M")
+  admin = harness.administrator()
+  game = harness.with_new_key("game_server")
+  moderator = harness.with_new_key("moderator")
   put(
     admin,
     "/boards/b",
-    `{"mode":"arena","scoring":{"kind":"best"},"period":{"kind":"season","first_day":"0000-01-01","last_day":"9999-12-31"}}`,
+    "\{\"mode\":\"arena\",\"scoring\":\{\"kind\":\"best\"},\"period\":{endless_season}}",
   )
 
   // With a fair score left on the board, the ruling adds data and frees none.
@@ -148,11 +118,15 @@ fn main() {
   ruling = `{"match_id":"cheated","player":"cheat","reason":"aimbot"}`
   _ = moderator.post("/disqualifications", :json(ruling))
   _ = moderator.post("/reinstatements", :json(ruling))
-  expect_leader(game, "/boards/b/leaders?limit=1", Entry { name: "cheat", points: 999 })
+  expect_leader(game, "/boards/b/leaders?limit=1", Entry { rank: 1, name: "cheat", points: 999 })
 
   fill_the_rest(game)
   _ = moderator.post("/disqualifications", :json(ruling))
-  expect_leader(game, "/boards/b/leaders?limit=1", Entry { name: "first-0-199", points: 199 })
+  expect_leader(game, "/boards/b/leaders?limit=1", Entry {
+    rank: 1,
+    name: "first-0-199",
+    points: 199,
+  })
 
-  if exec.stop(server, :term, 10s) is not :exited(0) { panic("the server didn't stop cleanly") }
+  harness.stop(server)
 }

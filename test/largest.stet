@@ -2,54 +2,19 @@
 // kills it, to see that the standings are really on the disk.
 import exec
 import json { Json }
-import settings
 import tasks
 import web
-
-const admin_token = "the-administrators-long-token"
+import ./support/harness { Ban, Entry, Match, Score, Standings, endless_season, put }
 
 const board_count = 20
 const player_count = 200
 const match_count = 110
 const top_score = 1_000_000_000
 
-data Issued is Json { token: Text }
 data BoardStatus is Json { status: Text }
-data Score { player: Text, points: Int }
-data Match is Json { mode: Text, scores: List<Score> }
-data Entry { rank: Int, name: Text, points: Int }
-data Standings is Json { entries: List<Entry> }
-data Ban is Json { id: Text }
 data Listed { points: Int }
 data Scores is Json { scores: List<Listed> }
 data Movement is Json { today: Entry }
-
-// Starts the server, and waits until it says that it's ready.
-fn start() -> exec.Child {
-  program = settings.program("PROGRAM") else panic("PROGRAM isn't set")
-  options = exec.Start {
-    output: :pipe,
-    error: :inherit,
-    settings: [exec.EnvVar { name: "ADMIN_TOKENS", value: "root:the-administrators-long-token" }],
-    overrides: exec.any_environment(),
-  }
-
-  :started(server) = exec.start(program, options) else panic("the server didn't start")
-  if Exec.stream(server, :output)?.next() is none { panic("the server didn't start") }
-  server
-}
-
-fn client(token: Str) -> web.Client {
-  url = settings.url("URL") else panic("URL isn't set")
-  web.Client { site: web.site(url), auth: web.bearer_from_secret(token, url) }
-}
-
-fn put(api: web.Client, path: Url, body: Text) {
-  _ = api.request(path, web.Request {
-    method: "PUT",
-    body: :bytes("application/json", copy body.bytes),
-  })
-}
 
 fn long_name(number: Int) -> Text { number.zero_pad(64) }
 
@@ -60,7 +25,7 @@ fn define_board(admin: web.Client, number: Int) {
     "/boards/{long_name(number)}",
     """
       \{"mode": "{long_name(0)}", "ranks": "{ranks}", "scoring": \{"kind": "best_few", "count": 100},
-      "period": \{"kind": "season", "first_day": "0000-01-01", "last_day": "9999-12-31"}}
+      "period": {endless_season}}
       """,
   )
 }
@@ -76,10 +41,10 @@ fn is_too_late_to_move(game: web.Client) -> Bool {
 }
 
 fn main() {
-  var server = start()
-  admin = client(admin_token)
-  game = client(admin.post_json<Issued>("/keys", `{"label":"game","role":"game_server"}`).token)
-  player = client(game.post_json<Issued>("/players/{long_name(0)}/token", "\{}").token)
+  var server = harness.start()
+  admin = harness.administrator()
+  game = harness.with_new_key("game_server")
+  player = harness.signed_in(game, long_name(0))
   for number in 1..=500 { put(player, "/friends/{long_name(number)}", "") }
   for number in 0..player_count { move_since_year_0(game, number, team: number) }
 
@@ -108,7 +73,7 @@ fn main() {
   _ = admin.post("/disqualifications", :json(ruling))
 
   _ = exec.stop(server, :kill, 0s)
-  server = start()
+  server = harness.start()
   while admin.get_json<BoardStatus>("/boards/{long_name(0)}").status != "ready" {
     _ = tasks.sleep(50ms)
   }
@@ -137,5 +102,5 @@ fn main() {
   }
 
   _ = admin.request("/boards/{long_name(0)}", web.Request { method: "DELETE" })
-  if exec.stop(server, :term, 10s) is not :exited(0) { panic("the server didn't stop cleanly") }
+  harness.stop(server)
 }

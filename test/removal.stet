@@ -3,63 +3,23 @@
 import exec
 import json { Json }
 import random
-import settings
 import tasks
 import web
+import ./support/harness { Match, Score, Standings, endless_season, put }
 
-const admin_token = "the-administrators-long-token"
-
-const season = `{"kind":"season","first_day":"0000-01-01","last_day":"9999-12-31"}`
-
-data Issued is Json { token: Text }
-data Score { player: Text, points: Int }
-data Match is Json { mode: Text, ended_at: Moment? = none, scores: List<Score> }
 data Board { name: Text }
 data Boards is Json { boards: List<Board> }
-data Entry { rank: Int, name: Text, points: Int }
-data Leaders is Json { ranked: Int, entries: List<Entry> }
 
 // The gate's development build has 11 MB of code, and under about 90 MB the runtime stops any of
 // its writes when memory is full. To try the optimized build at 64 MB, set MEMORY=64M and
 // NAME_SIZE=1.
-fn memory_limit() -> Setting { Env.get("MEMORY") else "96M" }
+fn start() -> exec.Child {
+  harness.start(Env.get("MEMORY") else "96M", shows_log: false)
+}
 
 // Longer names fill memory sooner.
 fn player_name(number: Int) -> Text {
   "p{number}".pad_end(Env.get("NAME_SIZE")?.to_int() else 48, '_')
-}
-
-// Starts the server, and waits until it says that it's ready.
-fn start() -> exec.Child {
-  program = settings.program("PROGRAM") else panic("PROGRAM isn't set")
-  options = exec.Start {
-    output: :pipe,
-    settings: [
-      exec.EnvVar { name: "ADMIN_TOKENS", value: "root:the-administrators-long-token" },
-      exec.EnvVar { name: "STET_MEMORY", value: memory_limit() },
-    ],
-    overrides: exec.any_environment(),
-  }
-
-  :started(server) = exec.start(program, options) else panic("the server didn't start")
-  if Exec.stream(server, :output)?.next() is none { panic("the server didn't start") }
-  server
-}
-
-fn stop(take server: exec.Child) {
-  if exec.stop(server, :term, 30s) is not :exited(0) { panic("the server didn't stop cleanly") }
-}
-
-fn client(token: Str) -> web.Client {
-  url = settings.url("URL") else panic("URL isn't set")
-  web.Client { site: web.site(url), auth: web.bearer_from_secret(token, url) }
-}
-
-fn put(api: web.Client, path: Url, body: Text) {
-  _ = api.request(path, web.Request {
-    method: "PUT",
-    body: :bytes("application/json", copy body.bytes),
-  })
 }
 
 fn define(admin: web.Client, name: Str, period: Str, scoring: Str) {
@@ -98,7 +58,9 @@ fn wait_until<E>(is_done: fn() -> Bool fails E) {
   }
 }
 
-fn first_board(admin: web.Client) -> Leaders { admin.get_json<Leaders>("/boards/first/leaders") }
+fn first_board(admin: web.Client) -> Standings {
+  admin.get_json<Standings>("/boards/first/leaders")
+}
 
 fn remove(admin: web.Client, name: Str) {
   key = "{name}-{Clock.now().micros()}"
@@ -113,7 +75,7 @@ data Round { period: Text, names: List<Text>, restarts: Bool, removals_at_once: 
 // The longest names make the largest batches.
 const rounds = [
   Round {
-    period: season,
+    period: endless_season,
     names: List.filled_by(13, n => "b{n}"),
     restarts: true,
     removals_at_once: 1,
@@ -128,9 +90,9 @@ const rounds = [
 
 fn main() {
   var server = start()
-  admin = client(admin_token)
-  game = client(admin.post_json<Issued>("/keys", `{"label":"game","role":"game_server"}`).token)
-  define(admin, "first", season, `{"kind":"total"}`)
+  admin = harness.administrator()
+  game = harness.with_new_key("game_server")
+  define(admin, "first", endless_season, `{"kind":"total"}`)
   play_a_month(game)
   standings = first_board(admin)
 
@@ -141,7 +103,7 @@ fn main() {
 
     wait_until(() => not has_room(game))
     if round.restarts {
-      stop(server)
+      harness.stop(server, 30s)
       server = start()
     }
 
@@ -156,5 +118,5 @@ fn main() {
     if first_board(admin) != standings { panic("the first board has changed") }
   }
 
-  stop(server)
+  harness.stop(server, 30s)
 }

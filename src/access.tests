@@ -151,3 +151,17 @@ test "a write that's waiting for its turn as its key is revoked is refused" {
     expect admin().get("/matches/m1").status() == 404
   })
 }
+
+test "a match or a ban with its time in the query is refused" {
+  with_server(() => {
+    scene.set_clock("2027-03-10T12:00:00Z")
+    game = game_server()
+    expect game.put("/matches/m1?ended_at=2027-03-08T12:00:00Z", results([("ann", 1)])).status()
+      == 400
+    expect game.get("/matches/m1").status() == 404
+
+    body = `{"player":"eve","reason":"cheating"}`
+    expect admin().post("/bans?from=2027-03-08T12:00:00Z", body).status() == 400
+    expect scene.column(admin().get("/bans?_=1"), "bans", "id") == ""
+  })
+}

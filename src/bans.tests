@@ -87,6 +87,25 @@ test "a ban has to begin before it ends" {
   })
 }
 
+test "a ban's ends have to be in the years 0 to 9999 in UTC" {
+  with_server(() => {
+    for end in [
+      "9999-12-31T23:59:59-05:00",
+      "9999-12-31T23:00:00-01:00",
+      "0000-01-01T00:00:00+01:00",
+      "0000-01-01T00:59:59.999999+01:00",
+    ] {
+      expect ban(admin(), "eve", from: end).status() == 400
+      expect ban(admin(), "eve", until: end).status() == 400
+    }
+
+    expect column(admin().get("/bans"), "bans", "id") == ""
+    for until in ["9999-12-31T23:59:59Z", "9999-12-31T23:59:59.999999Z"] {
+      expect ban(admin(), "eve", "0000-01-01T00:00:00Z", until).status() == 201
+    }
+  })
+}
+
 test "an older build's bans may have ends outside the years 0 to 9999, and can be lifted" {
   scene.with_saved_data(scene.old_rulings, () => {
     (early, late) = ("-000001-12-31T23:00:00.000Z", "+010000-01-01T04:59:59.000Z")

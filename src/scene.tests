@@ -50,6 +50,7 @@ pub fn signed_in(game: TestClient, player: Str) -> TestClient {
 
 pub const daily = `{"kind":"daily"}`
 pub const spring = `{"kind":"season","first_day":"2027-02-01","last_day":"2027-04-30"}`
+pub const march = `{"kind":"season","first_day":"2027-03-01","last_day":"2027-03-31"}`
 
 pub const best = `{"kind":"best"}`
 pub const total = `{"kind":"total"}`
@@ -138,6 +139,9 @@ pub fn listed(reply: Reply) -> Text {
 
   lines.join(", ")
 }
+
+// The first page of a board's leaders, as `listed` shows them.
+pub fn leaders(board: Str) -> Text { listed(admin().get("/boards/{board}/leaders")) }
 
 // That field of each item on a page, as in "m2, m1". `items` is the list's name.
 pub fn column(reply: Reply, items: Str, field: Str) -> Text {

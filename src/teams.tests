@@ -274,3 +274,23 @@ test "a change that's repeated under its idempotency key doesn't undo a later on
     expect game.get("/players/ann/team").text_at("team") == "blue"
   })
 }
+
+test "a `since` that's misplaced or misspelled is refused, and can then be sent rightly" {
+  with_server(() => {
+    scene.set_clock("2027-03-10T12:00:00Z")
+    game = game_server()
+    expect scene.move_since(game, "ann", "red", "2027-02-01T00:00:00Z").status() == 204
+
+    (path, since) = ("/players/ann/team", "2027-03-09T18:00:00Z")
+    expect game.put("{path}?since={since}", `{"team":"blue"}`).status() == 400
+    expect game.delete("{path}?sinse={since}").status() == 400
+    expect game.delete("{path}?since={since}&team=red").status() == 400
+    for body in [`{"since":"2027-03-09T18:00:00Z"}`, `{}`, " "] {
+      expect game.call("DELETE", path, body).status() == 400
+    }
+
+    expect team_of("ann") == `{"team":"red","since":"2027-02-01T00:00:00.000Z"}`
+    expect scene.move_since(game, "ann", "blue", since).status() == 204
+    expect team_of("ann") == `{"team":"blue","since":"2027-03-09T18:00:00.000Z"}`
+  })
+}

@@ -1,10 +1,6 @@
 // One story of changes of team being reported late, on one server.
 import server/scenarios { TestClient, kill, move_clock, start }
-import ./scene { admin, define_board, listed, move_since, play, team_of, total }
-
-const march = `{"kind":"season","first_day":"2027-03-01","last_day":"2027-03-31"}`
-
-fn leaders(board: Str) -> Text { listed(admin().get("/boards/{board}/leaders")) }
+import ./scene { define_board, leaders, march, move_since, play, team_of, total }
 
 fn set_up(game: TestClient) {
   move_clock(-24h)  // to 28 February

@@ -1,13 +1,10 @@
-// One story of scores being found, players banned and rulings overturned, on one server.
+// Bans and disqualifications together, in one story of scores being found, players banned and
+// rulings overturned.
 import server/scenarios { TestClient, kill, move_clock, start }
 import ./scene {
-  admin, ban, best, best_two, column, daily, define_board, join_team, lift_ban, listed, play,
+  ban, best, best_two, column, daily, define_board, join_team, leaders, lift_ban, march, play,
   reinstate, rule_out, total,
 }
-
-const march = `{"kind":"season","first_day":"2027-03-01","last_day":"2027-03-31"}`
-
-fn leaders(board: Str) -> Text { listed(admin().get("/boards/{board}/leaders")) }
 
 fn set_up(game: TestClient) {
   define_board("s", march, best_two)

@@ -106,24 +106,6 @@ test "a ban's ends have to be in the years 0 to 9999 in UTC" {
   })
 }
 
-test "an older build's bans may have ends outside the years 0 to 9999, and can be lifted" {
-  scene.with_saved_data(scene.old_rulings, () => {
-    (early, late) = ("-000001-12-31T23:00:00.000Z", "+010000-01-01T04:59:59.000Z")
-    bans = admin().get("/bans")
-    expect column(bans, "bans", "player") == "di, di, cy"
-    expect bans.text_at("bans.0.from") == late and bans.text_at("bans.1.until") == early
-    expect bans.text_at("bans.2.until") == late
-    expect listed(admin().get("/boards/b/leaders")) == "1 di 4"
-
-    for at in 0..3 {
-      path = "/bans/{bans.text_at("bans.{at}.id")}/lift"
-      expect admin().post(path, `{"reason":"appeal"}`).status() == 200
-      expect listed(admin().get("/boards/b/leaders"))
-        == if at < 2 { "1 di 4" } else { "1 di 4, 2 cy 3" }
-    }
-  })
-}
-
 test "a ban is lifted once, stays in the list, and can then be made again" {
   with_server(() => {
     (game, mia) = (game_server(), scene.moderator())

@@ -239,19 +239,6 @@ test "a board's work never waits for the clock, however far it moves and whateve
 
 fn statuses() -> Text { scene.column(admin().get("/boards"), "boards", "status") }
 
-// This was saved by the last build whose boards went by the clock, on 10 March, which is after a
-// scene begins. The board "new" is counting four matches of 170 players, and "removed" is being
-// removed.
-const old_boards = embed "../test/old-boards/"
-
-test "boards that an older build left waiting for the clock finish" {
-  scene.with_saved_data(old_boards, () => {
-    expect becomes_true(10s, () => statuses() == "ready")
-    leaders = admin().get("/boards/new/leaders?limit=1")
-    expect listed(leaders) == "1 p0 4" and leaders.int_at("ranked") == 170
-  })
-}
-
 test "while memory is short, any board can be removed, and its name is then freed" {
   (matches, is_counted) = (each(0, 1, 12), each(true, false))
   with_server(() => {

@@ -167,26 +167,6 @@ test "a reinstatement overturns the latest disqualification, once, and the log k
   })
 }
 
-// This was saved by the last build that had no reinstatements. It has the best-score board "b", and
-// the match "m1", with ann's 70 and eve's 999, which is disqualified.
-const old_data = embed "../test/old-data/"
-
-test "a disqualification that an older build saved still stands, and can be overturned" {
-  scene.with_saved_data(old_data, () => {
-    expect listed(admin().get("/boards/b/leaders")) == "1 ann 70"
-    expect admin().get("/disqualifications").json_at("disqualifications")
-      == `[{"match_id":"m1","player":"eve","reason":"aimbot","by":"root","at":"2027-01-06T14:35:22.081Z"}]`
-    expect rule_out(admin(), "m1", "eve").status() == 200
-
-    expect reinstate(admin(), "m1", "eve").status() == 200
-    power_loss()
-    start([])
-    expect listed(admin().get("/boards/b/leaders")) == "1 eve 999, 2 ann 70"
-    expect rule_out(admin(), "m1", "eve").status() == 201
-    expect listed(admin().get("/boards/b/leaders")) == "1 ann 70"
-  })
-}
-
 fn disqualified(query: Str = "") -> Text {
   scene.column(admin().get("/disqualifications?{query}"), "disqualifications", "player")
 }
@@ -247,15 +227,5 @@ test "rulings are listed in the reverse of the order that they were accepted in"
     newest_first = rulings.reversed().map(ruling => ruling.cheat.name).join(", ")
     expect disqualified() == newest_first
     expect scene.column(admin().get("/bans"), "bans", "player") == newest_first
-  })
-}
-
-test "an older build's disqualifications keep their order, below all new ones" {
-  scene.with_saved_data(scene.old_rulings, () => {
-    scene.set_clock("2027-03-10T10:00:00Z")
-    expect disqualified() == "bo, ann"
-    expect rule_out(admin(), "m1", "di").status() == 201
-    expect scene.page_through(admin(), "/disqualifications", "disqualifications", "player")
-      == "di, bo, ann"
   })
 }

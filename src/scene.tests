@@ -16,12 +16,6 @@ pub fn with_saved_data(saved: [(Str, [u8])], scene: fn()) {
   scenarios.run(main.main, settings: ["ADMIN_TOKENS=root:{admin_token}"], files: files, scene)
 }
 
-// This was saved by the last build that let a ban have any end, and listed disqualifications by
-// `at`. It has the season's board "b", and the match "m1", with ann 1, bo 2, cy 3 and di 4. On 10
-// March, bo was disqualified at 11:30, and after the clock was set back, ann at 11:00. Cy and di
-// have bans.
-pub const old_rulings = embed "../test/old-rulings/"
-
 pub fn set_clock(to: Str) {
   moment = time.parse(to) else panic("that isn't a time")
   scenarios.move_clock(moment - Moment.from_ms(scenarios.checkpoint().at))

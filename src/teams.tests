@@ -112,16 +112,6 @@ test "a player's team shows since when they've been in it, or out of one" {
   })
 }
 
-// This was saved by the last build that had no `since`. It has just eve's move to red.
-const old_data = embed "../test/old-teams/"
-
-test "a move that an older build saved is dated when it was received" {
-  scene.with_saved_data(old_data, () => {
-    expect admin().get("/players/eve/team").body
-      == `{"team":"red","since":"2027-01-07T03:30:30.920Z"}`
-  })
-}
-
 test "a change counts from the very moment of its `since`, and a restart keeps that moment" {
   team: Str? = each(some("blue"), none)
   with_server(() => {

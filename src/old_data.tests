@@ -82,3 +82,42 @@ test "an older build's disqualifications keep their order, below all new ones" {
       == "di, bo, ann"
   })
 }
+
+// This was saved by the first build whose cursors had checksums, and it gave the ones below. It has
+// the daily board "day", the season's board "jan", two keys and two bans of di. In each of m1 and
+// m2, ann has 2 and bo 1, and eve's score is disqualified, m2's first.
+const with_cursors = embed "../test/old-data/with-cursors/"
+
+// Each list has two items, and each cursor follows the first.
+test "each list still takes the cursors that an older build gave" {
+  with_saved_data(with_cursors, () => {
+    boards = admin().get("/boards?cursor=.da8d7a4a.2HJb-GRheQ")
+    expect column(boards, "boards", "name") == "jan"
+    keys = admin().get("/keys?cursor=.e4b538a8.HGF_bDA2NjQ3OGM3YTg4YzQ4OGM4ODljYjg3ODg4Njc4OWFl")
+    expect column(keys, "keys", "role") == "moderator"
+    rulings = admin().get("/disqualifications?cursor=.d74d3f1b.t1xLnaECpwZkeMeos1iAbTEAZXZlAKA")
+    expect column(rulings, "disqualifications", "match_id") == "m2"
+
+    for query in [
+      "cursor=.27306abc.FNUbVTA2NjQ3OGM3YThiYjI4ZDRiN2M5NGJjYWQxODYyMzlk",
+      "player=di&cursor=.b408285f.Y-NATDA2NjQ3OGM3YThiYjI4ZDRiN2M5NGJjYWQxODYyMzlk",
+    ] {
+      expect column(admin().get("/bans?{query}"), "bans", "reason") == "first"
+    }
+
+    for path in [
+      "/boards/jan/leaders?cursor=2027-01-01.3a3749ba.Cw_cip78YW5uAIBqYW4AogfroQGhAWFubg",
+      "/boards/day/leaders?cursor=2027-01-05.4e43eb84.oHtQDp78YW5uAIBkYXkAogfroQGhBWFubg",
+    ] {
+      expect listed(admin().get(path)) == "2 bo 2"
+    }
+
+    for query in [
+      "cursor=.178856f6.Ud58qacGZFCB6awAgG0y",
+      "board=jan&cursor=2027-01-01.058567e1.jkluMWFubgCnBmRQgemsAIBtMg",
+      "board=day&cursor=2027-01-05.a042a8a4.jkluMWFubgCnBmRQgemsAIBtMg",
+    ] {
+      expect column(admin().get("/players/ann/scores?{query}"), "scores", "match_id") == "m1"
+    }
+  })
+}

@@ -1,0 +1,1 @@
+И^пиЌџ±Э≈Ж4Тf)П£ЯPAdR-№<miOg(А•Ъ 
